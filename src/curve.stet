@@ -74,3 +74,17 @@ pub proof fn neighbors_touch(address: Address) {
   spec next = cell_of(address + 1)
   claim (here.x - next.x).abs() + (here.y - next.y).abs() == 1
 }
+
+// A run of addresses, with both ends included.
+pub data Span { first: Address, last: Address } where first <= last
+
+pub fn Span.size(self) -> Int { @last - @first + 1 }
+pub fn Span.has(self, address: Int) -> Bool { @first <= address <= @last }
+pub fn Span.overlaps(self, other: Span) -> Bool { @first <= other.last and other.first <= @last }
+
+// As in "8000-BFFF", or "0012" for a single address.
+pub fn Span.label(self) -> Text {
+  if @first == @last { hex(@first) } else { "{hex(@first)}-{hex(@last)}" }
+}
+
+pub fn hex(address: Address) -> Text { address.hex(4).upper_ascii() }

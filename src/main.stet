@@ -1,3 +1,3 @@
-import ./curve
+import ./banks
 
 fn main() {}
