@@ -1,3 +1,3 @@
-import ./banks
+import ./tally
 
 fn main() {}

@@ -1,0 +1,59 @@
+// Counts what a trace does to each byte, and marks the bytes that it writes and later executes.
+import ./banks { Place }
+
+pub type Action = read | write | fetch
+pub data Access { place: Place, action: Action }
+
+pub data Counts { reads: Size = 0, writes: Size = 0, fetches: Size = 0 }
+
+pub fn Counts.total(self) -> Int { @reads + @writes + @fetches }
+
+pub fn Counts.add(edit self, more: Counts) {
+  @reads += more.reads
+  @writes += more.writes
+  @fetches += more.fetches
+}
+
+pub data Usage { counts: Counts = Counts {}, is_marked: Bool = false }
+
+// Only the bytes that were touched are kept, so memory doesn't grow with the number of banks or
+// with the length of the trace. `trace` is every access so far, which exists only in the proofs.
+pub type Tally {
+  pub readonly bytes: Map<Place, Usage> = Map(),
+  pub readonly trace: ProofOnly<List<Access>> = proof_only([]),
+}
+  // The cells' counts add up to the trace.
+  claim @bytes.values().sum(usage => usage.counts.total()) == @trace.size
+
+  // A byte's counts and its mark come from the accesses to that byte, in that bank, and no others.
+  claim every place: Place { is_usage_in(@trace, place, @bytes.get(place) else Usage {}) }
+
+pub spec fn is_usage_in(trace: [Access], place: Place, usage: Usage) -> Bool {
+  usage.counts.reads == trace.count_of(Access { place, action: :read })
+    and usage.counts.writes == trace.count_of(Access { place, action: :write })
+    and usage.counts.fetches == trace.count_of(Access { place, action: :fetch })
+    and usage.is_marked == is_written_then_executed(trace, place)
+}
+
+pub spec fn is_written_then_executed(trace: [Access], place: Place) -> Bool {
+  any later in 0..trace.size {
+    trace[later] == Access { place, action: :fetch }
+      and trace[..later].has(Access { place, action: :write })
+  }
+}
+
+pub fn Tally.record(edit self, access: Access) {
+  claim @trace == old @trace + [access]
+
+  edit usage = @bytes.get_or_insert(access.place, Usage {})
+  match access.action {
+    :read => usage.counts.reads += 1
+    :write => usage.counts.writes += 1
+    :fetch => {
+      usage.counts.fetches += 1
+      if usage.counts.writes > 0 { usage.is_marked = true }
+    }
+  }
+
+  @trace = proof_only(@trace + [access])
+}
