@@ -24,6 +24,8 @@ pub type Mapper { pub readonly windows: List<Window> = [] }
     }
   }
 
+pub fn Mapper.new() -> Mapper { Mapper {} }
+
 pub fn Mapper.add_window(edit self, name: Str, span: Span) {
   claim if succeeds { @windows == old @windows + [Window { name, span }] }
 

@@ -1,3 +1,3 @@
-import ./tally
+import ./traces
 
 fn main() {}

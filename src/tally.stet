@@ -42,6 +42,8 @@ pub spec fn is_written_then_executed(trace: [Access], place: Place) -> Bool {
   }
 }
 
+pub fn Tally.new() -> Tally { Tally {} }
+
 pub fn Tally.record(edit self, access: Access) {
   claim @trace == old @trace + [access]
 

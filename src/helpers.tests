@@ -1,0 +1,12 @@
+import ./traces { Trace }
+
+// Reads a trace whose lines are separated by semicolons.
+pub fn trace_of(lines: Str) -> Trace {
+  var trace = Trace(), number = 0
+  for line in lines.split(';') {
+    number += 1
+    trace.read_line(number, line)
+  }
+
+  trace
+}

@@ -1,0 +1,85 @@
+// Reads a trace, a line at a time. README.md describes the format.
+import ./banks { Mapper }
+import ./curve { Address, Span }
+import ./tally { Access, Action, Tally }
+
+pub type Line = blank | window(Text, Span) | bank(Text, u64) | access(Action, Address)
+
+pub table Mistake | message: Str {
+  unknown_line    | "expected R, W or X and an address, `window NAME FIRST LAST` or `bank NAME NUMBER`"
+  bad_address     | "an address is hexadecimal, from 0000 to FFFF"
+  bad_name        | "a window's name is made of ASCII letters, digits and underscores"
+  bad_number      | "a bank's number is decimal, and fits in 64 bits"
+  backward_window | "this window ends before it starts"
+  late_window     | "windows have to be declared before the first access"
+}
+
+pub fn parse_line(line: [u8]) -> Line {
+  (content, _) = line.cut('#')
+  match content.words().list() {
+    [] => :blank
+    ["R", address] => :access(:read, parse_address(address))
+    ["W", address] => :access(:write, parse_address(address))
+    ["X", address] => :access(:fetch, parse_address(address))
+    ["window", name, first, last] => :window(parse_name(name), parse_span(first, last))
+    ["bank", name, number] => :bank(parse_name(name), number.to_u64() else fail Mistake.bad_number)
+    else => fail Mistake.unknown_line
+  }
+}
+
+fn parse_address(word: [u8]) -> Address {
+  digits = word.strip_prefix("$") else word.strip_prefix("0x") else word
+  number = digits.parse_digits(16) else fail Mistake.bad_address
+  Address.of(number) else fail Mistake.bad_address
+}
+
+fn parse_span(first_word: [u8], last_word: [u8]) -> Span {
+  first = parse_address(first_word)
+  last = parse_address(last_word)
+  if last < first { fail Mistake.backward_window }
+  Span { first, last }
+}
+
+fn parse_name(word: [u8]) -> Text {
+  if not word.all(c => c.is_letter() or c.is_digit() or c == '_') { fail Mistake.bad_name }
+  word.utf8_lossy()
+}
+
+// All that's known from the lines so far.
+pub type Trace { pub readonly mapper: Mapper = Mapper(), pub readonly tally: Tally = Tally() }
+
+pub fn Trace.new() -> Trace { Trace {} }
+
+pub fn Trace.add(edit self, line: Line) {
+  // An access is counted once, in the bank that's showing. No other line counts anything.
+  claim if succeeds and line is :access(action, address) {
+    @tally.trace == old @tally.trace + [Access { place: (old @mapper).place_of(address), action }]
+  }
+
+  claim if fails or line is not :access(_, _) { identical(@tally, old @tally) }
+
+  match line {
+    :blank => {}
+    :window(name, span) => {
+      // Earlier accesses to these addresses would already have been counted as fixed memory.
+      if not @tally.bytes.is_empty() { fail Mistake.late_window }
+      @mapper.add_window(name, span)
+    }
+    :bank(name, number) => @mapper.select(name, number)
+    :access(action, address) => @tally.record(Access { place: @mapper.place_of(address), action })
+  }
+}
+
+pub type BadLine { pub number: Int, pub message: Text }
+
+// `number` is the line's position in the file, for the message.
+pub fn Trace.read_line(edit self, number: Int, text: [u8]) {
+  @add(parse_line(text)) catch e {
+    message = match e {
+      Mistake(mistake) => mistake.message
+      banks.Refusal(refusal) => refusal.message
+    }
+
+    fail BadLine { number, message }
+  }
+}

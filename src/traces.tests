@@ -1,0 +1,43 @@
+import ./banks { Place }
+import ./helpers { trace_of }
+import ./tally { Counts }
+
+test "each kind of line" {
+  expect parse_line("R 12") == :access(:read, 0x12)
+  expect parse_line("\tW  $01ff # a push") == :access(:write, 0x1FF)
+  expect parse_line("X 0xFFFF") == :access(:fetch, 0xFFFF)
+  expect parse_line("window rom 8000 BFFF") == :window("rom", Span { first: 0x8000, last: 0xBFFF })
+  expect parse_line("bank rom 12") == :bank("rom", 12)
+  expect parse_line(each("", "  ", "# R 12")) == :blank
+}
+
+test "a line that isn't understood is refused" {
+  expect parse_line(each("R", "R 1 2", "Q 12", "bank rom", "window a 0")) fails :unknown_line
+  expect parse_line(
+    each("R 10000", "R -1", "R $", "R 1G", "R FFFFFFFFFFFFFFFFF")
+  ) fails :bad_address
+  expect parse_line(each("bank rom -1", "bank rom 0A")) fails :bad_number
+  expect parse_line("bank a:1 2") fails :bad_name
+  expect parse_line("window a 2 1") fails :backward_window
+}
+
+test "a refusal names its line" {
+  expect trace_of("R 0; ; window a 0 1") fails BadLine { number: 3, .. }
+  expect trace_of("window a 0 1; R 2; R 1") fails BadLine { number: 3, .. }
+  expect trace_of("bank a 0") fails BadLine { number: 1, message: "no window has that name" }
+}
+
+test "accesses go to the bank that's showing" {
+  bytes =
+    trace_of("window a 10 1F; bank a 0; W 10; bank a 1; X 10; R 20; bank a 0; R 10").tally.bytes
+  expect bytes.size == 3
+  expect bytes[Place { bank: :switched(0, 0), address: 0x10 }].counts
+    == Counts { reads: 1, writes: 1 }
+  expect bytes[Place { bank: :switched(0, 1), address: 0x10 }].counts == Counts { fetches: 1 }
+  expect bytes[Place { bank: :fixed, address: 0x20 }].counts == Counts { reads: 1 }
+}
+
+test "any bytes are either read or refused" (line: List<u8>) {
+  var trace = Trace()
+  trace.read_line(7, line) catch e { expect e.number == 7 }
+}
