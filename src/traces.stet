@@ -1,6 +1,7 @@
 // Reads a trace, a line at a time. README.md describes the format.
 import ./banks { Mapper }
 import ./curve { Address, Span }
+import ./stacks { StackFinder }
 import ./tally { Access, Action, Tally }
 
 pub type Line = blank | window(Text, Span) | bank(Text, u64) | access(Action, Address)
@@ -46,7 +47,11 @@ fn parse_name(word: [u8]) -> Text {
 }
 
 // All that's known from the lines so far.
-pub type Trace { pub readonly mapper: Mapper = Mapper(), pub readonly tally: Tally = Tally() }
+pub type Trace {
+  pub readonly mapper: Mapper = Mapper(),
+  pub readonly tally: Tally = Tally(),
+  pub readonly stacks: StackFinder = StackFinder(),
+}
 
 pub fn Trace.new() -> Trace { Trace {} }
 
@@ -66,7 +71,11 @@ pub fn Trace.add(edit self, line: Line) {
       @mapper.add_window(name, span)
     }
     :bank(name, number) => @mapper.select(name, number)
-    :access(action, address) => @tally.record(Access { place: @mapper.place_of(address), action })
+    :access(action, address) => {
+      access = Access { place: @mapper.place_of(address), action }
+      @tally.record(access)
+      @stacks.record(access)
+    }
   }
 }
 

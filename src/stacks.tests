@@ -1,0 +1,69 @@
+import random
+import ./tally { Action }
+
+fn StackFinder.touch(edit self, action: Action, addresses: [Int], bank: u64 = 0) {
+  for address in addresses {
+    @record(Access { place: Place { bank: :switched(0, bank), address }, action })
+  }
+}
+
+fn StackFinder.found(self) -> List<Int> {
+  @stack_bytes().keys().map(place => Int(place.address)).sorted()
+}
+
+fn found_after(writes: [Int], reads: [Int]) -> List<Int> {
+  var finder = StackFinder()
+  for _ in 0..10 {
+    finder.touch(:write, writes)
+    finder.touch(:read, reads)
+  }
+
+  finder.found()
+}
+
+test "a stack may grow either way, even at the ends of memory" {
+  expect found_after([3, 2, 1, 0], [0, 1, 2, 3]) == [0, 1, 2, 3]
+  top = [0xFFFC, 0xFFFD, 0xFFFE, 0xFFFF]
+  expect found_after(top, top.reversed()) == top
+}
+
+test "a queue, a short nest, and bytes that are never read or read twice aren't stacks" {
+  expect found_after([0, 1, 2, 3, 4], [0, 1, 2, 3, 4]) == []
+  expect found_after([2, 1, 0], [0, 1, 2]) == []
+  expect found_after([3, 2, 1, 0], []) == []
+  expect found_after([3, 2, 1, 0], [0, 0, 1, 1, 2, 2, 3, 3]) == []
+}
+
+test "two banks don't make one stack" {
+  var finder = StackFinder()
+  finder.touch(:write, [3, 2], bank: 0)
+  finder.touch(:write, [1, 0], bank: 1)
+  finder.touch(:read, [0, 1], bank: 1)
+  finder.touch(:read, [2, 3], bank: 0)
+  expect finder.found() == []
+}
+
+test "a stack in cleared memory is found to its deepest byte, among busy variables" (seed: u16) {
+  var finder = StackFinder(), rng = random.new(seed)
+  for address in 0..128 { finder.touch(:write, [address]) }
+
+  // The stack grows down from 63, and the variables start at 64.
+  var depth = 0, deepest = 0
+  for turn in 0..600 {
+    wants_push = turn < 4 or (turn < 500 and depth < 60 and rng.chance(0.5))
+    if wants_push {
+      finder.touch(:write, [63 - depth])
+      depth += 1
+    } else if depth > 0 {
+      depth -= 1
+      finder.touch(:read, [63 - depth])
+    }
+
+    deepest = max(deepest, depth)
+    for _ in 0..4 {
+      finder.touch(if rng.chance(0.5) { :read } else { :write }, [64 + rng.below(16)])
+    }
+  }
+
+  expect finder.found() == List.filled_by(deepest, i => 64 - deepest + i)
+}
