@@ -1,3 +1,4 @@
+import ./regions
 import ./traces
 
 fn main() {}

@@ -1,0 +1,101 @@
+// Divides the addresses of one bank into regions, by how the game used them.
+import ./curve { Address, Span }
+import ./tally { Counts, Usage }
+
+pub type Kind = code | constants | variables | stack | untouched
+
+// A byte that the trace touched.
+pub data Byte { address: Address, usage: Usage, kind: Kind }
+
+pub data Region { span: Span, kind: Kind }
+
+// Code has branches that were never taken, and tables have entries that were never looked up. A
+// gap of up to this many untouched bytes doesn't split a region.
+const max_gap = 15
+
+pub fn kind_of(counts: Counts, is_stack_like: Bool) -> Kind {
+  claim (result == :code) == (counts.fetches > 0)
+  claim (result == :untouched) == (counts.total() == 0)
+
+  // Nothing that the game changed is ever called constant.
+  claim if result == :constants { counts.writes == 0 }
+
+  if counts.fetches > 0 { return :code }
+  if counts.writes > 0 {
+    return if is_stack_like { :stack } else { :variables }
+  }
+
+  if counts.reads > 0 { :constants } else { :untouched }
+}
+
+// Whether the regions cover the addresses from `start` up to `end`, in order, each exactly once.
+pub spec fn tiles(regions: [Region], start: Int, end: Int) -> Bool {
+  if regions.size == 0 { return start == end }
+  regions[0].span.first == start
+    and regions[regions.size - 1].span.last + 1 == end
+    and every i in 1..regions.size { regions[i - 1].span.last + 1 == regions[i].span.first }
+}
+
+pub spec fn is_in_own_kind(regions: [Region], byte: Byte) -> Bool {
+  any region in regions { region.span.has(byte.address) and region.kind == byte.kind }
+}
+
+pub fn divide(span: Span, bytes: [Byte]) -> List<Region> {
+  require every i in 1..bytes.size { bytes[i - 1].address < bytes[i].address }
+  require every byte in bytes { span.has(byte.address) }
+  claim tiles(result, span.first, span.last + 1)
+  claim every byte in bytes { is_in_own_kind(result, byte) }
+
+  var regions = List<Region>(), next: Int = span.first
+  for at, byte in bytes {
+    invariant next == if at == 0 { span.first } else { bytes[at - 1].address + 1 }
+    invariant tiles(regions, span.first, next)
+    invariant every done in bytes[..at] { is_in_own_kind(regions, done) }
+
+    gap = byte.address - next
+    if edit regions.last() is some(open) and open.kind == byte.kind and gap <= max_gap {
+      open.span = Span { ..open.span, last: byte.address }
+    } else {
+      if gap > 0 { regions.push(untouched(next, byte.address - 1)) }
+      regions.push(Region {
+        span: Span { first: byte.address, last: byte.address },
+        kind: byte.kind,
+      })
+    }
+
+    next = byte.address + 1
+  }
+
+  if next <= span.last { regions.push(untouched(next, span.last)) }
+  regions
+}
+
+fn untouched(first: Address, last: Address) -> Region {
+  Region { span: Span { first, last }, kind: :untouched }
+}
+
+// The runs of bytes that were written and later executed. No gap is bridged, and no run is too
+// short to keep.
+pub fn marked_spans(bytes: [Byte]) -> List<Span> {
+  claim every address: Address {
+    result.any(span => span.has(address))
+      == bytes.any(byte => byte.address == address and byte.usage.is_marked)
+  }
+
+  var spans = List<Span>()
+  for at, byte in bytes {
+    invariant every address: Address {
+      spans.any(span => span.has(address))
+        == bytes[..at].any(done => done.address == address and done.usage.is_marked)
+    }
+
+    if not byte.usage.is_marked { continue }
+    if edit spans.last() is some(open) and open.last + 1 == byte.address {
+      open = Span { ..open, last: byte.address }
+    } else {
+      spans.push(Span { first: byte.address, last: byte.address })
+    }
+  }
+
+  spans
+}
