@@ -1,4 +1,3 @@
-import ./regions
-import ./traces
+import ./survey
 
 fn main() {}

@@ -1,0 +1,80 @@
+import ./helpers { trace_of }
+import ./tally { Action }
+
+fn outline_of(lines: Str) -> Text {
+  areas_of(trace_of(lines)).map(area => "{area.name} {area.span.label()}").join(", ")
+}
+
+test "areas go by address and then by bank, whatever order they came in" {
+  lines = "window b 20 2F; window a 10 1F; bank b 10; R 20; bank b 5; bank b 9; R 20"
+  expect outline_of(lines)
+    == "fixed 0000-000F, a 0010-001F, b:9 0020-002F, b:10 0020-002F, fixed 0030-FFFF"
+}
+
+test "an empty trace, and a window over everything" {
+  expect outline_of("") == "fixed 0000-FFFF"
+  expect outline_of("window all 0 FFFF; bank all 0; R FFFF") == "all:0 0000-FFFF"
+}
+
+// Few addresses and banks, so that steps collide. The windows are at 2 to 3 and at 4 to 5.
+type Nearby = Int where 0 <= it <= 7
+type Number = Int where 0 <= it <= 2
+type Step = touch(Action, Nearby) | switch_low(Number) | switch_high(Number)
+
+// Returns the trace's text, and each access with the name of the bank that it should land in.
+fn play(steps: [Step]) -> (Text, List<(Text, Int, Action)>) {
+  var text = "window high 4 5; window low 2 3; bank low 0; bank high 0", low = 0, high = 0
+  var accesses = List<(Text, Int, Action)>()
+  for step in steps {
+    match step {
+      :switch_low(number) => {
+        low = number
+        text.add("; bank low {number}")
+      }
+      :switch_high(number) => {
+        high = number
+        text.add("; bank high {number}")
+      }
+      :touch(action, address) => {
+        letter = match action {
+          :read => "R"
+          :write => "W"
+          :fetch => "X"
+        }
+
+        text.add("; {letter} {address}")
+        name: Text = match address {
+          2..=3 => "low:{low}"
+          4..=5 => "high:{high}"
+          else => "fixed"
+        }
+
+        accesses.push((name, address, action))
+      }
+    }
+  }
+
+  (text, accesses)
+}
+
+test "every byte of every area matches a plain search of the trace" (steps: List<Step>) {
+  (text, accesses) = play(steps)
+  areas = areas_of(trace_of(text))
+  expect total_counts(areas).total() == accesses.size
+  for area in areas {
+    for address in area.span.first..=min(area.span.last, 7) {
+      actions = accesses.filter_map(access => {
+        if access.0 == area.name and access.1 == address { access.2 } else { none }
+      })
+
+      expect area.counts_in(Span { first: address, last: address }) == Counts {
+        reads: actions.count(action => action == :read),
+        writes: actions.count(action => action == :write),
+        fetches: actions.count(action => action == :fetch),
+      }
+
+      is_marked = actions.find(:write) is some(at) and actions[at..].has(:fetch)
+      expect area.marks.any(span => span.has(address)) == is_marked
+    }
+  }
+}
