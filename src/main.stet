@@ -1,3 +1,61 @@
-import ./survey
+// The command line. This is the only module that touches files.
+import cli
+import io
+import system
+import ./reports
+import ./survey { Area }
+import ./traces { BadLine, Trace }
 
-fn main() {}
+// Maps how a game uses a console's memory, from a trace of its reads, writes and fetches.
+data Options {
+  out: cli.File?,  // save to this file, and don't print
+  command: Command,
+}
+
+type Command =
+  | regions(trace: cli.FileOrDash)  // list the regions
+  | cells(trace: cli.FileOrDash)    // list each touched byte's cell and counts, as CSV
+
+Options is cli.Cli { out as "-o --out FILE", command as "COMMAND" }
+
+type OutputIsInput {}
+
+// Reads the whole trace before any output is opened, so that a bad line leaves nothing behind.
+fn read_areas(input: Path?, out: Path?) -> List<Area> {
+  if input is some(from) and out is some(to) and io.is_same_file(from, to) { fail OutputIsInput {} }
+
+  var trace = Trace(), number = 0
+  io.reader_or_stdin(input).each_line(line => {
+    number += 1
+    trace.read_line(number, line)
+  })
+
+  survey.areas_of(trace)
+}
+
+fn run(command: Command, out: Path?) {
+  match command {
+    :regions(trace) => {
+      areas = read_areas(trace.path(), out)
+      io.save_or_print(out, add => add(reports.region_table(areas)))
+    }
+    :cells(trace) => {
+      areas = read_areas(trace.path(), out)
+      io.save_or_print(out, add => reports.write_cells(areas, add))
+    }
+  }
+}
+
+fn main() -> u8 {
+  options = cli.read<Options>("memcurve") catch e { return cli.report(e) }
+  run(options.command, options.out?.path()) catch e {
+    return match e {
+      BadLine(bad) =>
+        io.report(1, "memcurve: line {bad.number}: {system.unquoted_line(bad.message)}")
+      OutputIsInput(_) => io.report(2, "memcurve: --out would overwrite the trace")
+      io.Error(reason) => io.report(2, "memcurve: {reason}")
+    }
+  }
+
+  0
+}

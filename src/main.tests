@@ -1,0 +1,72 @@
+// These tests run the real main on a simulated machine.
+import server/scenarios { CommandResult, read_file, run_command, write_file }
+
+const small_trace = """
+  window rom 8000 BFFF
+  bank rom 0
+  X 8000
+  W 0300
+  bank rom 1
+  R 8000
+  X 0300
+  """
+
+const small_cells = """
+  bank,address,x,y,kind,reads,writes,fetches,written_then_executed
+  fixed,0300,15,31,code,0,1,1,true
+  rom:0,8000,128,128,code,0,0,1,false
+  rom:1,8000,128,128,constants,1,0,0,false
+
+  """
+
+fn with_tool(scene: fn()) {
+  scenarios.run(main, autostart: false, files: [("in", small_trace)], scene)
+}
+
+test "regions lists each bank by itself, the totals and the marks" with scenarios {
+  table_text = """
+    bank   addresses  kind       bytes  reads  writes  fetches
+    fixed  0000-02FF  untouched    768      0       0        0
+    fixed  0300       code           1      0       1        1
+    fixed  0301-7FFF  untouched  31999      0       0        0
+    rom:0  8000       code           1      0       0        1
+    rom:0  8001-BFFF  untouched  16383      0       0        0
+    rom:1  8000       constants      1      1       0        0
+    rom:1  8001-BFFF  untouched  16383      0       0        0
+    fixed  C000-FFFF  untouched  16384      0       0        0
+    total                                   1       1        2
+    written, then executed: fixed 0300
+
+    """
+  with_tool(() => {
+    expect run_command("regions in") == CommandResult { stdout: table_text }
+  })
+}
+
+test "cells reads standard input, and prints or saves" with scenarios {
+  with_tool(() => {
+    expect run_command("cells -", input: small_trace) == CommandResult { stdout: small_cells }
+    expect run_command("cells in -o out") == CommandResult {}
+    expect read_file("out") == small_cells
+  })
+}
+
+test "a bad line is named, and an earlier output is left alone" with scenarios {
+  with_tool(() => {
+    write_file("out", "earlier")
+    message = "memcurve: line 2: an address is hexadecimal, from 0000 to FFFF\n"
+    expect run_command("cells - -o out", input: "R 0\r\nR 10000\r\n")
+      == CommandResult { exit_code: 1, stderr: message }
+    expect read_file("out") == "earlier"
+  })
+}
+
+test "a missing trace, and an output that is the trace" with scenarios {
+  with_tool(() => {
+    expect run_command("regions x")
+      == CommandResult { exit_code: 2, stderr: "memcurve: \"x\": no such file or folder\n" }
+    expect run_command("regions in -o ./in")
+      == CommandResult { exit_code: 2, stderr: "memcurve: --out would overwrite the trace\n" }
+    expect read_file("in") == small_trace
+  })
+}
