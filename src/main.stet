@@ -2,6 +2,7 @@
 import cli
 import io
 import system
+import ./demo
 import ./reports
 import ./survey { Area }
 import ./traces { BadLine, Trace }
@@ -15,6 +16,11 @@ data Options {
 type Command =
   | regions(trace: cli.FileOrDash)  // list the regions
   | cells(trace: cli.FileOrDash)    // list each touched byte's cell and counts, as CSV
+  | demo(Demo)                      // write the trace of an invented game
+
+data Demo {
+  seed: Int = 1,  // another seed plays the game differently
+}
 
 Options is cli.Cli { out as "-o --out FILE", command as "COMMAND" }
 
@@ -43,6 +49,7 @@ fn run(command: Command, out: Path?) {
       areas = read_areas(trace.path(), out)
       io.save_or_print(out, add => reports.write_cells(areas, add))
     }
+    :demo(options) => io.save_or_print(out, add => demo.write_trace(options.seed, add))
   }
 }
 
