@@ -2,16 +2,21 @@
 import ./curve { Address, Span }
 import ./tally { Counts, Usage }
 
-pub type Kind = code | constants | variables | stack | untouched
+// A gap of up to `max_gap` untouched bytes doesn't split a region. Code has branches that were
+// never taken, and tables have entries that were never looked up, but a gap in RAM is usually free
+// space.
+pub table Kind | max_gap: Int {
+  code         | 127
+  constants    | 127
+  variables    | 15
+  stack        | 15
+  untouched    | 0
+}
 
 // A byte that the trace touched.
 pub data Byte { address: Address, usage: Usage, kind: Kind }
 
 pub data Region { span: Span, kind: Kind }
-
-// Code has branches that were never taken, and tables have entries that were never looked up. A
-// gap of up to this many untouched bytes doesn't split a region.
-const max_gap = 15
 
 pub fn kind_of(counts: Counts, is_stack_like: Bool) -> Kind {
   claim (result == :code) == (counts.fetches > 0)
@@ -26,6 +31,41 @@ pub fn kind_of(counts: Counts, is_stack_like: Bool) -> Kind {
   }
 
   if counts.reads > 0 { :constants } else { :untouched }
+}
+
+// A record often has fields that were set before the trace began, and are only read in it. Counting
+// a few such bytes between two variables as variables keeps an array of records in one region.
+pub fn absorb_read_only_fields(edit bytes: [Byte]) {
+  claim only_constants_became_variables(old bytes, bytes)
+
+  var previous: Size? = none  // The latest variable, if only constants have come since.
+  for at in 0..bytes.size {
+    invariant only_constants_became_variables(old bytes, bytes)
+    invariant if previous is some(start) {
+      start < at and every i in start + 1..at { (old bytes)[i].kind == :constants }
+    }
+
+    if bytes[at].kind == :constants { continue }
+    is_variable = bytes[at].kind == :variables
+    if is_variable and previous is some(start) {
+      gap = bytes[at].address - bytes[start].address - 1
+      if gap <= Kind.variables.max_gap {
+        for field in start + 1..at {
+          invariant only_constants_became_variables(old bytes, bytes)
+
+          bytes[field].kind = :variables
+        }
+      }
+    }
+
+    previous = if is_variable { at } else { none }
+  }
+}
+
+pub spec fn only_constants_became_variables(before: [Byte], after: [Byte]) -> Bool {
+  before.size == after.size and every i, byte in before {
+    after[i] == byte or (byte.kind == :constants and after[i] == Byte { ..byte, kind: :variables })
+  }
 }
 
 // Whether the regions cover the addresses from `start` up to `end`, in order, each exactly once.
@@ -53,7 +93,7 @@ pub fn divide(span: Span, bytes: [Byte]) -> List<Region> {
     invariant every done in bytes[..at] { is_in_own_kind(regions, done) }
 
     gap = byte.address - next
-    if edit regions.last() is some(open) and open.kind == byte.kind and gap <= max_gap {
+    if edit regions.last() is some(open) and open.kind == byte.kind and gap <= byte.kind.max_gap {
       open.span = Span { ..open.span, last: byte.address }
     } else {
       if gap > 0 { regions.push(untouched(next, byte.address - 1)) }

@@ -1,9 +1,15 @@
-// One letter for each address: c is code, m is marked code, v is a variable, and . is untouched.
+// One letter for each address: c is code, m is marked code, t is a table, v is a variable, and . is
+// untouched.
 fn bytes_of(letters: Str) -> List<Byte> {
   var bytes = List<Byte>()
   for address, letter in letters.bytes {
     if letter == '.' { continue }
-    kind: Kind = if letter == 'v' { :variables } else { :code }
+    kind: Kind = match letter {
+      'v' => :variables
+      't' => :constants
+      else => :code
+    }
+
     bytes.push(Byte { address, usage: Usage { is_marked: letter == 'm' }, kind })
   }
 
@@ -11,7 +17,9 @@ fn bytes_of(letters: Str) -> List<Byte> {
 }
 
 fn divided(letters: Str) -> Text {
-  divide(Span { first: 0, last: letters.size - 1 }, bytes_of(letters))
+  var bytes = bytes_of(letters)
+  absorb_read_only_fields(edit bytes)
+  divide(Span { first: 0, last: letters.size - 1 }, bytes)
     .map(region => "{region.span.label()} {region.kind.name}")
     .join(", ")
 }
@@ -33,9 +41,23 @@ test "gaps at the ends and between kinds are untouched" {
     == "0000 untouched, 0001 code, 0002 untouched, 0003 variables, 0004 untouched"
 }
 
-test "a gap of 15 bytes is bridged, and one of 16 isn't" {
-  expect divided("c" + ".".repeat(15) + "c") == "0000-0010 code"
-  expect divided("c" + ".".repeat(16) + "c") == "0000 code, 0001-0010 untouched, 0011 code"
+test "a gap of 15 bytes is bridged in variables, and one of 16 isn't" {
+  expect divided("v" + ".".repeat(15) + "v") == "0000-0010 variables"
+  expect divided("v" + ".".repeat(16) + "v")
+    == "0000 variables, 0001-0010 untouched, 0011 variables"
+}
+
+test "a gap of 127 bytes is bridged in code, and one of 128 isn't" {
+  expect divided("c" + ".".repeat(127) + "c") == "0000-0080 code"
+  expect divided("c" + ".".repeat(128) + "c") == "0000 code, 0001-0080 untouched, 0081 code"
+}
+
+test "up to 15 read-only bytes between variables are fields, and not a table" {
+  expect divided("vt.tv" + "t".repeat(15) + "v") == "0000-0014 variables"
+  expect divided("v" + "t".repeat(16) + "v")
+    == "0000 variables, 0001-0010 constants, 0011 variables"
+  expect divided("tvtcv")
+    == "0000 constants, 0001 variables, 0002 constants, 0003 code, 0004 variables"
 }
 
 test "marks cover just the marked bytes" {

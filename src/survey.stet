@@ -18,6 +18,7 @@ pub data Area {
 
 fn Area.new(name: Str, is_switched: Bool, span: Span, take bytes: List<Byte>) -> Area {
   bytes.sort_by_int(byte => byte.address)
+  regions.absorb_read_only_fields(edit bytes)
   Area {
     name,
     is_switched,
