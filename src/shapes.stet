@@ -1,0 +1,90 @@
+// The shape that a span of addresses makes on the curve, measured in cells.
+import ./curve { Cell, Coordinate, Span }
+
+pub data Point { x: Int, y: Int }
+pub data Rect { x: Int, y: Int, width: Int, height: Int }
+
+pub fn Rect.right(self) -> Int { @x + @width }
+pub fn Rect.bottom(self) -> Int { @y + @height }
+pub fn Rect.center(self) -> Point { Point { x: @x + @width / 2, y: @y + @height / 2 } }
+
+pub fn Rect.contains(self, other: Rect) -> Bool {
+  @x <= other.x and other.right() <= @right() and @y <= other.y and other.bottom() <= @bottom()
+}
+
+pub fn Rect.overlaps(self, other: Rect) -> Bool {
+  @x < other.right() and other.x < @right() and @y < other.bottom() and other.y < @bottom()
+}
+
+fn Rect.joined(self, other: Rect) -> Rect {
+  x = min(@x, other.x)
+  y = min(@y, other.y)
+  Rect { x, y, width: max(@right(), other.right()) - x, height: max(@bottom(), other.bottom()) - y }
+}
+
+// The fewest aligned squares that make up the span. The curve fills each before it leaves it.
+fn squares(span: Span) -> List<Rect> {
+  var found = List<Rect>(), next: Int = span.first
+  while next <= span.last {
+    var side = curve.side
+    while next % (side * side) != 0 or not span.has(next + side * side - 1) { side /= 2 }
+    cell = curve.cell_of(next)
+    found.push(Rect { x: cell.x / side * side, y: cell.y / side * side, width: side, height: side })
+    next += side * side
+  }
+
+  found
+}
+
+pub fn bounds(span: Span) -> Rect {
+  parts = squares(span)
+  var whole = parts[0]
+  for part in parts { whole = whole.joined(part) }
+  whole
+}
+
+// A large rectangle inside the span, for its label. It's one square, or several in a row.
+pub fn room_in(span: Span) -> Rect {
+  parts = squares(span).sorted_by(part => part.x)
+  var best = parts[0]
+  for start in parts {
+    var row = start
+    for part in parts {
+      if (part.x, part.y, part.height) == (row.right(), row.y, row.height) {
+        row = row.joined(part)
+      }
+    }
+
+    if (row.width * row.height, row.width) > (best.width * best.height, best.width) { best = row }
+  }
+
+  best
+}
+
+// The corners of the span's border, clockwise. One loop is enough, since a span has no holes: the
+// addresses before it and after it each stay joined to a corner of the map.
+pub fn outline(span: Span) -> List<Point> {
+  top = squares(span).min_by(part => (part.y, part.x)) else panic("a span isn't empty")
+  start = Point { x: top.x, y: top.y }
+
+  // Walks along the cells' edges, keeping the span on the right.
+  var corners: List<Point> = [start], at = start, dx = 1, dy = 0
+  loop {
+    at = Point { x: at.x + dx, y: at.y + dy }
+    if at == start { return corners }
+    if not has_cell_toward(span, at, dx - dy, dy + dx) {
+      (dx, dy) = (-dy, dx)
+      corners.push(at)
+    } else if has_cell_toward(span, at, dx + dy, dy - dx) {
+      (dx, dy) = (dy, -dx)
+      corners.push(at)
+    }
+  }
+}
+
+// Whether the span has the cell that lies diagonally from a corner. `dx` and `dy` are 1 or -1.
+fn has_cell_toward(span: Span, corner: Point, dx: Int, dy: Int) -> Bool {
+  x = Coordinate.of(corner.x + min(dx, 0)) else return false
+  y = Coordinate.of(corner.y + min(dy, 0)) else return false
+  span.has(curve.address_at(Cell { x, y }))
+}
