@@ -1,0 +1,134 @@
+// Draws an area's cells, outlines and marks. The map, the banks and the insets all use these.
+import markup
+import ./curve { Span }
+import ./palette { Ink, Level, Scale }
+import ./regions { Byte, Region }
+import ./shapes { Point, Rect }
+import ./survey { Area }
+import ./tally
+
+// Shows `cells` with their top left corner at `origin`, and `zoom` pixels to a cell.
+pub data View { cells: Rect, origin: Point, zoom: Int }
+
+pub fn View.point(self, x: Int, y: Int) -> Point {
+  Point { x: @origin.x + (x - @cells.x) * @zoom, y: @origin.y + (y - @cells.y) * @zoom }
+}
+
+pub fn View.pixels(self, cells: Rect) -> Rect {
+  Point { x, y } = @point(cells.x, cells.y)
+  Rect { x, y, width: cells.width * @zoom, height: cells.height * @zoom }
+}
+
+pub fn View.frame(self) -> Rect { @pixels(@cells) }
+
+// The span's border, as the data of an SVG path.
+pub fn View.path(self, span: Span) -> Text {
+  corners = shapes.outline(span).map(corner => @point(corner.x, corner.y))
+  var path = "M{corners[0].x} {corners[0].y}"
+  for i in 1..corners.size {
+    path.add(if corners[i].y == corners[i - 1].y { "H{corners[i].x}" } else { "V{corners[i].y}" })
+  }
+
+  path + "Z"
+}
+
+// The curve through the middles of the span's aligned squares of this side.
+pub fn thread(view: View, span: Span, side: Int) -> Html {
+  var points = ""
+  for address in span.first.round_up(side * side)..=span.last + 1 - side * side by side * side {
+    cell = curve.cell_of(address)
+    square = Rect { x: cell.x / side * side, y: cell.y / side * side, width: side, height: side }
+    middle = view.pixels(square).center()
+    points.add("{middle.x},{middle.y} ")
+  }
+
+  "<polyline class='thread' points='{points}'/>\n"
+}
+
+pub fn grounds(view: View, regions: [Region]) -> Html {
+  var html: Html = ""
+  for region in regions {
+    if region.kind == :untouched { continue }
+    html.add(
+      "<path fill='{palette.ink_for(region.kind).ground()}' d='{view.path(region.span)}'/>\n"
+    )
+  }
+
+  html
+}
+
+// There's one path for each color, in which a run of bytes is one shape. That keeps the file small.
+pub fn cells(view: View, bytes: [Byte], scale: Scale) -> Html {
+  var paths = Map<(Ink, Level), Text>(), start = 0
+  for at, byte in bytes {
+    paint = paint_of(byte, scale)
+    if bytes.get(at + 1) is some(next)
+        and next.address == byte.address + 1
+        and paint_of(next, scale) == paint {
+      continue
+    }
+
+    paths.get_or_insert(paint, "")
+      .add(view.path(Span { first: bytes[start].address, last: byte.address }))
+    start = at + 1
+  }
+
+  var html: Html = ""
+  for (ink, level), path in paths {
+    html.add("<path class='cells' fill='{ink.shade(level)}' d='{path}'/>\n")
+  }
+
+  html
+}
+
+fn paint_of(byte: Byte, scale: Scale) -> (Ink, Level) {
+  (palette.ink_of(byte), scale.level_of(byte.usage.counts.total()))
+}
+
+// Each outline has a tooltip with the region's numbers.
+pub fn outlines(view: View, area: Area, regions: [Region]) -> Html {
+  var untouched: Html = "", used: Html = ""
+  for region in regions {
+    ink = palette.ink_for(region.kind)
+    path = view.path(region.span)
+    tip = "{area.name} {region.span.label()} {ink.title}: {describe(area.counts_in(region.span))}"
+    if region.kind == :untouched {
+      untouched.add(
+        "<path class='region' stroke='#39415a' d='{path}'><title>{tip}</title></path>\n"
+      )
+    } else {
+      used.add(
+        "<path class='region' stroke='{ink.edge()}' d='{path}'><title>{tip}</title></path>\n"
+      )
+    }
+  }
+
+  "{untouched}{used}"
+}
+
+pub fn describe(counts: tally.Counts) -> Text {
+  reads = counts.reads.with_noun("read")
+  writes = counts.writes.with_noun("write")
+  "{reads}, {writes}, {counts.fetches.with_noun("fetch", "fetches")}"
+}
+
+const ring_radius = 11
+
+// A run that would be easy to miss also gets a ring, whose size doesn't depend on the zoom.
+pub fn marks(view: View, area: Area, spans: [Span]) -> Html {
+  var html: Html = ""
+  color = Ink.marked.edge()
+  for span in spans {
+    tip = "{area.name} {span.label()} {Ink.marked.title}"
+    html.add(
+      "<path class='mark' stroke='{color}' d='{view.path(span)}'><title>{tip}</title></path>\n"
+    )
+    box = view.pixels(shapes.bounds(span))
+    if max(box.width, box.height) <= ring_radius + 5 {
+      Point { x, y } = box.center()
+      html.add("<circle class='ring' stroke='{color}' cx='{x}' cy='{y}' r='{ring_radius}'/>\n")
+    }
+  }
+
+  html
+}
