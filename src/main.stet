@@ -3,6 +3,7 @@ import cli
 import io
 import system
 import ./demo
+import ./poster
 import ./reports
 import ./survey { Area }
 import ./traces { BadLine, Trace }
@@ -14,9 +15,14 @@ data Options {
 }
 
 type Command =
-  | regions(trace: cli.FileOrDash)  // list the regions
-  | cells(trace: cli.FileOrDash)    // list each touched byte's cell and counts, as CSV
-  | demo(Demo)                      // write the trace of an invented game
+  | map(trace: cli.FileOrDash, Picture)  // draw the map, as SVG
+  | regions(trace: cli.FileOrDash)       // list the regions
+  | cells(trace: cli.FileOrDash)         // list each touched byte's cell and counts, as CSV
+  | demo(Demo)                           // write the trace of an invented game
+
+data Picture {
+  title: Text = "Memory use on a curve",  // the heading
+}
 
 data Demo {
   seed: Int = 1,  // another seed plays the game differently
@@ -41,6 +47,10 @@ fn read_areas(input: Path?, out: Path?) -> List<Area> {
 
 fn run(command: Command, out: Path?) {
   match command {
+    :map(trace, picture) => {
+      svg = poster.draw(picture.title, read_areas(trace.path(), out))
+      io.save_or_print(out, add => add(svg))
+    }
     :regions(trace) => {
       areas = read_areas(trace.path(), out)
       io.save_or_print(out, add => add(reports.region_table(areas)))

@@ -51,6 +51,13 @@ test "cells reads standard input, and prints or saves" with scenarios {
   })
 }
 
+test "map saves an SVG with the title" with scenarios {
+  with_tool(() => {
+    expect run_command("map in --title Comet -o out.svg") == CommandResult {}
+    expect read_file("out.svg") is some(svg) and svg.starts_with("<svg") and svg.contains(">Comet<")
+  })
+}
+
 test "a bad line is named, and an earlier output is left alone" with scenarios {
   with_tool(() => {
     write_file("out", "earlier")

@@ -47,7 +47,7 @@ pub fn Ink.shade(self, level: Level) -> Color {
 
   // A mark has to stand out even if its byte ran only once.
   if self == :marked { return @color(0.55 + 0.2 * heat, 0.9) }
-  @color(0.37 + 0.58 * heat, 0.55 + 2.0 * heat * (1.0 - heat))
+  @color(0.41 + 0.54 * heat, 0.55 + 2.0 * heat * (1.0 - heat))
 }
 
 // Each level takes `ratio` times the accesses of the one below. The whole picture has one scale, so

@@ -1,0 +1,152 @@
+// Lays out the whole picture: a heading, a legend, the main map, and the other banks below it.
+import markup
+import ./curve
+import ./layers { View }
+import ./palette { Ink, Scale }
+import ./panels
+import ./shapes { Point, Rect }
+import ./survey { Area }
+
+const style: Html = embed "style.html"
+
+const margin = 40
+const content_width = 1608
+const gutter = 24
+const bank_side = 384  // Four banks fit in a row.
+const caption_height = 48
+
+const main_view = View {
+  cells: Rect { x: 0, y: 0, width: curve.side, height: curve.side },
+  origin: Point { x: margin, y: 190 },
+  zoom: 4,
+}
+
+pub fn draw(title: Str, take areas: List<Area>) -> Text {
+  scale = Scale.up_to(areas.map(area => busiest_count(area)).max() else 0)
+  top = heading(title, areas)
+  (shown, others) = split_banks(areas)
+
+  map = panels.draw(main_view, shown, scale)
+  (banks, bottom) = bank_rows(others, scale, main_view.frame().bottom() + margin)
+  width = content_width + 2 * margin
+  page: Html = """
+    <svg xmlns='http://www.w3.org/2000/svg' width='{width}' height='{bottom}' viewBox='0 0 {width} {bottom}'>
+    <title>{title}</title>
+    {style}<rect width='{width}' height='{bottom}' fill='#0b0e17'/>
+    {top}{legend(scale)}{map_caption(shown)}{map}{banks}</svg>
+
+    """
+  page.xml()
+}
+
+fn busiest_count(area: Area) -> Int {
+  area.bytes.map(byte => byte.usage.counts.total()).max() else 0
+}
+
+fn activity(area: Area) -> Int { area.counts_in(area.span).total() }
+
+// The main map has the fixed memory and each window's busiest bank. The rest are drawn apart.
+fn split_banks(take areas: List<Area>) -> (List<Area>, List<Area>) {
+  var chosen = Set<Int>(), start = 0
+  for rivals in areas.chunks_by(area => area.span.first) {
+    chosen.add(
+      start + (rivals.find_max_by(area => activity(area)) else panic("a chunk isn't empty"))
+    )
+    start += rivals.size
+  }
+
+  var shown = List<Area>(), others = List<Area>()
+  for index, area in take areas {
+    if chosen.has(index) { shown.push(area) } else { others.push(area) }
+  }
+
+  (shown, others)
+}
+
+fn heading(title: Str, areas: [Area]) -> Html {
+  counts = survey.total_counts(areas)
+  accesses = counts.total().with_noun("access", "accesses")
+  touched = areas.sum(area => area.bytes.size).with_noun("byte")
+  marked = areas.sum(area => area.marked_in(area.span)).with_commas()
+  """
+    <text class='title' x='{margin}' y='62'>{title}</text>
+    <text x='{margin}' y='88'>{accesses} ({layers.describe(counts)}) to {touched}, of which {marked} ran after being written</text>
+
+    """
+}
+
+// A row of shades for each ink, and one in gray that has the numbers.
+fn legend(scale: Scale) -> Html {
+  var html: Html = "", x = margin
+  for ink in Ink.all {
+    if ink == :untouched {
+      html.add("<rect x='{x}' y='110' width='112' height='14' fill='#141927' stroke='#39415a'/>")
+    } else {
+      for level in 0..palette.level_count {
+        html.add(
+          "<rect x='{x + level * 14}' y='110' width='14' height='14' fill='{ink.shade(level)}'/>"
+        )
+      }
+    }
+
+    html.add("<text x='{x}' y='142'>{ink.title}</text>\n")
+    x += 152
+  }
+
+  x = main_view.frame().right() + margin
+  for level in 0..palette.level_count {
+    html.add("<rect x='{x}' y='110' width='68' height='14' fill='{Ink.untouched.shade(level)}'/>")
+    html.add("<text class='note' x='{x}' y='140'>{compact(scale.least_count(level))}</text>\n")
+    x += 68
+  }
+
+  "{html}<text class='note' x='{x}' y='102' text-anchor='end'>accesses to a byte</text>\n"
+}
+
+// As in "625", "3.1k" or "5.8M".
+fn compact(count: Int) -> Text {
+  for (unit, letter) in [(1_000_000_000, "G"), (1_000_000, "M"), (1_000, "k")] {
+    if count >= unit { return (F64(count) / F64(unit)).to_fixed(1) + letter }
+  }
+
+  "{count}"
+}
+
+fn map_caption(shown: [Area]) -> Html {
+  frame = main_view.frame()
+  note = if shown.any(area => area.is_switched) {
+    "a dashed window shows its busiest bank"
+  } else {
+    ""
+  }
+
+  """
+    <text class='heading' x='{frame.x}' y='{frame.y - 10}'>0000</text>
+    <text class='note' x='{frame.center().x}' y='{frame.y - 10}' text-anchor='middle'>{note}</text>
+    <text class='heading' x='{frame.right()}' y='{frame.y - 10}' text-anchor='end'>FFFF</text>
+
+    """
+}
+
+// Returns the banks in rows from `top` down, and where the last row ends.
+fn bank_rows(banks: [Area], scale: Scale, top: Int) -> (Html, Int) {
+  var html: Html = "", x = margin, y = top, bottom = top
+  for index, bank in banks {
+    cells = shapes.bounds(bank.span)
+    zoom = (bank_side / max(cells.width, cells.height)).clamp(2, 12)
+    width = max(cells.width * zoom, bank_side)
+    if x + width > margin + content_width { (x, y) = (margin, bottom) }
+
+    view = View { cells, origin: Point { x, y: y + caption_height }, zoom }
+    html.add("""
+      <text class='heading' x='{x}' y='{y + 16}'>{bank.name} at {bank.span.label()}</text>
+      <text class='note' x='{x}' y='{y + 35}'>{layers.describe(bank.counts_in(bank.span))}</text>
+
+      """)
+    html.add(panels.draw(view, banks[index..index + 1], scale))
+    x += width + gutter
+    bottom = max(bottom, view.frame().bottom() + margin)
+  }
+
+  (html, bottom)
+}

@@ -1,0 +1,31 @@
+import ./helpers { trace_of }
+
+fn picture_of(lines: Str, title: Str = "A game") -> Text {
+  draw(title, survey.areas_of(trace_of(lines)))
+}
+
+const two_banks =
+  "window rom 8000 BFFF; bank rom 0; W 8000; X 8000; bank rom 1; R 8000; R 8000; R 8000"
+
+test "the busiest bank is on the map, and the other has a panel with its own mark" {
+  [_, map, bank] =
+    picture_of(two_banks).split_text("<g class='panel'>").list() else panic("two panels")
+  expect map.contains("<title>rom:1 8000 constant table: 3 reads, 0 writes, 0 fetches</title>")
+  expect not map.contains("<title>rom:0") and not map.contains("class='mark'")
+  expect bank.contains("<title>rom:0 8000 written, then executed</title>")
+  expect not bank.contains("<title>rom:1")
+}
+
+test "the heading has the trace's totals" {
+  expect picture_of(two_banks).contains(
+    "5 accesses (3 reads, 1 write, 1 fetch) to 2 bytes, of which 1 ran after being written"
+  )
+}
+
+test "an empty trace is one untouched region" { expect picture_of("").count("class='region'") == 1 }
+
+test "a title can't add markup" { expect not picture_of("", "<script>&").contains("<script>") }
+
+test "the legend's numbers are short" {
+  expect [999, 3125, 5_764_801].map(count => compact(count)) == ["999", "3.1k", "5.8M"]
+}

@@ -1,0 +1,12 @@
+<style>
+text { font-family: "DejaVu Sans Mono", Menlo, Consolas, monospace; font-size: 13px; fill: #c9d1e6 }
+.title { font-size: 30px; font-weight: bold; fill: #f2f5ff }
+.heading { font-size: 15px; font-weight: bold; fill: #f2f5ff }
+.note { font-size: 11px; fill: #8d97b5 }
+.cells { shape-rendering: crispEdges }
+.thread { fill: none; stroke: #1b2133; stroke-width: 6; stroke-linejoin: round }
+.region { fill: none; stroke-width: 1.2; pointer-events: all }
+.mark { fill: none; stroke-width: 2; pointer-events: all }
+.ring { fill: none; stroke-width: 2.5 }
+.window { fill: none; stroke: #f2f5ff; stroke-width: 2.5; stroke-dasharray: 9 6 }
+</style>
