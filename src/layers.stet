@@ -92,15 +92,8 @@ pub fn outlines(view: View, area: Area, regions: [Region]) -> Html {
     ink = palette.ink_for(region.kind)
     path = view.path(region.span)
     tip = "{area.name} {region.span.label()} {ink.title}: {describe(area.counts_in(region.span))}"
-    if region.kind == :untouched {
-      untouched.add(
-        "<path class='region' stroke='#39415a' d='{path}'><title>{tip}</title></path>\n"
-      )
-    } else {
-      used.add(
-        "<path class='region' stroke='{ink.edge()}' d='{path}'><title>{tip}</title></path>\n"
-      )
-    }
+    edit layer = if region.kind == :untouched { untouched } else { used }
+    layer.add("<path class='region' stroke='{ink.edge()}' d='{path}'><title>{tip}</title></path>\n")
   }
 
   "{untouched}{used}"

@@ -6,13 +6,13 @@ pub const level_count = 8
 pub type Level = Int where 0 <= it < level_count
 
 // `hue` is an angle in Oklab, in degrees.
-pub table Ink | title: Str               | hue: F64 | chroma: F64 {
-  code        | "code"                   | 250.0    | 0.13
-  constants   | "constant table"         | 160.0    | 0.12
-  variables   | "variables"              | 75.0     | 0.13
-  stack       | "stack-like"             | 305.0    | 0.16
-  untouched   | "untouched"              | 265.0    | 0.02
-  marked      | "written, then executed" | 20.0     | 0.24
+pub table Ink | title: Str               | short_title: Str | hue: F64 | chroma: F64 {
+  code        | "code"                   | "code"           | 250.0    | 0.13
+  constants   | "constant table"         | "table"          | 160.0    | 0.12
+  variables   | "variables"              | "variables"      | 75.0     | 0.13
+  stack       | "stack-like"             | "stack"          | 305.0    | 0.16
+  untouched   | "untouched"              | "untouched"      | 265.0    | 0.02
+  marked      | "written, then executed" | "written+run"    | 20.0     | 0.24
 }
 
 pub table ink_for(kind: Kind) -> Ink {
@@ -39,7 +39,11 @@ pub fn Ink.ground(self) -> Color { @color(0.25, 0.25) }
 
 // For outlines and text.
 pub fn Ink.edge(self) -> Color {
-  if self == :marked { @color(0.72, 0.9) } else { @color(0.84, 0.8) }
+  match self {
+    :marked => @color(0.72, 0.9)
+    :untouched => @color(0.56, 2.0)
+    else => @color(0.84, 0.8)
+  }
 }
 
 pub fn Ink.shade(self, level: Level) -> Color {

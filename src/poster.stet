@@ -12,7 +12,8 @@ const style: Html = embed "style.html"
 const margin = 40
 const content_width = 1608
 const gutter = 24
-const bank_side = 384  // Four banks fit in a row.
+const bank_side = 384        // Four banks fit in a row.
+const min_bank_height = 120  // Even a tiny bank needs room for labels.
 const caption_height = 48
 
 const main_view = View {
@@ -26,7 +27,7 @@ pub fn draw(title: Str, take areas: List<Area>) -> Text {
   top = heading(title, areas)
   (shown, others) = split_banks(areas)
 
-  map = panels.draw(main_view, shown, scale)
+  map = panels.draw(main_view, shown, scale, main_view.frame(), names_banks: true)
   (banks, bottom) = bank_rows(others, scale, main_view.frame().bottom() + margin)
   width = content_width + 2 * margin
   page: Html = """
@@ -80,7 +81,9 @@ fn legend(scale: Scale) -> Html {
   var html: Html = "", x = margin
   for ink in Ink.all {
     if ink == :untouched {
-      html.add("<rect x='{x}' y='110' width='112' height='14' fill='#141927' stroke='#39415a'/>")
+      html.add(
+        "<rect x='{x}' y='110' width='112' height='14' fill='#141927' stroke='{ink.edge()}'/>"
+      )
     } else {
       for level in 0..palette.level_count {
         html.add(
@@ -143,9 +146,10 @@ fn bank_rows(banks: [Area], scale: Scale, top: Int) -> (Html, Int) {
       <text class='note' x='{x}' y='{y + 35}'>{layers.describe(bank.counts_in(bank.span))}</text>
 
       """)
-    html.add(panels.draw(view, banks[index..index + 1], scale))
+    space = Rect { ..view.frame(), width, height: max(view.frame().height, min_bank_height) }
+    html.add(panels.draw(view, banks[index..index + 1], scale, space, names_banks: false))
     x += width + gutter
-    bottom = max(bottom, view.frame().bottom() + margin)
+    bottom = max(bottom, space.bottom() + margin)
   }
 
   (html, bottom)

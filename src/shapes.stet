@@ -16,6 +16,10 @@ pub fn Rect.overlaps(self, other: Rect) -> Bool {
   @x < other.right() and other.x < @right() and @y < other.bottom() and other.y < @bottom()
 }
 
+pub fn Rect.grown(self, margin: Int) -> Rect {
+  Rect { x: @x - margin, y: @y - margin, width: @width + 2 * margin, height: @height + 2 * margin }
+}
+
 fn Rect.joined(self, other: Rect) -> Rect {
   x = min(@x, other.x)
   y = min(@y, other.y)

@@ -9,4 +9,10 @@ text { font-family: "DejaVu Sans Mono", Menlo, Consolas, monospace; font-size: 1
 .mark { fill: none; stroke-width: 2; pointer-events: all }
 .ring { fill: none; stroke-width: 2.5 }
 .window { fill: none; stroke: #f2f5ff; stroke-width: 2.5; stroke-dasharray: 9 6 }
+.labels { pointer-events: none }
+.labels g text { font-size: 11px; fill: inherit; text-anchor: middle }
+.kind { font-weight: bold }
+.plate { fill: #0b0e17; fill-opacity: 0.86; stroke-opacity: 0.55 }
+.leader { stroke: #f2f5ff; stroke-width: 1; stroke-opacity: 0.8 }
+.pin { fill: #f2f5ff }
 </style>

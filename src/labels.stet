@@ -1,0 +1,184 @@
+// Labels a panel's regions: inside those that have room, and beside the others, with a line.
+import markup
+import ./curve { Span }
+import ./layers { View }
+import ./palette { Ink }
+import ./shapes { Point, Rect }
+import ./survey { Area }
+
+const char_width = 7  // Slightly more than an 11 pixel monospace font needs.
+const label_height = 30
+
+// With more lines than this, a panel can't be read. The regions that are left keep their tooltips.
+const max_callouts = 40
+
+// Where a label may go, measured from its region, and nearest first.
+const offsets: List<Point> = List
+  .filled_by(41 * 41, i => Point { x: (i % 41 - 20) * 10, y: (i / 41 - 20) * 10 })
+  .sorted_by(offset => offset.x * offset.x + 2 * offset.y * offset.y)
+
+// A region or a marked run. Its rectangles are in pixels.
+data Subject { title: Text, range: Text, ink: Ink, accesses: Int, bounds: Rect, room: Rect }
+
+data Label { subject: Subject, box: Rect, has_line: Bool }
+
+fn Subject.new(view: View, area: Area, span: Span, ink: Ink, names_bank: Bool) -> Subject {
+  Subject {
+    title: ink.short_title,
+    range: if names_bank and area.is_switched {
+      "{area.name} {span.label()}"
+    } else {
+      span.label()
+    },
+    ink,
+    accesses: area.counts_in(span).total(),
+    bounds: view.pixels(shapes.bounds(span)),
+    room: view.pixels(shapes.room_in(span)),
+  }
+}
+
+fn Subject.box_at(self, offset: Point) -> Rect {
+  width = max(@title.size, @range.size) * char_width + 8
+  middle = @room.center()
+  Rect {
+    x: middle.x + offset.x - width / 2,
+    y: middle.y + offset.y - label_height / 2,
+    width,
+    height: label_height,
+  }
+}
+
+fn Subject.centered_box(self) -> Rect { @box_at(Point { x: 0, y: 0 }) }
+
+// A mark's label always goes beside it, since the mark is drawn over the labels.
+fn Subject.has_room(self) -> Bool { @ink != :marked and @room.contains(@centered_box().grown(2)) }
+
+fn subjects_of(view: View, areas: [Area], names_banks: Bool) -> List<Subject> {
+  var subjects = List<Subject>()
+  for area in areas {
+    for span in area.marks {
+      subjects.push(Subject(view, area, span, :marked, names_banks))
+    }
+
+    for region in area.regions {
+      // The mark's label will do.
+      if area.marked_in(region.span) == region.span.size() { continue }
+      subjects.push(Subject(view, area, region.span, palette.ink_for(region.kind), names_banks))
+    }
+  }
+
+  subjects
+}
+
+// Returns the labels, and how many marks and used regions got none.
+fn arrange(subjects: [Subject], space: Rect) -> (List<Label>, Int) {
+  small = subjects
+    .filter(subject => subject.ink != :untouched and not subject.has_room())
+    .sorted_by(subject => (subject.ink != :marked, -subject.accesses))
+  callouts = small.first_items(max_callouts)
+
+  var labels = List<Label>(), missed = small.size - callouts.size
+  var taken =
+    callouts.map(subject => subject.bounds.grown(if subject.ink == :marked { 12 } else { 4 }))
+  for subject in subjects {
+    if subject.ink == :untouched or not subject.has_room() { continue }
+    labels.push(Label { subject, box: subject.centered_box(), has_line: false })
+    taken.push(subject.centered_box().grown(3))
+  }
+
+  var dots = List<Rect>()  // Along the lines so far.
+  for subject in callouts {
+    // A line that passes under a label seems to belong to it, so that's a last resort.
+    tidy = offsets.first_where(offset => {
+      box = subject.box_at(offset)
+      is_free(box, space, taken)
+        and is_free(box, space, dots)
+        and not dots_to(subject, box).any(dot => labels.any(label => label.box.overlaps(dot)))
+    })
+
+    found = tidy else offsets.first_where(offset => is_free(subject.box_at(offset), space, taken))
+    if found is some(offset) {
+      box = subject.box_at(offset)
+      labels.push(Label { subject, box, has_line: true })
+      taken.push(box.grown(3))
+      dots.append(dots_to(subject, box))
+    } else {
+      missed += 1
+    }
+  }
+
+  // Untouched space speaks for itself, so it only gets what room is left.
+  for subject in subjects {
+    if subject.ink == :untouched
+        and subject.has_room()
+        and is_free(subject.centered_box(), space, taken) {
+      labels.push(Label { subject, box: subject.centered_box(), has_line: false })
+    }
+  }
+
+  (labels, missed)
+}
+
+fn is_free(box: Rect, space: Rect, taken: [Rect]) -> Bool {
+  space.contains(box.grown(3)) and not taken.any(other => other.overlaps(box))
+}
+
+// The labels stay inside `space`, and a note below it owns up to any that didn't fit.
+pub fn draw(view: View, areas: [Area], space: Rect, names_banks: Bool) -> Html {
+  (labels, missed) = arrange(subjects_of(view, areas, names_banks), space)
+  var lines: Html = "", boxes: Html = ""
+  for label in labels {
+    if label.has_line { lines.add(label.line()) }
+    boxes.add(label.html())
+  }
+
+  if missed > 0 {
+    note = "{missed.with_commas()} without a label (see the tooltips)"
+    boxes.add("<text class='note' x='{space.x}' y='{space.bottom() + 18}'>{note}</text>\n")
+  }
+
+  "<g class='labels'>\n{lines}{boxes}</g>\n"
+}
+
+// Runs from the middle of the subject to the nearest point of its label's box.
+fn leader(subject: Subject, box: Rect) -> (Point, Point) {
+  from = subject.room.center()
+  (
+    from,
+    Point { x: from.x.clamp(box.x + 3, box.right() - 3), y: from.y.clamp(box.y, box.bottom()) },
+  )
+}
+
+fn dots_to(subject: Subject, box: Rect) -> List<Rect> {
+  (from, to) = leader(subject, box)
+  List.filled_by(12, i => Rect {
+    x: from.x + (to.x - from.x) * i / 12,
+    y: from.y + (to.y - from.y) * i / 12,
+    width: 1,
+    height: 1,
+  })
+}
+
+fn Label.line(self) -> Html {
+  (from, to) = leader(@subject, @box)
+  """
+    <path class='leader' d='M{from.x} {from.y}L{to.x} {to.y}'/><circle class='pin' cx='{from.x}' cy='{from.y}' r='2'/>
+
+    """
+}
+
+fn Label.html(self) -> Html {
+  Rect { x, y, width, height } = @box
+  middle = @box.center().x
+  color = @subject.ink.edge()
+  plate: Html = if @subject.ink == :untouched {
+    ""
+  } else {
+    "<rect class='plate' x='{x}' y='{y}' width='{width}' height='{height}' rx='4' stroke='{color}'/>"
+  }
+
+  """
+    <g fill='{color}'>{plate}<text class='kind' x='{middle}' y='{y + 13}'>{@subject.title}</text><text x='{middle}' y='{y + 25}'>{@subject.range}</text></g>
+
+    """
+}

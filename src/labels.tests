@@ -1,0 +1,49 @@
+import ./curve { Address }
+import ./helpers { trace_of }
+
+const view = View {
+  cells: Rect { x: 0, y: 0, width: 256, height: 256 },
+  origin: Point { x: 0, y: 0 },
+  zoom: 4,
+}
+
+fn arranged(lines: Str) -> (List<Label>, Int) {
+  arrange(subjects_of(view, survey.areas_of(trace_of(lines)), false), view.frame())
+}
+
+test "a large region is labeled inside, and a small one or a mark by a line" {
+  table_reads = List.filled_by(4096, i => "R {(0x8000 + i).hex(4)}").join(";")
+  (labels, missed) = arranged("{table_reads}; W 0; W FFFF; X FFFF")
+  used = labels.filter(label => label.subject.ink != :untouched)
+  expect used.map(label => "{label.subject.title} {label.subject.range} {label.has_line}")
+    == ["table 8000-8FFF false", "written+run FFFF true", "variables 0000 true"]
+  expect missed == 0
+}
+
+test "labels stay on the map and off each other, and each region has one or is counted" (
+  addresses: List<Address>,
+) {
+  lines = addresses.map(address => "W {address.hex(4)}").join(";")
+  (labels, missed) = arranged(lines)
+  for i, label in labels {
+    expect view.frame().contains(label.box)
+    expect not labels[..i].any(other => other.box.overlaps(label.box))
+  }
+
+  regions = survey.areas_of(trace_of(lines))[0].regions.count(region => region.kind != :untouched)
+  expect labels.count(label => label.subject.ink != :untouched) + missed == regions
+}
+
+test "in a crowd the mark is still labeled, and a note counts the rest" {
+  crowd = List.filled_by(
+    200,
+    i => "R {(2 * i).hex(4)}; R {(2 * i).hex(4)}; R {(2 * i).hex(4)}; X {(2 * i + 1).hex(4)}",
+  )
+  drawn = draw(
+    view,
+    survey.areas_of(trace_of(crowd.join(";") + "; W 190; X 190")),
+    view.frame(),
+    false,
+  ).into_text()
+  expect drawn.contains(">written+run<") and drawn.contains("without a label")
+}
