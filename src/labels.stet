@@ -1,6 +1,7 @@
 // Labels a panel's regions: inside those that have room, and beside the others, with a line.
 import markup
 import ./curve { Span }
+import ./insets { Inset }
 import ./layers { View }
 import ./palette { Ink }
 import ./shapes { Point, Rect }
@@ -17,23 +18,37 @@ const offsets: List<Point> = List
   .filled_by(41 * 41, i => Point { x: (i % 41 - 20) * 10, y: (i / 41 - 20) * 10 })
   .sorted_by(offset => offset.x * offset.x + 2 * offset.y * offset.y)
 
+// Where a panel is drawn. Its labels stay inside `space`, and need `names_banks` unless a caption
+// names the bank.
+pub data Placement { view: View, space: Rect, names_banks: Bool }
+
 // A region or a marked run. Its rectangles are in pixels.
-data Subject { title: Text, range: Text, ink: Ink, accesses: Int, bounds: Rect, room: Rect }
+data Subject {
+  title: Text,
+  range: Text,
+  ink: Ink,
+  has_inset: Bool,
+  accesses: Int,
+  bounds: Rect,
+  room: Rect,
+}
 
 data Label { subject: Subject, box: Rect, has_line: Bool }
 
-fn Subject.new(view: View, area: Area, span: Span, ink: Ink, names_bank: Bool) -> Subject {
+fn Subject.new(placement: Placement, area: Area, span: Span, ink: Ink, insets: [Inset]) -> Subject {
+  inset = insets.first_where(inset => inset.bank == area.name and inset.span == span)
   Subject {
-    title: ink.short_title,
-    range: if names_bank and area.is_switched {
+    title: if inset is some(found) { "{found.letter} {ink.short_title}" } else { ink.short_title },
+    range: if placement.names_banks and area.is_switched {
       "{area.name} {span.label()}"
     } else {
       span.label()
     },
     ink,
+    has_inset: inset is not none,
     accesses: area.counts_in(span).total(),
-    bounds: view.pixels(shapes.bounds(span)),
-    room: view.pixels(shapes.room_in(span)),
+    bounds: placement.view.pixels(shapes.bounds(span)),
+    room: placement.view.pixels(shapes.room_in(span)),
   }
 }
 
@@ -53,17 +68,17 @@ fn Subject.centered_box(self) -> Rect { @box_at(Point { x: 0, y: 0 }) }
 // A mark's label always goes beside it, since the mark is drawn over the labels.
 fn Subject.has_room(self) -> Bool { @ink != :marked and @room.contains(@centered_box().grown(2)) }
 
-fn subjects_of(view: View, areas: [Area], names_banks: Bool) -> List<Subject> {
+fn subjects_of(placement: Placement, areas: [Area], insets: [Inset]) -> List<Subject> {
   var subjects = List<Subject>()
   for area in areas {
     for span in area.marks {
-      subjects.push(Subject(view, area, span, :marked, names_banks))
+      subjects.push(Subject(placement, area, span, :marked, insets))
     }
 
     for region in area.regions {
       // The mark's label will do.
       if area.marked_in(region.span) == region.span.size() { continue }
-      subjects.push(Subject(view, area, region.span, palette.ink_for(region.kind), names_banks))
+      subjects.push(Subject(placement, area, region.span, palette.ink_for(region.kind), insets))
     }
   }
 
@@ -74,7 +89,7 @@ fn subjects_of(view: View, areas: [Area], names_banks: Bool) -> List<Subject> {
 fn arrange(subjects: [Subject], space: Rect) -> (List<Label>, Int) {
   small = subjects
     .filter(subject => subject.ink != :untouched and not subject.has_room())
-    .sorted_by(subject => (subject.ink != :marked, -subject.accesses))
+    .sorted_by(subject => (not subject.has_inset, subject.ink != :marked, -subject.accesses))
   callouts = small.first_items(max_callouts)
 
   var labels = List<Label>(), missed = small.size - callouts.size
@@ -88,7 +103,7 @@ fn arrange(subjects: [Subject], space: Rect) -> (List<Label>, Int) {
 
   var dots = List<Rect>()  // Along the lines so far.
   for subject in callouts {
-    // A line that passes under a label seems to belong to it, so that's a last resort.
+    // A line that crosses a label is hard to follow, so that's a last resort.
     tidy = offsets.first_where(offset => {
       box = subject.box_at(offset)
       is_free(box, space, taken)
@@ -123,9 +138,10 @@ fn is_free(box: Rect, space: Rect, taken: [Rect]) -> Bool {
   space.contains(box.grown(3)) and not taken.any(other => other.overlaps(box))
 }
 
-// The labels stay inside `space`, and a note below it owns up to any that didn't fit.
-pub fn draw(view: View, areas: [Area], space: Rect, names_banks: Bool) -> Html {
-  (labels, missed) = arrange(subjects_of(view, areas, names_banks), space)
+// A note below the panel says how many labels didn't fit.
+pub fn draw(placement: Placement, areas: [Area], insets: [Inset]) -> Html {
+  space = placement.space
+  (labels, missed) = arrange(subjects_of(placement, areas, insets), space)
   var lines: Html = "", boxes: Html = ""
   for label in labels {
     if label.has_line { lines.add(label.line()) }
@@ -137,7 +153,7 @@ pub fn draw(view: View, areas: [Area], space: Rect, names_banks: Bool) -> Html {
     boxes.add("<text class='note' x='{space.x}' y='{space.bottom() + 18}'>{note}</text>\n")
   }
 
-  "<g class='labels'>\n{lines}{boxes}</g>\n"
+  "<g class='labels'>\n{boxes}{lines}</g>\n"
 }
 
 // Runs from the middle of the subject to the nearest point of its label's box.

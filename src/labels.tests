@@ -7,8 +7,10 @@ const view = View {
   zoom: 4,
 }
 
+const placement = Placement { view, space: view.frame(), names_banks: false }
+
 fn arranged(lines: Str) -> (List<Label>, Int) {
-  arrange(subjects_of(view, survey.areas_of(trace_of(lines)), false), view.frame())
+  arrange(subjects_of(placement, survey.areas_of(trace_of(lines)), []), view.frame())
 }
 
 test "a large region is labeled inside, and a small one or a mark by a line" {
@@ -39,11 +41,7 @@ test "in a crowd the mark is still labeled, and a note counts the rest" {
     200,
     i => "R {(2 * i).hex(4)}; R {(2 * i).hex(4)}; R {(2 * i).hex(4)}; X {(2 * i + 1).hex(4)}",
   )
-  drawn = draw(
-    view,
-    survey.areas_of(trace_of(crowd.join(";") + "; W 190; X 190")),
-    view.frame(),
-    false,
-  ).into_text()
+  areas = survey.areas_of(trace_of(crowd.join(";") + "; W 190; X 190"))
+  drawn = draw(placement, areas, []).into_text()
   expect drawn.contains(">written+run<") and drawn.contains("without a label")
 }

@@ -36,9 +36,7 @@ pub fn View.path(self, span: Span) -> Text {
 pub fn thread(view: View, span: Span, side: Int) -> Html {
   var points = ""
   for address in span.first.round_up(side * side)..=span.last + 1 - side * side by side * side {
-    cell = curve.cell_of(address)
-    square = Rect { x: cell.x / side * side, y: cell.y / side * side, width: side, height: side }
-    middle = view.pixels(square).center()
+    middle = view.pixels(shapes.square_at(address, side)).center()
     points.add("{middle.x},{middle.y} ")
   }
 

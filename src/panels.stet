@@ -1,16 +1,16 @@
 // A panel is the main map, or one bank that's drawn by itself.
 import markup
-import ./labels
-import ./layers { View }
+import ./insets { Inset }
+import ./labels { Placement }
+import ./layers
 import ./palette { Scale }
-import ./shapes { Rect }
 import ./survey { Area }
 
-// Two areas of a panel never share an address, so each cell shows one byte of one bank. Its labels
-// may go anywhere in `space`, and need `names_banks` unless a caption names the bank.
-pub fn draw(view: View, areas: [Area], scale: Scale, space: Rect, names_banks: Bool) -> Html {
+// Two areas of a panel never share an address, so each cell shows one byte of one bank.
+pub fn draw(placement: Placement, areas: [Area], scale: Scale, insets: [Inset]) -> Html {
   require every i in 1..areas.size { areas[i - 1].span.last < areas[i].span.first }
 
+  view = placement.view
   var paint: Html = "", lines: Html = "", windows: Html = "", marks: Html = ""
   for area in areas {
     border = view.path(area.span)
@@ -24,5 +24,5 @@ pub fn draw(view: View, areas: [Area], scale: Scale, space: Rect, names_banks: B
   }
 
   // The marks go last, so that nothing can cover one.
-  "<g class='panel'>\n{paint}{lines}{windows}{labels.draw(view, areas, space, names_banks)}{marks}</g>\n"
+  "<g class='panel'>\n{paint}{lines}{windows}{labels.draw(placement, areas, insets)}{marks}</g>\n"
 }

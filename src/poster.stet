@@ -1,6 +1,9 @@
-// Lays out the whole picture: a heading, a legend, the main map, and the other banks below it.
+// Lays out the whole picture: a heading, a legend, the main map with its insets, and the other
+// banks below it.
 import markup
 import ./curve
+import ./insets { Inset }
+import ./labels { Placement }
 import ./layers { View }
 import ./palette { Ink, Scale }
 import ./panels
@@ -25,16 +28,19 @@ const main_view = View {
 pub fn draw(title: Str, take areas: List<Area>) -> Text {
   scale = Scale.up_to(areas.map(area => busiest_count(area)).max() else 0)
   top = heading(title, areas)
+  chosen = insets.choose(areas)
+  enlarged = inset_grid(chosen, areas, scale)
   (shown, others) = split_banks(areas)
 
-  map = panels.draw(main_view, shown, scale, main_view.frame(), names_banks: true)
-  (banks, bottom) = bank_rows(others, scale, main_view.frame().bottom() + margin)
+  placement = Placement { view: main_view, space: main_view.frame(), names_banks: true }
+  map = panels.draw(placement, shown, scale, chosen)
+  (banks, bottom) = bank_rows(others, scale, chosen, main_view.frame().bottom() + margin)
   width = content_width + 2 * margin
   page: Html = """
     <svg xmlns='http://www.w3.org/2000/svg' width='{width}' height='{bottom}' viewBox='0 0 {width} {bottom}'>
     <title>{title}</title>
     {style}<rect width='{width}' height='{bottom}' fill='#0b0e17'/>
-    {top}{legend(scale)}{map_caption(shown)}{map}{banks}</svg>
+    {top}{legend(scale)}{map_caption(shown)}{map}{enlarged}{banks}</svg>
 
     """
   page.xml()
@@ -131,8 +137,31 @@ fn map_caption(shown: [Area]) -> Html {
     """
 }
 
+// Two columns beside the main map.
+fn inset_grid(chosen: [Inset], areas: [Area], scale: Scale) -> Html {
+  left = main_view.frame().right() + margin
+  top = main_view.origin.y
+  title = if chosen.is_empty() {
+    "No region is both tiny and busy"
+  } else {
+    "Small regions, enlarged"
+  }
+
+  var html: Html = "<text class='heading' x='{left}' y='{top - 10}'>{title}</text>\n"
+  for index, inset in chosen {
+    origin = Point {
+      x: left + index % 2 * (insets.side + gutter),
+      y: top + index / 2 * (insets.side + 92),
+    }
+
+    html.add(insets.draw(inset, areas, scale, origin))
+  }
+
+  html
+}
+
 // Returns the banks in rows from `top` down, and where the last row ends.
-fn bank_rows(banks: [Area], scale: Scale, top: Int) -> (Html, Int) {
+fn bank_rows(banks: [Area], scale: Scale, chosen: [Inset], top: Int) -> (Html, Int) {
   var html: Html = "", x = margin, y = top, bottom = top
   for index, bank in banks {
     cells = shapes.bounds(bank.span)
@@ -147,7 +176,8 @@ fn bank_rows(banks: [Area], scale: Scale, top: Int) -> (Html, Int) {
 
       """)
     space = Rect { ..view.frame(), width, height: max(view.frame().height, min_bank_height) }
-    html.add(panels.draw(view, banks[index..index + 1], scale, space, names_banks: false))
+    placement = Placement { view, space, names_banks: false }
+    html.add(panels.draw(placement, banks[index..index + 1], scale, chosen))
     x += width + gutter
     bottom = max(bottom, space.bottom() + margin)
   }

@@ -8,8 +8,9 @@ const two_banks =
   "window rom 8000 BFFF; bank rom 0; W 8000; X 8000; bank rom 1; R 8000; R 8000; R 8000"
 
 test "the busiest bank is on the map, and the other has a panel with its own mark" {
-  [_, map, bank] =
-    picture_of(two_banks).split_text("<g class='panel'>").list() else panic("two panels")
+  panels = picture_of(two_banks).split_text("<g class='panel'>").list()
+  [_, map_and_insets, bank] = panels else panic("there are two panels")
+  (map, _) = map_and_insets.cut_text("<g class='inset'>")
   expect map.contains("<title>rom:1 8000 constant table: 3 reads, 0 writes, 0 fetches</title>")
   expect not map.contains("<title>rom:0") and not map.contains("class='mark'")
   expect bank.contains("<title>rom:0 8000 written, then executed</title>")
@@ -28,4 +29,9 @@ test "a title can't add markup" { expect not picture_of("", "<script>&").contain
 
 test "the legend's numbers are short" {
   expect [999, 3125, 5_764_801].map(count => compact(count)) == ["999", "3.1k", "5.8M"]
+}
+
+test "an inset's letter is on its region's label" {
+  picture = picture_of("W 10; X 10")
+  expect picture.contains(">A written+run<") and picture.contains(">A written, then executed<")
 }

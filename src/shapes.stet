@@ -26,14 +26,19 @@ fn Rect.joined(self, other: Rect) -> Rect {
   Rect { x, y, width: max(@right(), other.right()) - x, height: max(@bottom(), other.bottom()) - y }
 }
 
+// The aligned square with this side, a power of two, that holds the address.
+pub fn square_at(address: curve.Address, side: Int) -> Rect {
+  cell = curve.cell_of(address)
+  Rect { x: cell.x / side * side, y: cell.y / side * side, width: side, height: side }
+}
+
 // The fewest aligned squares that make up the span. The curve fills each before it leaves it.
 fn squares(span: Span) -> List<Rect> {
   var found = List<Rect>(), next: Int = span.first
   while next <= span.last {
     var side = curve.side
     while next % (side * side) != 0 or not span.has(next + side * side - 1) { side /= 2 }
-    cell = curve.cell_of(next)
-    found.push(Rect { x: cell.x / side * side, y: cell.y / side * side, width: side, height: side })
+    found.push(square_at(next, side))
     next += side * side
   }
 

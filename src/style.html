@@ -1,5 +1,5 @@
 <style>
-text { font-family: "DejaVu Sans Mono", Menlo, Consolas, monospace; font-size: 13px; fill: #c9d1e6 }
+svg { font-family: "DejaVu Sans Mono", Menlo, Consolas, monospace; font-size: 13px; fill: #c9d1e6 }
 .title { font-size: 30px; font-weight: bold; fill: #f2f5ff }
 .heading { font-size: 15px; font-weight: bold; fill: #f2f5ff }
 .note { font-size: 11px; fill: #8d97b5 }
@@ -10,9 +10,14 @@ text { font-family: "DejaVu Sans Mono", Menlo, Consolas, monospace; font-size: 1
 .ring { fill: none; stroke-width: 2.5 }
 .window { fill: none; stroke: #f2f5ff; stroke-width: 2.5; stroke-dasharray: 9 6 }
 .labels { pointer-events: none }
-.labels g text { font-size: 11px; fill: inherit; text-anchor: middle }
+.labels g text { font-size: 11px; text-anchor: middle }
 .kind { font-weight: bold }
 .plate { fill: #0b0e17; fill-opacity: 0.86; stroke-opacity: 0.55 }
 .leader { stroke: #f2f5ff; stroke-width: 1; stroke-opacity: 0.8 }
 .pin { fill: #f2f5ff }
+.veil { fill: #141927; fill-opacity: 0.6; fill-rule: evenodd }
+.frame { fill: none; stroke: #4a5474 }
+.inset .thread { stroke: #fff; stroke-opacity: 0.3; stroke-width: 5 }
+.light { fill: #fff; text-anchor: middle }
+.dark { fill: #0b0e17; text-anchor: middle }
 </style>

@@ -1,0 +1,47 @@
+import ./curve { Address }
+import ./helpers { trace_of }
+
+fn chosen_from(lines: Str) -> List<Text> {
+  choose(survey.areas_of(trace_of(lines)))
+    .map(inset => "{inset.letter} {inset.bank} {inset.span.label()} {inset.ink.name}")
+}
+
+fn reads(first: Int, size: Int) -> Text {
+  List.filled_by(size, i => "R {(first + i).hex(4)};").join("")
+}
+
+test "an inset is for a region that's both tiny and busy" {
+  tiny_and_busy = reads(0x1000, 128).repeat(5)
+  large_and_busy = reads(0x2000, 129).repeat(5)
+  tiny_and_quiet = reads(0x3000, 128)
+  expect chosen_from(tiny_and_busy + large_and_busy + tiny_and_quiet)
+    == ["A fixed 1000-107F constants"]
+  expect chosen_from("") == []
+}
+
+test "a quiet mark gets an inset before busier regions, and only one" {
+  busy = List.filled_by(8, i => reads(0x1000 * (i + 1), 1).repeat(100 + i)).join("")
+  chosen = chosen_from(busy + "W 10; X 10")
+  expect chosen.size == 6
+  expect chosen[..2] == ["A fixed 0010 marked", "B fixed 4000 constants"]
+  expect chosen_from("W 10; X 10") == ["A fixed 0010 marked"]
+}
+
+test "an inset has room for the whole of any tiny span" (first: Address, extra: u8) {
+  span = Span { first, last: min(first + Int(extra) % max_tiny_size, curve.last_address) }
+  expect cells_around(span).contains(shapes.bounds(span))
+}
+
+test "the largest tiny span fits wherever it starts" {
+  for last in max_tiny_size - 1..=curve.last_address {
+    span = Span { first: last - max_tiny_size + 1, last }
+    expect cells_around(span).contains(shapes.bounds(span))
+  }
+}
+
+test "an inset shows its own bank and no other" {
+  areas = survey.areas_of(trace_of("window a 0 FF; bank a 0; R 10; bank a 1; W 11; X 11"))
+  drawn = draw(choose(areas)[0], areas, Scale.up_to(2), Point { x: 0, y: 0 }).into_text()
+  expect drawn.contains("<title>a:1 0011 written, then executed</title>") and drawn.contains(">11<")
+  expect not drawn.contains("a:0") and not drawn.contains(Ink.constants.shade(0).text())
+}
