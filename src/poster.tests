@@ -1,3 +1,4 @@
+import ./curve { Address }
 import ./helpers { trace_of }
 
 fn picture_of(lines: Str, title: Str = "A game") -> Text {
@@ -34,4 +35,22 @@ test "the legend's numbers are short" {
 test "an inset's letter is on its region's label" {
   picture = picture_of("W 10; X 10")
   expect picture.contains(">A written+run<") and picture.contains(">A written, then executed<")
+}
+
+test "a window of any shape can be drawn, with a mark in each bank" (
+  one: Address,
+  other: Address,
+  banks: u8,
+) {
+  var lines = "window w {min(one, other).hex(4)} {max(one, other).hex(4)}"
+  count = Int(banks) % 4
+  for number in 0..count {
+    lines.add("; bank w {number}; W {one.hex(4)}; X {one.hex(4)}; R {other.hex(4)}")
+  }
+
+  picture = picture_of(lines)
+  expect picture.count("class='panel'") == max(count, 1)
+  for number in 0..count {
+    expect picture.contains("<title>w:{number} {curve.hex(one)} written, then executed")
+  }
 }

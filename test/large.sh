@@ -1,0 +1,20 @@
+#!/bin/sh
+# Runs a long trace, and a cartridge with 256 full banks, through the built program.
+set -e
+
+"$PROGRAM" demo -o game.trace
+grep -v '^window' game.trace > body
+{ cat game.trace; for _ in 1 2 3 4 5 6 7 8 9; do cat body; done; } | "$PROGRAM" regions - > table
+counted=$(awk '$1 == "total" { print $2 + $3 + $4 }' table)
+test "$counted" -eq $((10 * $(grep -c '^[RWX] ' game.trace)))
+
+awk 'BEGIN {
+  print "window rom 8000 BFFF"
+  for (bank = 0; bank < 256; bank++) {
+    print "bank rom", bank
+    if (bank == 200) print "W 9ABC"
+    for (address = 32768; address < 49152; address++) printf "X %X\n", address
+  }
+}' | "$PROGRAM" map - > banks.svg
+test "$(grep -c "class='panel'" banks.svg)" -eq 256
+test "$(grep -o 'rom:[0-9]* [0-9A-F-]* written' banks.svg | sort -u)" = 'rom:200 9ABC written'
