@@ -17,3 +17,24 @@
 5. Every byte is in exactly one region, and a byte that the game used is in a region of its own
    kind, however small that makes the region.
 6. A trace that can't be understood is refused, with the number of the line. Nothing is guessed.
+
+## Other rules
+- A byte that was ever fetched is code. Otherwise one write is enough to make it a variable or part
+  of a stack, so RAM that the game clears at the start isn't untouched.
+- Up to 15 read-only or untouched bytes between two variables belong to the variables, as fields of
+  a record.
+- A region carries on over up to 127 untouched bytes in code or a table, and up to 15 in variables
+  or a stack. Those cells stay dark. No region crosses the edge of a window.
+- A stack may grow either way. Bytes that were pushed and never popped count as variables, and so do
+  those that are often read again, such as locals in a stack frame.
+- Each window has its own banks. Bank 3 of one window isn't bank 3 of another, and mirrored
+  addresses aren't known to be the same byte.
+- There are eight shades. Each takes a whole number of times the accesses of the one below, and all
+  banks share the scale.
+- Tiny means at most 128 bytes, and busy means at least the accesses of the average touched byte.
+  The three busiest tiny marks get an inset even if they aren't busy.
+- Up to 40 labels in a panel are placed beside their regions: first those with insets, then marks,
+  then the busiest. A note below the panel counts the marks and used regions that got no label.
+  Untouched space is labeled only where there's room. A mark is drawn whether or not it has a label.
+- An empty trace gives an untouched map. A refused trace gives no output, and `--out` can't be the
+  trace itself.
