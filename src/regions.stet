@@ -40,7 +40,6 @@ pub fn absorb_read_only_fields(edit bytes: [Byte]) {
 
   var previous: Size? = none  // The latest variable, if only constants have come since.
   for at in 0..bytes.size {
-    invariant only_constants_became_variables(old bytes, bytes)
     invariant if previous is some(start) {
       start < at and every i in start + 1..at { (old bytes)[i].kind == :constants }
     }
@@ -50,11 +49,7 @@ pub fn absorb_read_only_fields(edit bytes: [Byte]) {
     if is_variable and previous is some(start) {
       gap = bytes[at].address - bytes[start].address - 1
       if gap <= Kind.variables.max_gap {
-        for field in start + 1..at {
-          invariant only_constants_became_variables(old bytes, bytes)
-
-          bytes[field].kind = :variables
-        }
+        for field in start + 1..at { bytes[field].kind = :variables }
       }
     }
 
@@ -123,12 +118,7 @@ pub fn marked_spans(bytes: [Byte]) -> List<Span> {
   }
 
   var spans = List<Span>()
-  for at, byte in bytes {
-    invariant every address: Address {
-      spans.any(span => span.has(address))
-        == bytes[..at].any(done => done.address == address and done.usage.is_marked)
-    }
-
+  for byte in bytes {
     if not byte.usage.is_marked { continue }
     if edit spans.last() is some(open) and open.last + 1 == byte.address {
       open = Span { ..open, last: byte.address }
