@@ -82,6 +82,15 @@ pub fn Span.size(self) -> Int { @last - @first + 1 }
 pub fn Span.has(self, address: Int) -> Bool { @first <= address <= @last }
 pub fn Span.overlaps(self, other: Span) -> Bool { @first <= other.last and other.first <= @last }
 
+// The claims about banks and regions rest on `has` and `overlaps`, so this pins both down.
+pub proof fn spans_mean_their_addresses(a: Span, b: Span, address: Address) {
+  claim a.has(a.first) and a.has(a.last) and not a.has(a.first - 1) and not a.has(a.last + 1)
+  claim if a.has(address) and b.has(address) { a.overlaps(b) }
+  claim if a.overlaps(b) {
+    a.has(max(a.first, b.first)) and b.has(max(a.first, b.first))
+  }
+}
+
 // As in "8000-BFFF", or "0012" for a single address.
 pub fn Span.label(self) -> Text {
   if @first == @last { hex(@first) } else { "{hex(@first)}-{hex(@last)}" }
