@@ -32,9 +32,15 @@ Options is cli.Cli { out as "-o --out FILE", command as "COMMAND" }
 
 type OutputIsInput {}
 
+// With no `input`, the trace is standard input, which `< FILE` may have opened on the same file.
+fn is_trace(out: Path, input: Path?) -> Bool {
+  if input is some(from) { return io.is_same_file(from, out) }
+  io.stat(out) is some(stat) and stat.kind == :file and io.is_same_file("/dev/stdin", out)
+}
+
 // Reads the whole trace before any output is opened, so that a bad line leaves nothing behind.
 fn read_areas(input: Path?, out: Path?) -> List<Area> {
-  if input is some(from) and out is some(to) and io.is_same_file(from, to) { fail OutputIsInput {} }
+  if out is some(to) and is_trace(to, input) { fail OutputIsInput {} }
 
   var trace = Trace(), number = 0
   io.reader_or_stdin(input).each_line(line => {
