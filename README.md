@@ -26,7 +26,8 @@ that it touches, and not with its length.
 
 Addresses are hexadecimal, and bank numbers are decimal. A window needs a `bank` line before it's
 used. Log one line for each byte, in the order that the processor made them, and use `X` for an
-instruction's operands as well as its opcode.
+instruction's operands as well as its opcode. A line ends with LF or CR LF, and a carriage return in
+the middle of one is refused.
 
 ## The picture
 

@@ -68,6 +68,44 @@ test "a bad line is named, and an earlier output is left alone" with scenarios {
   })
 }
 
+test "a trace whose lines end in carriage returns is refused" with scenarios {
+  with_tool(() => {
+    message =
+      "memcurve: line 1: a line ends with LF or CR LF, and not with a carriage return alone\n"
+    expect run_command("cells -", input: "# c\rR 0\rW 1\r")
+      == CommandResult { exit_code: 1, stderr: message }
+  })
+}
+
+table Sample | text: Str     | reads: Int {
+  blank      | ""            | 0
+  comment    | "# R 7"       | 0
+  access     | "R 7"         | 1
+  annotated  | "R 7 # a key" | 1
+}
+
+table Ending | text: Str {
+  lf         | "\n"
+  cr_lf      | "\r\n"
+  cr         | "\r"
+}
+
+test "however lines end, every access is counted or the trace is refused" (
+  lines: List<(Sample, Ending)>,
+) with scenarios {
+  input = "R 7\n" + lines.map(((sample, ending)) => sample.text + ending.text).join("")
+  reads = 1 + lines.sum(((sample, _)) => sample.reads)
+  with_tool(() => {
+    outcome = run_command("cells -", input: input)
+    if outcome.exit_code == 0 {
+      expect outcome.stdout.lines()[1..] == ["fixed,0007,1,2,constants,{reads},0,0,false"]
+    } else {
+      expect outcome.exit_code == 1 and outcome.stdout == ""
+      expect lines.any(((_, ending)) => ending == :cr)
+    }
+  })
+}
+
 test "a missing trace, and an output that is the trace" with scenarios {
   with_tool(() => {
     expect run_command("regions x")

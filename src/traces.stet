@@ -13,9 +13,13 @@ pub table Mistake | message: Str {
   bad_number      | "a bank's number is decimal, and fits in 64 bits"
   backward_window | "this window ends before it starts"
   late_window     | "windows have to be declared before the first access"
+  lone_return     | "a line ends with LF or CR LF, and not with a carriage return alone"
 }
 
 pub fn parse_line(line: [u8]) -> Line {
+  // What follows the return is meant as another line, which a comment would swallow.
+  if line.trim().has('\r') { fail Mistake.lone_return }
+
   (content, _) = line.cut('#')
   match content.words().list() {
     [] => :blank

@@ -21,6 +21,11 @@ test "a line that isn't understood is refused" {
   expect parse_line("window a 2 1") fails :backward_window
 }
 
+test "a carriage return can't hide a line, and is harmless at either end of one" {
+  expect parse_line(each("# c\rR 0", "R 0 # c\rW 1\r", "R 0\rW 1", "R\r0")) fails :lone_return
+  expect parse_line(each("R 0\r", "\rR 0", "R 0 # c\r ")) == :access(:read, 0)
+}
+
 test "a refusal names its line" {
   expect trace_of("R 0; ; window a 0 1") fails BadLine { number: 3, .. }
   expect trace_of("window a 0 1; R 2; R 1") fails BadLine { number: 3, .. }
