@@ -24,10 +24,36 @@ pub type Mapper { pub readonly windows: List<Window> = [] }
     }
   }
 
-pub fn Mapper.new() -> Mapper { Mapper {} }
+pub fn Mapper.new() -> Mapper {
+  claim result.windows.size == 0
+
+  Mapper {}
+}
+
+pub spec fn Mapper.has_room_for(self, name: Str, span: Span) -> Bool {
+  every window in @windows { window.name != name and not window.span.overlaps(span) }
+}
+
+// Whether the named window switched to this bank, and nothing else changed.
+pub spec fn is_switch(before: Mapper, after: Mapper, name: Str, number: u64) -> Bool {
+  after.windows.size == before.windows.size and every i, window in before.windows {
+    after.windows[i]
+      == if window.name == name { Window { ..window, selected: number } } else { window }
+  }
+}
+
+// Whether the place is in the machine. A bank only has its own window's addresses, and fixed memory
+// only those outside every window.
+pub spec fn Mapper.has_place(self, place: Place) -> Bool {
+  match place.bank {
+    :fixed => every window in @windows { not window.span.has(place.address) }
+    :switched(index, _) => index < @windows.size and @windows[index].span.has(place.address)
+  }
+}
 
 pub fn Mapper.add_window(edit self, name: Str, span: Span) {
-  claim if succeeds { @windows == old @windows + [Window { name, span }] }
+  claim succeeds == (old self).has_room_for(name, span)
+  claim @windows == if succeeds { old @windows + [Window { name, span }] } else { old @windows }
 
   if @windows.any(window => window.name == name) { fail Refusal.name_taken }
   if @windows.any(window => window.span.overlaps(span)) { fail Refusal.overlap }
@@ -36,12 +62,7 @@ pub fn Mapper.add_window(edit self, name: Str, span: Span) {
 
 pub fn Mapper.select(edit self, name: Str, number: u64) {
   claim succeeds == (old @windows).any(window => window.name == name)
-  claim @windows.size == (old @windows).size
-
-  // The named window switches, and no other does.
-  claim every i, window in old @windows {
-    @windows[i] == if window.name == name { Window { ..window, selected: number } } else { window }
-  }
+  claim is_switch(old self, self, name, number)
 
   index = @windows.find_where(window => window.name == name) else fail Refusal.unknown_window
   @windows[index].selected = number
@@ -50,7 +71,7 @@ pub fn Mapper.select(edit self, name: Str, number: u64) {
 // Returns the byte that an address reaches right now.
 pub fn Mapper.place_of(self, address: Address) -> Place {
   claim fails == @windows.any(window => window.span.has(address) and window.selected is none)
-  claim if succeeds { result.address == address }
+  claim if succeeds { result.address == address and @has_place(result) }
   claim if succeeds and @windows.all(window => not window.span.has(address)) {
     result.bank == :fixed
   }

@@ -28,6 +28,8 @@ pub type Tally {
   // A byte's counts and its mark come from the accesses to that byte, in that bank, and no others.
   claim every place: Place { is_usage_in(@trace, place, @bytes.get(place) else Usage {}) }
 
+  claim every _, usage in @bytes { usage.counts.total() > 0 }
+
 pub spec fn is_usage_in(trace: [Access], place: Place, usage: Usage) -> Bool {
   usage.counts.reads == trace.count_of(Access { place, action: :read })
     and usage.counts.writes == trace.count_of(Access { place, action: :write })
@@ -42,7 +44,11 @@ pub spec fn is_written_then_executed(trace: [Access], place: Place) -> Bool {
   }
 }
 
-pub fn Tally.new() -> Tally { Tally {} }
+pub fn Tally.new() -> Tally {
+  claim result.trace.size == 0
+
+  Tally {}
+}
 
 pub fn Tally.record(edit self, access: Access) {
   claim @trace == old @trace + [access]

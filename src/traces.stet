@@ -1,5 +1,5 @@
 // Reads a trace, a line at a time. README.md describes the format.
-import ./banks { Mapper }
+import ./banks { Mapper, Window }
 import ./curve { Address, Span }
 import ./stacks { StackFinder }
 import ./tally { Access, Action, Tally }
@@ -56,16 +56,53 @@ pub type Trace {
   pub readonly tally: Tally = Tally(),
   pub readonly stacks: StackFinder = StackFinder(),
 }
+  // No byte that has been counted is ever hidden by a window, or left outside its own.
+  claim every place, _ in @tally.bytes { @mapper.has_place(place) }
 
-pub fn Trace.new() -> Trace { Trace {} }
+pub fn Trace.new() -> Trace {
+  claim result.mapper.windows.size == 0 and result.tally.trace.size == 0
+
+  Trace {}
+}
+
+// Whether the line makes sense after those so far.
+pub spec fn Trace.allows(self, line: Line) -> Bool {
+  match line {
+    :blank => true
+    :window(name, span) => @tally.trace.size == 0 and @mapper.has_room_for(name, span)
+    :bank(name, _) => any window in @mapper.windows { window.name == name }
+    :access(_, address) => every window in @mapper.windows {
+      if window.span.has(address) { window.selected is not none }
+    }
+  }
+}
+
+// What an accepted line does to the mapper. A new window shows no bank yet.
+pub spec fn is_mapped(before: Mapper, after: Mapper, line: Line) -> Bool {
+  match line {
+    :window(name, span) => after.windows == before.windows + [Window { name, span }]
+    :bank(name, number) => banks.is_switch(before, after, name, number)
+    :blank | :access(_, _) => identical(after, before)
+  }
+}
+
+// An access is counted once, in the bank that's showing. No other line counts anything.
+pub spec fn is_counted(before: Trace, after: Tally, line: Line) -> Bool {
+  if line is :access(action, address) {
+    before.mapper.place_of(address) returns place
+      and after.trace == before.tally.trace + [Access { place, action }]
+  } else {
+    identical(after, before.tally)
+  }
+}
 
 pub fn Trace.add(edit self, line: Line) {
-  // An access is counted once, in the bank that's showing. No other line counts anything.
-  claim if succeeds and line is :access(action, address) {
-    @tally.trace == old @tally.trace + [Access { place: (old @mapper).place_of(address), action }]
+  // Every valid line is accepted. Any other is refused, and changes nothing.
+  claim succeeds == (old self).allows(line)
+  claim if fails { identical(self, old self) }
+  claim if succeeds {
+    is_mapped(old @mapper, @mapper, line) and is_counted(old self, @tally, line)
   }
-
-  claim if fails or line is not :access(_, _) { identical(@tally, old @tally) }
 
   match line {
     :blank => {}
@@ -87,6 +124,13 @@ pub type BadLine { pub number: Int, pub message: Text }
 
 // `number` is the line's position in the file, for the message.
 pub fn Trace.read_line(edit self, number: Int, text: [u8]) {
+  // A line is never skipped. It's refused by its number, or else it does what `add` does.
+  claim succeeds == (parse_line(text) returns line and (old self).allows(line))
+  claim if fails bad { bad.number == number and identical(self, old self) }
+  claim if succeeds and parse_line(text) returns line {
+    is_mapped(old @mapper, @mapper, line) and is_counted(old self, @tally, line)
+  }
+
   @add(parse_line(text)) catch e {
     message = match e {
       Mistake(mistake) => mistake.message

@@ -11,6 +11,24 @@ test "each kind of line" {
   expect parse_line(each("", "  ", "# R 12")) == :blank
 }
 
+test "every address is read in each of its spellings" {
+  for address in 0..=curve.last_address {
+    expect parse_line("R {address.hex(1)}") == :access(:read, address)
+    expect parse_line("W ${curve.hex(address)}") == :access(:write, address)
+    expect parse_line("X 0x{address.hex(6)}#") == :access(:fetch, address)
+  }
+}
+
+test "any window and any bank number are read back" (span: Span, number: u64) {
+  expect parse_line("window Ram_2 {span.first.hex(4)} {span.last.hex(4)}") == :window("Ram_2", span)
+  expect parse_line("bank Ram_2 {number}") == :bank("Ram_2", number)
+}
+
+test "a bank's number has 64 bits, and doesn't wrap to another bank" {
+  expect parse_line("bank a 18446744073709551615") == :bank("a", u64.max_value())
+  expect parse_line("bank a 18446744073709551616") fails :bad_number
+}
+
 test "a line that isn't understood is refused" {
   expect parse_line(each("R", "R 1 2", "Q 12", "bank rom", "window a 0")) fails :unknown_line
   expect parse_line(
