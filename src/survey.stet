@@ -1,20 +1,31 @@
 // Arranges a finished trace into areas, which the reports and the picture are made from.
 import ./banks { Bank }
-import ./curve { Span }
+import ./curve { Address, Span }
 import ./regions { Byte, Region }
 import ./tally { Counts }
 import ./traces { Trace }
 
 // One bank of a window, or one stretch of fixed memory between windows. Two areas either have the
 // same span, and are then banks of one window, or have no address in common.
-pub data Area {
-  name: Text,
-  is_switched: Bool,
-  span: Span,
-  bytes: List<Byte>,  // Those that were touched, by address.
-  regions: List<Region>,
-  marks: List<Span>,
+pub type Area {
+  pub readonly name: Text,
+  pub readonly is_switched: Bool,
+  pub readonly span: Span,
+  pub readonly bytes: List<Byte>,  // Those that were touched.
+  pub readonly regions: List<Region>,
+  pub readonly marks: List<Span>,
 }
+  claim every i in 0..@bytes.size {
+    every j in 0..i { @bytes[j].address < @bytes[i].address }
+  }
+  claim every byte in @bytes {
+    @span.has(byte.address) and regions.is_in_own_kind(@regions, byte)
+  }
+  claim regions.tiles(@regions, @span.first, @span.last + 1)
+  claim every address: Address {
+    @marks.any(span => span.has(address))
+      == @bytes.any(byte => byte.address == address and byte.usage.is_marked)
+  }
 
 fn Area.new(name: Str, is_switched: Bool, span: Span, take bytes: List<Byte>) -> Area {
   bytes.sort_by_int(byte => byte.address)
@@ -29,19 +40,38 @@ fn Area.new(name: Str, is_switched: Bool, span: Span, take bytes: List<Byte>) ->
   }
 }
 
+pub spec fn accesses_to(bytes: [Byte]) -> Int { bytes.sum(byte => byte.usage.counts.total()) }
+
 pub fn Area.bytes_in(self, span: Span) -> [Byte] {
+  claim result == @bytes.filter(byte => span.has(byte.address))
+
   start = @bytes.partition_point(byte => byte.address < span.first)
   end = @bytes.partition_point(byte => byte.address <= span.last)
+  prove start <= end
+  prove every byte in @bytes[..start] { not span.has(byte.address) }
+  prove every byte in @bytes[start..end] { span.has(byte.address) }
+  prove every byte in @bytes[end..] { not span.has(byte.address) }
+  proof filter_is_slice(@bytes, start, end, byte => span.has(byte.address))
   @bytes[start..end]
 }
 
+pub spec fn is_sum_of(counts: Counts, bytes: [Byte]) -> Bool {
+  counts.reads == bytes.sum(byte => byte.usage.counts.reads)
+    and counts.writes == bytes.sum(byte => byte.usage.counts.writes)
+    and counts.fetches == bytes.sum(byte => byte.usage.counts.fetches)
+}
+
 pub fn Area.counts_in(self, span: Span) -> Counts {
+  claim is_sum_of(result, @bytes.filter(byte => span.has(byte.address)))
+
   var counts = Counts {}
   for byte in @bytes_in(span) { counts.add(byte.usage.counts) }
   counts
 }
 
 pub fn Area.marked_in(self, span: Span) -> Int {
+  claim result == @bytes.count(byte => span.has(byte.address) and byte.usage.is_marked)
+
   @bytes_in(span).count(byte => byte.usage.is_marked)
 }
 
@@ -99,7 +129,23 @@ fn fixed_spans(mapper: banks.Mapper) -> List<Span> {
 }
 
 pub fn total_counts(areas: [Area]) -> Counts {
+  claim result.total() == areas.sum(area => accesses_to(area.bytes))
+
   var counts = Counts {}
   for area in areas { counts.add(area.counts_in(area.span)) }
   counts
+}
+
+proof fn filter_is_slice(bytes: [Byte], start: Int, end: Int, keeps: fn(Byte) -> Bool) {
+  require 0 <= start <= end <= bytes.size
+  require every i, byte in bytes { keeps(byte) == (start <= i < end) }
+  claim bytes.filter(keeps) == bytes[start..end]
+
+  filter_none(bytes[..start], keeps)
+  filter_all(bytes[start..end], keeps)
+  filter_none(bytes[end..], keeps)
+  filter_join(bytes[..start], bytes[start..end], keeps)
+  filter_join(bytes[..end], bytes[end..], keeps)
+  prove bytes[..start] + bytes[start..end] == bytes[..end]
+  prove bytes[..end] + bytes[end..] == bytes
 }
