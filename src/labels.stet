@@ -39,7 +39,7 @@ fn Subject.new(placement: Placement, area: Area, span: Span, ink: Ink, insets: [
   inset = insets.first_where(inset => inset.bank == area.name and inset.span == span)
   Subject {
     title: if inset is some(found) { "{found.letter} {ink.short_title}" } else { ink.short_title },
-    range: if placement.names_banks and area.is_switched {
+    range: if placement.names_banks and area.is_switched() {
       "{area.name} {span.label()}"
     } else {
       span.label()

@@ -19,7 +19,7 @@ pub fn draw(placement: Placement, areas: [Area], scale: Scale, insets: [Inset]) 
     paint.add(layers.grounds(view, area.regions))
     paint.add(layers.cells(view, area.bytes, scale))
     lines.add(layers.outlines(view, area, area.regions))
-    if area.is_switched { windows.add("<path class='window' d='{border}'/>\n") }
+    if area.is_switched() { windows.add("<path class='window' d='{border}'/>\n") }
     marks.add(layers.marks(view, area, area.marks))
   }
 

@@ -123,7 +123,7 @@ fn compact(count: Int) -> Text {
 
 fn map_caption(shown: [Area]) -> Html {
   frame = main_view.frame()
-  note = if shown.any(area => area.is_switched) {
+  note = if shown.any(area => area.is_switched()) {
     "a dashed window shows its busiest bank"
   } else {
     ""

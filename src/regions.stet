@@ -16,6 +16,18 @@ pub table Kind | max_gap: Int {
 // A byte that the trace touched.
 pub data Byte { address: Address, usage: Usage, kind: Kind }
 
+// Whatever is guessed about stacks and records, a byte's kind never contradicts its counts.
+pub spec fn Byte.has_fitting_kind(self) -> Bool {
+  counts = @usage.counts
+  match @kind {
+    :code => counts.fetches > 0
+    :constants => counts.fetches == 0 and counts.writes == 0 and counts.reads > 0
+    :variables => counts.fetches == 0 and counts.reads + counts.writes > 0
+    :stack => counts.fetches == 0 and counts.writes > 0
+    :untouched => false
+  }
+}
+
 pub data Region { span: Span, kind: Kind }
 
 pub fn kind_of(counts: Counts, is_stack_like: Bool) -> Kind {
@@ -76,8 +88,8 @@ pub spec fn is_in_own_kind(regions: [Region], byte: Byte) -> Bool {
 }
 
 pub fn divide(span: Span, bytes: [Byte]) -> List<Region> {
-  require every i in 1..bytes.size { bytes[i - 1].address < bytes[i].address }
-  require every byte in bytes { span.has(byte.address) }
+  proved require every i in 1..bytes.size { bytes[i - 1].address < bytes[i].address }
+  proved require every byte in bytes { span.has(byte.address) }
   claim tiles(result, span.first, span.last + 1)
   claim every byte in bytes { is_in_own_kind(result, byte) }
 

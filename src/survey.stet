@@ -1,15 +1,17 @@
 // Arranges a finished trace into areas, which the reports and the picture are made from.
-import ./banks { Bank }
+part proofs/survey
+
+import ./banks { Bank, Mapper, Place }
 import ./curve { Address, Span }
 import ./regions { Byte, Region }
-import ./tally { Counts }
+import ./tally { Access, Counts, Tally, Usage }
 import ./traces { Trace }
 
 // One bank of a window, or one stretch of fixed memory between windows. Two areas either have the
 // same span, and are then banks of one window, or have no address in common.
 pub type Area {
   pub readonly name: Text,
-  pub readonly is_switched: Bool,
+  pub readonly bank: Bank?,  // This is none for a window in which no bank was touched.
   pub readonly span: Span,
   pub readonly bytes: List<Byte>,  // Those that were touched.
   pub readonly regions: List<Region>,
@@ -27,16 +29,82 @@ pub type Area {
       == @bytes.any(byte => byte.address == address and byte.usage.is_marked)
   }
 
-fn Area.new(name: Str, is_switched: Bool, span: Span, take bytes: List<Byte>) -> Area {
+  claim every byte in @bytes { byte.has_fitting_kind() }
+
+fn Area.new(name: Str, bank: Bank?, span: Span, take bytes: List<Byte>) -> Area {
+  proved require bytes.all_distinct(byte => byte.address)
+  proved require every byte in bytes { span.has(byte.address) and byte.has_fitting_kind() }
+  claim result.name == name and result.bank == bank and result.span == span
+  claim has_usages_of(result.bytes, old bytes) and has_usages_of(old bytes, result.bytes)
+  claim accesses_to(result.bytes) == accesses_to(old bytes)
+
   bytes.sort_by_int(byte => byte.address)
+  spec sorted = bytes
   regions.absorb_read_only_fields(edit bytes)
   Area {
     name,
-    is_switched,
+    bank,
     span,
     regions: regions.divide(span, bytes),
     marks: regions.marked_spans(bytes),
     bytes,
+  }
+}
+
+spec fn has_usages_of(bytes: [Byte], others: [Byte]) -> Bool {
+  every other in others {
+    any byte in bytes { byte.address == other.address and byte.usage == other.usage }
+  }
+}
+
+pub fn Area.is_switched(self) -> Bool { @bank != :fixed }
+
+pub spec fn Area.has_place(self, place: Place) -> Bool {
+  @bank == place.bank and @span.has(place.address)
+}
+
+// Whether the area has all that was counted at its own addresses in its own bank, and nothing else.
+pub spec fn Area.agrees_with(self, counted: Tally) -> Bool {
+  (every byte in @bytes { @bank is some(bank) and is_counted(counted, bank, byte) })
+    and every place, _ in counted.bytes {
+      if @has_place(place) {
+        any byte in @bytes { byte.address == place.address }
+      }
+    }
+}
+
+pub spec fn is_counted(counted: Tally, bank: Bank, byte: Byte) -> Bool {
+  counted.bytes.get(Place { bank, address: byte.address }) == byte.usage
+}
+
+pub spec fn is_fixed(mapper: Mapper, span: Span) -> Bool {
+  every window in mapper.windows { not window.span.overlaps(span) }
+}
+
+// Whether the area has the name of its bank, and lies where that bank does.
+pub spec fn Area.fits(self, mapper: Mapper) -> Bool {
+  match @bank {
+    some(:fixed) => is_fixed(mapper, @span) and @name == "fixed"
+    some(:switched(index, number)) => index < mapper.windows.size
+      and @span == mapper.windows[index].span
+      and @name == mapper.name_of(:switched(index, number))
+    none => any window in mapper.windows { @span == window.span and @name == window.name }
+  }
+}
+
+// Two areas have no address in common, unless they're different banks of one window.
+pub spec fn are_apart(one: Area, other: Area) -> Bool {
+  not one.span.overlaps(other.span)
+    or (one.span == other.span
+      and one.bank is some(:switched(window, number))
+      and other.bank is some(:switched(other_window, other_number))
+      and window == other_window
+      and number != other_number)
+}
+
+pub spec fn are_all_apart(areas: [Area]) -> Bool {
+  every i in 0..areas.size {
+    every j in 0..i { are_apart(areas[j], areas[i]) }
   }
 }
 
@@ -78,35 +146,86 @@ pub fn Area.marked_in(self, span: Span) -> Int {
 // Returns the areas by address, and a window's banks by number. A bank that was never touched is
 // left out, but a window with no touched bank gets one empty area, so that no address is missing.
 pub fn areas_of(trace: Trace) -> List<Area> {
-  var by_bank = bytes_by_bank(trace), areas = List<Area>()
+  claim every area in result { area.fits(trace.mapper) and area.agrees_with(trace.tally) }
+  claim every place, _ in trace.tally.bytes {
+    any area in result { area.has_place(place) }
+  }
+
+  claim are_all_apart(result)
+  claim every i in 1..result.size { result[i - 1].span.first <= result[i].span.first }
+  claim every address: Address {
+    any area in result { area.span.has(address) }
+  }
+
+  claim result.sum(area => accesses_to(area.bytes)) == trace.tally.trace.size
+
+  var by_bank = bytes_by_bank(trace)
   fixed_bytes = by_bank.swap_remove(:fixed) else []
-  for span in fixed_spans(trace.mapper) {
-    bytes = fixed_bytes.filter(byte => span.has(byte.address))
-    areas.push(Area(trace.mapper.name_of(:fixed), false, span, bytes))
-  }
-
-  for index, window in trace.mapper.windows {
-    numbers = by_bank.filter_map((bank, _) => number_in(index, bank)).sorted()
-    if numbers.is_empty() { areas.push(Area(window.name, true, window.span, [])) }
-    for number in numbers {
-      bank = Bank.switched(index, number)
-      bytes = by_bank.swap_remove(bank) else panic("the number came from this map")
-      areas.push(Area(trace.mapper.name_of(bank), true, window.span, bytes))
-    }
-  }
-
-  areas.sort_by_int(area => area.span.first)
+  var areas = fixed_areas(trace, fixed_bytes)
+  areas.append(window_areas(trace, by_bank))
+  areas.sort_by(area => (area.span.first, area.bank_number()))
   areas
 }
 
-fn number_in(window: Size, bank: Bank) -> u64? {
-  if bank is :switched(index, number) and index == window { number } else { none }
+// These two say what the claims of `areas_of` come to, in terms of the trace's own accesses.
+pub proof fn an_area_shows_its_own_accesses(area: Area, counted: Tally, place: Place) {
+  require area.agrees_with(counted) and area.has_place(place)
+
+  spec byte = area.bytes.first_where(byte => byte.address == place.address)
+  claim tally.is_usage_in(counted.trace, place, byte?.usage else Usage {})
+  claim area.marks.any(span => span.has(place.address))
+    == tally.is_written_then_executed(counted.trace, place)
+}
+
+pub proof fn every_access_is_in_one_area(trace: Trace, access: Access) {
+  require trace.tally.trace.has(access)
+  claim if areas_of(trace) returns areas { areas.count(area => area.has_place(access.place)) == 1 }
+
+  accessed_places_are_counted(trace.tally, access)
+
+  if areas_of(trace) returns areas { no_place_is_in_two_areas(areas, access.place) }
+}
+
+fn Area.bank_number(self) -> u64 {
+  if @bank is some(:switched(_, number)) { number } else { 0 }
+}
+
+// Whether these are the bytes that were counted in the bank, once each.
+spec fn is_bank(counted: Tally, bank: Bank, bytes: [Byte]) -> Bool {
+  bytes.all_distinct(byte => byte.address)
+    and (every byte in bytes { is_counted(counted, bank, byte) and byte.has_fitting_kind() })
+    and every place, _ in counted.bytes {
+      if place.bank == bank {
+        any byte in bytes { byte.address == place.address }
+      }
+    }
 }
 
 fn bytes_by_bank(trace: Trace) -> Map<Bank, List<Byte>> {
+  claim every bank, bytes in result { bytes.size > 0 and is_bank(trace.tally, bank, bytes) }
+  claim every place, _ in trace.tally.bytes { result.has(place.bank) }
+  claim result.values().sum(bytes => accesses_to(bytes)) == trace.tally.trace.size
+
   stack_bytes = trace.stacks.stack_bytes()
   var by_bank = Map<Bank, List<Byte>>()
   for place, usage in trace.tally.bytes {
+    invariant by_bank.values().sum(bytes => accesses_to(bytes))
+        + _rest.entry_list().sum(left => left.value.counts.total())
+      == trace.tally.trace.size
+    invariant every bank, bytes in by_bank {
+      bytes.size > 0 and bytes.all_distinct(byte => byte.address) and every byte in bytes {
+        is_counted(trace.tally, bank, byte)
+          and byte.has_fitting_kind()
+          and not _rest.has(Place { bank, address: byte.address })
+      }
+    }
+
+    invariant every done, _ in trace.tally.bytes {
+      _rest.has(done)
+        or (by_bank.get(done.bank) is some(bytes)
+          and any byte in bytes { byte.address == done.address })
+    }
+
     kind = regions.kind_of(usage.counts, stack_bytes.has(place))
     by_bank.get_or_insert(place.bank, []).push(Byte { address: place.address, usage, kind })
   }
@@ -114,9 +233,78 @@ fn bytes_by_bank(trace: Trace) -> Map<Bank, List<Byte>> {
   by_bank
 }
 
-fn fixed_spans(mapper: banks.Mapper) -> List<Span> {
+// An area for each stretch of fixed memory.
+fn fixed_areas(trace: Trace, bytes: [Byte]) -> List<Area> {
+  proved require is_bank(trace.tally, :fixed, bytes)
+  claim every area in result { area.bank == :fixed and area.agrees_with(trace.tally) }
+  claim every area in result { area.fits(trace.mapper) }
+  claim every address: Address {
+    if trace.mapper.has_place(Place { bank: :fixed, address }) {
+      any area in result { area.span.has(address) }
+    }
+  }
+
+  claim are_all_apart(result)
+  claim result.sum(area => accesses_to(area.bytes)) == accesses_to(bytes)
+
+  var areas = List<Area>()
+  spans = fixed_spans(trace.mapper)
+  for at, span in spans {
+    invariant areas.size == at
+    invariant every i, area in areas {
+      area.span == spans[i]
+        and area.bank == :fixed
+        and area.agrees_with(trace.tally)
+        and area.fits(trace.mapper)
+    }
+
+    invariant areas.sum(area => accesses_to(area.bytes))
+      == accesses_below(bytes, end_of(spans[..at]))
+
+    proof span_adds_its_bytes(bytes, end_of(spans[..at]), span)
+    areas.push(
+      Area(trace.mapper.name_of(:fixed), :fixed, span, bytes.filter(byte => span.has(byte.address)))
+    )
+  }
+
+  prove every byte in bytes { byte.address < end_of(spans) }
+  areas
+}
+
+fn fixed_spans(mapper: Mapper) -> List<Span> {
+  claim every i in 0..result.size {
+    every j in 0..i { result[j].last < result[i].first }
+  }
+
+  claim every span in result { is_fixed(mapper, span) }
+  claim every address: Address {
+    if mapper.has_place(Place { bank: :fixed, address }) {
+      any span in result { span.has(address) }
+    }
+  }
+
   var spans = List<Span>(), next = 0
-  for window in mapper.windows.sorted_by(window => window.span.first) {
+  windows = mapper.windows.sorted_by(window => window.span.first)
+  prove every i in 0..windows.size {
+    every j in 0..i { windows[j].span.last < windows[i].span.first }
+  }
+
+  for at, window in windows {
+    invariant next == if at == 0 { 0 } else { windows[at - 1].span.last + 1 }
+    invariant every i in 0..spans.size {
+      every j in 0..i { spans[j].last < spans[i].first }
+    }
+
+    invariant every span in spans {
+      span.last < next and every other in windows { not other.span.overlaps(span) }
+    }
+
+    invariant every address: Address {
+      if address < next and mapper.has_place(Place { bank: :fixed, address }) {
+        any span in spans { span.has(address) }
+      }
+    }
+
     if next < window.span.first {
       spans.push(Span { first: next, last: window.span.first - 1 })
     }
@@ -128,24 +316,88 @@ fn fixed_spans(mapper: banks.Mapper) -> List<Span> {
   spans
 }
 
+// An area for each of these banks, and an empty one for each window that has none of them.
+fn window_areas(trace: Trace, take by_bank: Map<Bank, List<Byte>>) -> List<Area> {
+  proved require every bank, bytes in by_bank {
+    bank != :fixed and bytes.size > 0 and is_bank(trace.tally, bank, bytes)
+  }
+
+  claim every area in result {
+    area.is_switched() and area.fits(trace.mapper) and area.agrees_with(trace.tally)
+  }
+
+  claim every bank, _ in old by_bank {
+    any area in result { area.bank == bank }
+  }
+
+  claim every window in trace.mapper.windows {
+    any area in result { area.span == window.span }
+  }
+
+  claim are_all_apart(result)
+  claim result.sum(area => accesses_to(area.bytes))
+    == (old by_bank).values().sum(bytes => accesses_to(bytes))
+
+  var areas = List<Area>(), is_used = List.filled(trace.mapper.windows.size, false)
+  used_banks = by_bank.keys()
+  for at, bank in used_banks {
+    invariant every other, bytes in by_bank { (old by_bank).get(other) == bytes }
+    invariant every i, other in used_banks { by_bank.has(other) == (i >= at) }
+    invariant areas.sum(area => accesses_to(area.bytes))
+        + by_bank.values().sum(bytes => accesses_to(bytes))
+      == (old by_bank).values().sum(bytes => accesses_to(bytes))
+    invariant is_used.size == trace.mapper.windows.size
+    invariant every area in areas { area.fits(trace.mapper) and area.agrees_with(trace.tally) }
+    invariant every area in areas {
+      area.bank is some(:switched(index, number))
+        and is_used[index]
+        and not by_bank.has(:switched(index, number))
+    }
+
+    invariant every done, _ in old by_bank {
+      by_bank.has(done) or any area in areas { area.bank == done }
+    }
+
+    invariant every index, window in trace.mapper.windows {
+      if is_used[index] {
+        any area in areas { area.span == window.span }
+      }
+    }
+
+    invariant are_all_apart(areas)
+
+    bytes = by_bank.swap_remove(bank) else panic("the bank came from this map")
+    :switched(index, _) = bank else panic("fixed memory isn't in a window")
+    areas.push(Area(trace.mapper.name_of(bank), bank, trace.mapper.windows[index].span, bytes))
+    is_used[index] = true
+  }
+
+  prove by_bank.is_empty()
+  for index, window in trace.mapper.windows {
+    invariant every area in areas {
+      area.is_switched() and area.fits(trace.mapper) and area.agrees_with(trace.tally)
+    }
+
+    invariant every done, _ in old by_bank {
+      any area in areas { area.bank == done }
+    }
+
+    invariant every i, other in trace.mapper.windows {
+      (is_used[i] or i < index) == any area in areas { area.span == other.span }
+    }
+
+    invariant are_all_apart(areas)
+
+    if not is_used[index] { areas.push(Area(window.name, none, window.span, [])) }
+  }
+
+  areas
+}
+
 pub fn total_counts(areas: [Area]) -> Counts {
   claim result.total() == areas.sum(area => accesses_to(area.bytes))
 
   var counts = Counts {}
   for area in areas { counts.add(area.counts_in(area.span)) }
   counts
-}
-
-proof fn filter_is_slice(bytes: [Byte], start: Int, end: Int, keeps: fn(Byte) -> Bool) {
-  require 0 <= start <= end <= bytes.size
-  require every i, byte in bytes { keeps(byte) == (start <= i < end) }
-  claim bytes.filter(keeps) == bytes[start..end]
-
-  filter_none(bytes[..start], keeps)
-  filter_all(bytes[start..end], keeps)
-  filter_none(bytes[end..], keeps)
-  filter_join(bytes[..start], bytes[start..end], keeps)
-  filter_join(bytes[..end], bytes[end..], keeps)
-  prove bytes[..start] + bytes[start..end] == bytes[..end]
-  prove bytes[..end] + bytes[end..] == bytes
 }

@@ -1,0 +1,50 @@
+// Lemmas that survey's proofs use.
+part of survey
+
+proof fn filter_is_slice(bytes: [Byte], start: Int, end: Int, keeps: fn(Byte) -> Bool) {
+  require 0 <= start <= end <= bytes.size
+  require every i, byte in bytes { keeps(byte) == (start <= i < end) }
+  claim bytes.filter(keeps) == bytes[start..end]
+
+  filter_none(bytes[..start], keeps)
+  filter_all(bytes[start..end], keeps)
+  filter_none(bytes[end..], keeps)
+  filter_join(bytes[..start], bytes[start..end], keeps)
+  filter_join(bytes[..end], bytes[end..], keeps)
+  prove bytes[..start] + bytes[start..end] == bytes[..end]
+  prove bytes[..end] + bytes[end..] == bytes
+}
+
+spec fn end_of(spans: [Span]) -> Int {
+  if spans.size == 0 { 0 } else { spans[spans.size - 1].last + 1 }
+}
+
+spec fn accesses_below(bytes: [Byte], end: Int) -> Int {
+  bytes.sum(byte => if byte.address < end { byte.usage.counts.total() } else { 0 })
+}
+
+proof fn span_adds_its_bytes(bytes: [Byte], end: Int, span: Span) {
+  require end <= span.first
+  require every byte in bytes { byte.address < end or byte.address >= span.first }
+  claim accesses_below(bytes, span.last + 1)
+    == accesses_below(bytes, end) + accesses_to(bytes.filter(byte => span.has(byte.address)))
+}
+
+proof fn no_place_is_in_two_areas(areas: [Area], place: Place) {
+  require are_all_apart(areas)
+  claim areas.count(area => area.has_place(place)) <= 1
+}
+
+proof fn accessed_places_are_counted(counted: Tally, access: Access) {
+  require counted.trace.has(access)
+  claim counted.bytes.has(access.place)
+
+  prove counted.trace.count_of(access) > 0
+  prove tally.is_usage_in(
+    counted.trace,
+    access.place,
+    counted.bytes.get(access.place) else Usage {},
+  )
+  prove access == Access { place: access.place, action: access.action }
+  prove counted.bytes.has(access.place) by { cases access.action }
+}
