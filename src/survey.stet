@@ -28,7 +28,6 @@ pub type Area {
     @marks.any(span => span.has(address))
       == @bytes.any(byte => byte.address == address and byte.usage.is_marked)
   }
-
   claim every byte in @bytes { byte.has_fitting_kind() }
 
 fn Area.new(name: Str, bank: Bank?, span: Span, take bytes: List<Byte>) -> Area {
@@ -39,7 +38,6 @@ fn Area.new(name: Str, bank: Bank?, span: Span, take bytes: List<Byte>) -> Area 
   claim accesses_to(result.bytes) == accesses_to(old bytes)
 
   bytes.sort_by_int(byte => byte.address)
-  spec sorted = bytes
   regions.absorb_read_only_fields(edit bytes)
   Area {
     name,
@@ -51,6 +49,7 @@ fn Area.new(name: Str, bank: Bank?, span: Span, take bytes: List<Byte>) -> Area 
   }
 }
 
+// Whether each of `others` is among `bytes`, though perhaps as another kind.
 spec fn has_usages_of(bytes: [Byte], others: [Byte]) -> Bool {
   every other in others {
     any byte in bytes { byte.address == other.address and byte.usage == other.usage }
@@ -115,10 +114,6 @@ pub fn Area.bytes_in(self, span: Span) -> [Byte] {
 
   start = @bytes.partition_point(byte => byte.address < span.first)
   end = @bytes.partition_point(byte => byte.address <= span.last)
-  prove start <= end
-  prove every byte in @bytes[..start] { not span.has(byte.address) }
-  prove every byte in @bytes[start..end] { span.has(byte.address) }
-  prove every byte in @bytes[end..] { not span.has(byte.address) }
   proof filter_is_slice(@bytes, start, end, byte => span.has(byte.address))
   @bytes[start..end]
 }
@@ -146,17 +141,20 @@ pub fn Area.marked_in(self, span: Span) -> Int {
 // Returns the areas by address, and a window's banks by number. A bank that was never touched is
 // left out, but a window with no touched bank gets one empty area, so that no address is missing.
 pub fn areas_of(trace: Trace) -> List<Area> {
+  // Each counted byte is in one area, which is its own bank's.
   claim every area in result { area.fits(trace.mapper) and area.agrees_with(trace.tally) }
   claim every place, _ in trace.tally.bytes {
     any area in result { area.has_place(place) }
   }
 
+  // The poster relies on these to fill the main map, with one area at each address.
   claim are_all_apart(result)
   claim every i in 1..result.size { result[i - 1].span.first <= result[i].span.first }
   claim every address: Address {
     any area in result { area.span.has(address) }
   }
 
+  // The cells' counts add up to the trace.
   claim result.sum(area => accesses_to(area.bytes)) == trace.tally.trace.size
 
   var by_bank = bytes_by_bank(trace)
@@ -182,7 +180,6 @@ pub proof fn every_access_is_in_one_area(trace: Trace, access: Access) {
   claim if areas_of(trace) returns areas { areas.count(area => area.has_place(access.place)) == 1 }
 
   accessed_places_are_counted(trace.tally, access)
-
   if areas_of(trace) returns areas { no_place_is_in_two_areas(areas, access.place) }
 }
 
@@ -285,15 +282,8 @@ fn fixed_spans(mapper: Mapper) -> List<Span> {
 
   var spans = List<Span>(), next = 0
   windows = mapper.windows.sorted_by(window => window.span.first)
-  prove every i in 0..windows.size {
-    every j in 0..i { windows[j].span.last < windows[i].span.first }
-  }
-
   for at, window in windows {
     invariant next == if at == 0 { 0 } else { windows[at - 1].span.last + 1 }
-    invariant every i in 0..spans.size {
-      every j in 0..i { spans[j].last < spans[i].first }
-    }
 
     invariant every span in spans {
       span.last < next and every other in windows { not other.span.overlaps(span) }

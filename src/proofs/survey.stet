@@ -8,11 +8,6 @@ proof fn filter_is_slice(bytes: [Byte], start: Int, end: Int, keeps: fn(Byte) ->
 
   filter_none(bytes[..start], keeps)
   filter_all(bytes[start..end], keeps)
-  filter_none(bytes[end..], keeps)
-  filter_join(bytes[..start], bytes[start..end], keeps)
-  filter_join(bytes[..end], bytes[end..], keeps)
-  prove bytes[..start] + bytes[start..end] == bytes[..end]
-  prove bytes[..end] + bytes[end..] == bytes
 }
 
 spec fn end_of(spans: [Span]) -> Int {
@@ -40,11 +35,4 @@ proof fn accessed_places_are_counted(counted: Tally, access: Access) {
   claim counted.bytes.has(access.place)
 
   prove counted.trace.count_of(access) > 0
-  prove tally.is_usage_in(
-    counted.trace,
-    access.place,
-    counted.bytes.get(access.place) else Usage {},
-  )
-  prove access == Access { place: access.place, action: access.action }
-  prove counted.bytes.has(access.place) by { cases access.action }
 }
