@@ -1,58 +1,12 @@
 #!/usr/bin/env python3
 """Reads the built program's SVG back into cells, and compares it with a plain reading of the trace."""
 import colorsys
-import os
-import random
 import re
-import subprocess
 import xml.etree.ElementTree as ElementTree
 
+from model import ADDRESS_AT, CURVE, run, samples
+
 SVG = "{http://www.w3.org/2000/svg}"
-
-
-def run(*arguments, trace=None):
-    command = [os.environ["PROGRAM"], *arguments]
-    return subprocess.run(command, input=trace, stdout=subprocess.PIPE, text=True, check=True).stdout
-
-
-def hilbert_curve():
-    """Follows the curve's L-system, which has nothing in common with the program's arithmetic."""
-    word = "A"
-    for _ in range(8):
-        word = word.translate({ord("A"): "+BF-AFA-FB+", ord("B"): "-AF+BFB+FA-"})
-    cells, dx, dy = [(0, 0)], 1, 0
-    for letter in word:
-        if letter == "+":
-            dx, dy = -dy, dx
-        elif letter == "-":
-            dx, dy = dy, -dx
-        elif letter == "F":
-            cells.append((cells[-1][0] + dx, cells[-1][1] + dy))
-    return cells
-
-
-CURVE = hilbert_curve()
-ADDRESS_AT = {cell: address for address, cell in enumerate(CURVE)}
-
-
-def read_trace(trace):
-    """Returns the count of each (bank, address), and those that were written and later executed."""
-    window_at, selected, counts, written, marked = {}, {}, {}, set(), set()
-    for line in trace.splitlines():
-        word, *rest = line.split()
-        if word == "window":
-            window_at.update(dict.fromkeys(range(int(rest[1], 16), int(rest[2], 16) + 1), rest[0]))
-        elif word == "bank":
-            selected[rest[0]] = ":".join(rest)
-        elif word != "#":
-            address = int(rest[0], 16)
-            place = (selected[window_at[address]] if address in window_at else "fixed", address)
-            counts[place] = counts.get(place, 0) + 1
-            if word == "W":
-                written.add(place)
-            if word == "X" and place in written:
-                marked.add(place)
-    return counts, marked
 
 
 def polygons(path):
@@ -107,8 +61,8 @@ def is_red(fill):
     return hue > 0.93 or hue < 0.02
 
 
-def check(trace):
-    counts, marked = read_trace(trace)
+def check(trace, model):
+    counts, marked = model.counts, model.marked
     picture = ElementTree.fromstring(run("map", "-", trace=trace))
     panels = [Panel(group) for group in picture.findall(f"{SVG}g[@class='panel']")]
     assert len(panels[0].bank_at) == 0x10000, "the main map lacks an address"
@@ -126,30 +80,6 @@ def check(trace):
     assert sorted(painted) == sorted(counts), "each touched byte is painted once, in its own bank"
     assert sorted(red) == sorted(outlined) == sorted(marked), "just the right bytes are marked"
 
-    listed = []
-    for row in run("cells", "-", trace=trace).splitlines()[1:]:
-        bank, digits, x, y, _, reads, writes, fetches, is_marked = row.split(",")
-        place = (bank, int(digits, 16))
-        assert CURVE[place[1]] == (int(x), int(y)) and (is_marked == "true") == (place in marked)
-        listed.append((place, int(reads) + int(writes) + int(fetches)))
-    assert sorted(listed) == sorted(counts.items())
 
-
-def noise(seed):
-    """Random accesses around windows whose edges aren't aligned to anything."""
-    rng = random.Random(seed)
-    edges = sorted(rng.sample(range(0x10000), 4))
-    lines = [f"window a {edges[0]:X} {edges[1]:X}", f"window b {edges[2]:X} {edges[3]:X}"]
-    lines += ["bank a 0", "bank b 0"]
-    for _ in range(5000):
-        if rng.random() < 0.01:
-            lines.append(f"bank {rng.choice('ab')} {rng.randrange(3)}")
-        address = (rng.choice(edges + [0]) + rng.randrange(-150, 150)) % 0x10000
-        lines.append(f"{rng.choice('RWX')} {address:X}")
-    return "\n".join(lines)
-
-
-check("")
-check(run("demo"))
-for seed in range(5):
-    check(noise(seed))
+for trace, model in samples():
+    check(trace, model)

@@ -1,0 +1,33 @@
+#!/usr/bin/env python3
+"""Compares every field of the built program's two listings with a plain reading of the trace."""
+from itertools import zip_longest
+
+from model import CURVE, label, run, samples
+
+
+def expected_cells(model):
+    yield "bank,address,x,y,kind,reads,writes,fetches,written_then_executed".split(",")
+    for (bank, address), kind in model.kinds.items():
+        is_marked = "true" if (bank, address) in model.marked else "false"
+        counts = model.counts_in(bank, [address])
+        yield [bank, f"{address:04X}", *CURVE[address], kind, *counts, is_marked]
+
+
+def expected_regions(model):
+    yield "bank addresses kind bytes reads writes fetches".split()
+    for bank, span, kind in model.regions:
+        yield [bank, label(span), kind, len(span), *model.counts_in(bank, span)]
+    yield ["total", *model.totals()]
+    for bank, span, _ in model.marks:
+        yield ["written,", "then", "executed:", bank, label(span)]
+
+
+def compare(listing, separator, rows):
+    for line, row in zip_longest(listing.splitlines(), rows, fillvalue=""):
+        assert line.split(separator) == list(map(str, row)), f"{line!r} should be {row}"
+
+
+for trace, model in samples():
+    assert model.kinds.keys() == model.counts.keys(), "the model's areas have every touched byte"
+    compare(run("cells", "-", trace=trace), ",", expected_cells(model))
+    compare(run("regions", "-", trace=trace), None, expected_regions(model))

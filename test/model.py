@@ -1,0 +1,168 @@
+"""A plain reading of a trace, from README.md and NOTES.md, and the traces that the scripts try."""
+import os
+import random
+import subprocess
+from collections import Counter, defaultdict, namedtuple
+from itertools import groupby
+
+# A span is a range of addresses, and a place is a bank's name and an address.
+Area = namedtuple("Area", "bank span")
+Run = namedtuple("Run", "bank span kind")
+
+MAX_GAP = {"code": 127, "constants": 127, "variables": 15, "stack": 15}
+
+
+def run(*arguments, trace=None):
+    command = [os.environ["PROGRAM"], *arguments]
+    return subprocess.run(command, input=trace, stdout=subprocess.PIPE, text=True, check=True).stdout
+
+
+def hilbert_curve():
+    """Follows the curve's L-system, which has nothing in common with the program's arithmetic."""
+    word = "A"
+    for _ in range(8):
+        word = word.translate({ord("A"): "+BF-AFA-FB+", ord("B"): "-AF+BFB+FA-"})
+    cells, dx, dy = [(0, 0)], 1, 0
+    for letter in word:
+        if letter == "+":
+            dx, dy = -dy, dx
+        elif letter == "-":
+            dx, dy = dy, -dx
+        elif letter == "F":
+            cells.append((cells[-1][0] + dx, cells[-1][1] + dy))
+    return cells
+
+
+CURVE = hilbert_curve()
+ADDRESS_AT = {cell: address for address, cell in enumerate(CURVE)}
+
+
+def label(span):
+    return f"{span[0]:04X}" if len(span) == 1 else f"{span[0]:04X}-{span[-1]:04X}"
+
+
+def runs_of(span, key):
+    """Splits the span wherever the key changes."""
+    for value, group in groupby(span, key):
+        addresses = list(group)
+        yield value, range(addresses[0], addresses[-1] + 1)
+
+
+class Model:
+    def __init__(self, trace):
+        self.window_at, self.counts, self.marked = {}, defaultdict(Counter), set()
+        self.read(trace)
+        self.counts = dict(self.counts)
+
+        # Finding stacks is a guess, which src/ tests. Here it only has to fit the counts.
+        rows = [row.split(",") for row in run("cells", "-", trace=trace).splitlines()[1:]]
+        self.stacks = {(row[0], int(row[1], 16)) for row in rows if row[4] == "stack"}
+
+        self.areas, self.kinds, self.regions, self.marks = list(self.find_areas()), {}, [], []
+        for bank, span in self.areas:
+            kinds = self.kinds_in(bank, span)
+            self.kinds.update({(bank, address): kind for address, kind in kinds.items()})
+            self.regions += [Run(bank, part, kind) for kind, part in regions_of(kinds, span)]
+            parts = runs_of(span, lambda address: (bank, address) in self.marked)
+            self.marks += [Run(bank, part, "marked") for is_marked, part in parts if is_marked]
+
+    def read(self, trace):
+        selected = {}
+        for line in trace.splitlines():
+            word, *rest = line.split()
+            if word == "window":
+                span = range(int(rest[1], 16), int(rest[2], 16) + 1)
+                self.window_at.update(dict.fromkeys(span, rest[0]))
+            elif word == "bank":
+                selected[rest[0]] = ":".join(rest)
+            elif word != "#":
+                address = int(rest[0], 16)
+                window = self.window_at.get(address)
+                place = (selected[window] if window else "fixed", address)
+                self.counts[place][word] += 1
+                if word == "X" and self.counts[place]["W"]:
+                    self.marked.add(place)
+
+    def find_areas(self):
+        banks = {bank for bank, _ in self.counts}
+        for window, span in runs_of(range(0x10000), self.window_at.get):
+            own = [bank for bank in banks if window and bank.startswith(window + ":")]
+            for bank in sorted(own, key=lambda bank: int(bank.split(":")[1])) or [window or "fixed"]:
+                yield Area(bank, span)
+
+    def kinds_in(self, bank, span):
+        """Returns the kind of each touched address."""
+        kinds = {}
+        for address in span:
+            if counts := self.counts.get((bank, address)):
+                written = "stack" if (bank, address) in self.stacks else "variables"
+                kinds[address] = "code" if counts["X"] else written if counts["W"] else "constants"
+
+        others = [address for address, kind in kinds.items() if kind != "constants"]
+        for low, high in zip(others, others[1:]):
+            if kinds[low] == kinds[high] == "variables" and high - low - 1 <= 15:
+                kinds.update({field: "variables" for field in range(low, high) if field in kinds})
+        return kinds
+
+    def counts_in(self, bank, span):
+        """Returns the reads, writes and fetches."""
+        found = [self.counts[bank, address] for address in span if (bank, address) in self.counts]
+        return [sum(counts[letter] for counts in found) for letter in "RWX"]
+
+    def totals(self):
+        return [sum(counts[letter] for counts in self.counts.values()) for letter in "RWX"]
+
+
+def regions_of(kinds, span):
+    filled, touched = dict(kinds), list(kinds)
+    for low, high in zip(touched, touched[1:]):
+        if kinds[low] == kinds[high] and high - low - 1 <= MAX_GAP[kinds[low]]:
+            filled.update(dict.fromkeys(range(low, high), kinds[low]))
+    return runs_of(span, lambda address: filled.get(address, "untouched"))
+
+
+def noise(seed):
+    """Random accesses around windows whose edges aren't aligned to anything."""
+    rng = random.Random(seed)
+    edges = sorted(rng.sample(range(0x10000), 4))
+    lines = [f"window a {edges[0]:X} {edges[1]:X}", f"window b {edges[2]:X} {edges[3]:X}"]
+    lines += ["bank a 0", "bank b 0"]
+    for _ in range(5000):
+        if rng.random() < 0.01:
+            lines.append(f"bank {rng.choice('ab')} {rng.randrange(3)}")
+        address = (rng.choice(edges + [0]) + rng.randrange(-150, 150)) % 0x10000
+        lines.append(f"{rng.choice('RWX')} {address:X}")
+    return "\n".join(lines)
+
+
+def layout(seed):
+    """Blocks of each kind and of very different heat, with gaps at the limits of what's bridged.
+
+    They cross the edges of small windows, which touch each other and have up to six banks.
+    """
+    rng = random.Random(seed)
+    start = rng.choice([0, rng.randrange(0xF000), 0x10000 - 1200])
+    a, b, c, d = sorted(rng.sample(range(start, start + 1200), 4))
+    lines = [f"window b {b:X} {c:X}", f"window a {a:X} {b - 1:X}", f"window c {d:X} {d:X}"]
+    for number in rng.sample([0, 1, 2, 9, 10, 2**64 - 1], rng.randint(1, 6)):
+        lines += [f"bank {window} {number}" for window in "abc"]
+        address = start + rng.randrange(1200)
+        for _ in range(rng.randint(1, 12)):
+            size = rng.choice([1, 1, 2, 5, 15, 16, 40, 128, 129])
+            block = [f"{(address + offset) % 0x10000:X}" for offset in range(size)]
+            letters = rng.choice(["R", "R", "W", "W", "X", "WR", "XW", "WX"])
+            for letter in letters * rng.choice([1, 1, 2, 3, 9, 27, 128]):
+                lines += [f"{letter} {digits}" for digits in block]
+                block.reverse()  # This makes a stack of "WR".
+            address += size + rng.choice([0, 0, 1, 14, 15, 16, 127, 128])
+    return "\n".join(lines)
+
+
+def samples():
+    """Yields each trace with its model, and prints its name in case a check fails."""
+    traces = {"empty": "", "demo": run("demo")}
+    traces.update({f"noise {seed}": noise(seed) for seed in range(5)})
+    traces.update({f"layout {seed}": layout(seed) for seed in range(20)})
+    for name, trace in traces.items():
+        print(name, flush=True)
+        yield trace, Model(trace)
