@@ -1,84 +1,133 @@
 #!/usr/bin/env python3
 """Reads the built program's SVG back into cells, and compares it with a plain reading of the trace."""
-import colorsys
-import re
 import xml.etree.ElementTree as ElementTree
+from collections import Counter
+from itertools import combinations, count, groupby
 
-from model import ADDRESS_AT, CURVE, run, samples
-
-SVG = "{http://www.w3.org/2000/svg}"
-
-
-def polygons(path):
-    for shape in path.get("d").split("Z")[:-1]:
-        corners = [tuple(map(int, re.match(r"M(\d+) (\d+)", shape).groups()))]
-        for letter, number in re.findall(r"([HV])(\d+)", shape):
-            x, y = corners[-1]
-            corners.append((int(number), y) if letter == "H" else (x, int(number)))
-        yield corners
+from drawing import SVG, TITLES, View, find, kind_of, lightness, named_run, numbers, tooltip
+from model import label, run, samples
 
 
-class Panel:
-    def __init__(self, group):
-        self.group = group
-
-        # The regions' tooltips say which bank the panel claims to show at each address.
-        self.bank_at, corners = {}, []
-        for path in self.paths("region"):
-            bank, span = self.tooltip(path)
-            assert not any(address in self.bank_at for address in span), "regions overlap"
-            self.bank_at.update(dict.fromkeys(span, bank))
-            corners += next(polygons(path))
-
-        columns, rows = zip(*(CURVE[address] for address in self.bank_at))
-        xs, ys = zip(*corners)
-        self.zoom = (max(xs) - min(xs)) // (max(columns) + 1 - min(columns))
-        self.left, self.top = min(xs) - min(columns) * self.zoom, min(ys) - min(rows) * self.zoom
-
-    def paths(self, name):
-        return self.group.findall(f"{SVG}path[@class='{name}']")
-
-    def tooltip(self, path):
-        bank, span = path.find(SVG + "title").text.split()[:2]
-        return bank, range(int(span[:4], 16), int(span[-4:], 16) + 1)
-
-    def places(self, path):
-        for corners in polygons(path):
-            corners = [((x - self.left) // self.zoom, (y - self.top) // self.zoom) for x, y in corners]
-            crossings = {}
-            for (x, y), (_, next_y) in zip(corners, corners[1:] + corners[:1]):
-                for row in range(min(y, next_y), max(y, next_y)):
-                    crossings.setdefault(row, []).append(x)
-            for row, xs in crossings.items():
-                xs.sort()
-                for start, end in zip(xs[::2], xs[1::2]):
-                    for x in range(start, end):
-                        yield self.bank_at[ADDRESS_AT[x, row]], ADDRESS_AT[x, row]
+def counted(number, noun, ending="s"):
+    return f"{number:,} {noun}{'' if number == 1 else ending}"
 
 
-def is_red(fill):
-    hue = colorsys.rgb_to_hsv(*bytes.fromhex(fill[1:]))[0]
-    return hue > 0.93 or hue < 0.02
+def described(counts):
+    return ", ".join(map(counted, counts, ["read", "write", "fetch"], ["s", "s", "es"]))
+
+
+def overlap(one, other):
+    return one[0] < other[2] and other[0] < one[2] and one[1] < other[3] and other[1] < one[3]
+
+
+def read_legend(picture, model):
+    """Checks the legend, and returns the color that it gives each touched byte."""
+    shades, row, scale = {}, [], []
+    for element in picture:
+        if element.tag == SVG + "rect" and element.get("y"):
+            row.append(element.get("fill"))
+        elif row and element.get("class") == "note":
+            scale.append(element.text)
+            row = []
+        elif row:
+            kind = kind_of(row[0])
+            assert element.text == TITLES[kind] and all(kind_of(color) == kind for color in row)
+            assert all(lightness(a) < lightness(b) for a, b in zip(row, row[1:])), "busier is lighter"
+            shades[kind], row = row, []
+    assert shades.keys() == TITLES.keys()
+
+    totals = {place: sum(counts.values()) for place, counts in model.counts.items()}
+    ratio = next(ratio for ratio in count(2) if ratio**8 > max(totals.values(), default=0))
+    least = [ratio**level for level in range(8)]
+    assert scale == [f"{n / 1000:.1f}k" if n >= 1000 else str(n) for n in least], scale
+
+    colors = {}
+    for place, total in totals.items():
+        kind = "marked" if place in model.marked else model.kinds[place]
+        colors[place] = shades[kind][sum(total >= n for n in least) - 1]
+    return colors
+
+
+def check_layers(view, model, colors, regions, marks, places):
+    """Checks that the view has just these regions, marks and touched bytes."""
+    assert Counter(view.regions) == Counter(regions)
+    for path in view.paths("region"):
+        bank, span, kind = named_run(path)
+        assert view.addresses(path) == list(span)
+        counts = described(model.counts_in(bank, span))
+        assert tooltip(path) == f"{bank} {label(span)} {TITLES[kind]}: {counts}"
+
+    grounds = [(view.addresses(path), kind_of(path.get("fill"))) for path in view.paths(None)]
+    used = [(list(span), kind) for _, span, kind in regions if kind != "untouched"]
+    assert [ground for ground in grounds if ground[1] != "untouched"] == used
+
+    painted = [
+        ((view.bank_at[address], address), path.get("fill"))
+        for path in view.paths("cells")
+        for address in view.addresses(path)
+    ]
+    assert sorted(painted) == sorted((place, colors[place]) for place in places), "a cell is wrong"
+
+    assert [named_run(path) for path in view.paths("mark")] == marks
+    for path in view.paths("mark"):
+        bank, span, _ = named_run(path)
+        assert view.addresses(path) == list(span)
+        assert tooltip(path) == f"{bank} {label(span)} {TITLES['marked']}"
+
+    boxes = [view.box_of(mark.span) for mark in marks]
+    small = [box for box in boxes if max(box[2] - box[0], box[3] - box[1]) <= 16]
+    rings = [numbers(ring, "cx", "cy") for ring in find(view.group, "circle", "ring")]
+    assert rings == [[(box[0] + box[2]) // 2, (box[1] + box[3]) // 2] for box in small]
+
+    # Later layers cover earlier ones.
+    order = [child.get("class") for child in view.group if child.tag != SVG + "text"]
+    on_top = order[len(order) - len(marks) - len(rings) :]
+    assert set(on_top) <= {"mark", "ring"}, "something covers a mark"
+
+
+def check_panel(panel, model, colors, areas):
+    shown = {(bank, address) for bank, span in areas for address in span}
+    regions = [region for region in model.regions if (region.bank, region.span[0]) in shown]
+    marks = [mark for mark in model.marks if (mark.bank, mark.span[0]) in shown]
+    check_layers(panel, model, colors, regions, marks, shown & model.counts.keys())
+
+    windows = [list(span) for _, span in areas if span[0] in model.window_at]
+    assert [panel.addresses(path) for path in panel.paths("window")] == windows
 
 
 def check(trace, model):
-    counts, marked = model.counts, model.marked
     picture = ElementTree.fromstring(run("map", "-", trace=trace))
-    panels = [Panel(group) for group in picture.findall(f"{SVG}g[@class='panel']")]
-    assert len(panels[0].bank_at) == 0x10000, "the main map lacks an address"
+    colors = read_legend(picture, model)
+    totals = model.totals()
+    assert find(picture, "text")[0].text == (
+        f"{counted(sum(totals), 'access', 'es')} ({described(totals)})"
+        f" to {counted(len(model.counts), 'byte')},"
+        f" of which {len(model.marked):,} ran after being written"
+    )
 
-    painted, red, outlined = [], [], []
-    for panel in panels:
-        for path in panel.paths("region"):
-            assert sorted(address for _, address in panel.places(path)) == list(panel.tooltip(path)[1])
-        for path in panel.paths("cells"):
-            painted += panel.places(path)
-            if is_red(path.get("fill")):
-                red += panel.places(path)
-        for path in panel.paths("mark"):
-            outlined += panel.places(path)
-    assert sorted(painted) == sorted(counts), "each touched byte is painted once, in its own bank"
-    assert sorted(red) == sorted(outlined) == sorted(marked), "just the right bytes are marked"
+    # The main map has each window's busiest bank, and the lowest if there's a tie.
+    main = [
+        max(rivals, key=lambda area: sum(model.counts_in(*area)))
+        for _, rivals in groupby(model.areas, lambda area: area.span)
+    ]
+    others = [area for area in model.areas if area not in main]
+    panels = [View(group) for group in find(picture, "g", "panel")]
+    assert len(panels) == 1 + len(others)
+    assert len(panels[0].bank_at) == 0x10000, "the main map lacks an address"
+    check_panel(panels[0], model, colors, main)
+
+    children = list(picture)
+    for panel, area in zip(panels[1:], others):
+        check_panel(panel, model, colors, [area])
+        at = children.index(panel.group)
+        caption = [f"{area.bank} at {label(area.span)}", described(model.counts_in(*area))]
+        assert [text.text for text in children[at - 2 : at]] == caption
+
+    # A panel that's off the page or under another would hide its marks.
+    width, height = numbers(picture, "width", "height")
+    boxes = [panel.box for panel in panels]
+    assert all(0 <= box[0] and 0 <= box[1] and box[2] <= width and box[3] <= height for box in boxes)
+    assert not any(overlap(one, other) for one, other in combinations(boxes, 2))
 
 
 for trace, model in samples():

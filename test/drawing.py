@@ -1,0 +1,112 @@
+"""Reads the shapes and colors of the program's SVG back into addresses and kinds."""
+import colorsys
+import re
+
+from model import ADDRESS_AT, CURVE, Run
+
+SVG = "{http://www.w3.org/2000/svg}"
+
+TITLES = {
+    "code": "code",
+    "constants": "constant table",
+    "variables": "variables",
+    "stack": "stack-like",
+    "untouched": "untouched",
+    "marked": "written, then executed",
+}
+
+# README.md's blue, green, amber, violet, dark gray and red, in degrees.
+HUES = {
+    "code": range(190, 214),
+    "constants": range(130, 170),
+    "variables": range(25, 50),
+    "stack": range(260, 300),
+    "untouched": range(216, 230),
+    "marked": range(340, 360),
+}
+
+
+def kind_of(color):
+    hue = round(360 * colorsys.rgb_to_hsv(*bytes.fromhex(color[1:]))[0])
+    return next(kind for kind, hues in HUES.items() if hue in hues)
+
+
+def lightness(color):
+    red, green, blue = bytes.fromhex(color[1:])
+    return 0.21 * red + 0.72 * green + 0.07 * blue
+
+
+def find(group, tag, name=None):
+    """Returns the group's children that have this tag and this class, or no class."""
+    return [child for child in group.findall(SVG + tag) if child.get("class") == name]
+
+
+def numbers(element, *names):
+    return [int(element.get(name)) for name in names]
+
+
+def span_of(text):
+    return range(int(text[:4], 16), int(text[-4:], 16) + 1)
+
+
+def tooltip(path):
+    return path.find(SVG + "title").text
+
+
+def named_run(path):
+    """What an outline says that it is, by its tooltip and its color."""
+    bank, span = tooltip(path).split()[:2]
+    return Run(bank, span_of(span), kind_of(path.get("stroke")))
+
+
+def polygons(path):
+    for shape in path.get("d").split("Z")[:-1]:
+        corners = [tuple(map(int, re.match(r"M(-?\d+) (-?\d+)", shape).groups()))]
+        for letter, number in re.findall(r"([HV])(-?\d+)", shape):
+            x, y = corners[-1]
+            corners.append((int(number), y) if letter == "H" else (x, int(number)))
+        yield corners
+
+
+class View:
+    """Where the cells are, worked out from the outlines of the group's regions."""
+
+    def __init__(self, group):
+        self.group = group
+        self.regions = [named_run(path) for path in self.paths("region")]
+        columns, rows = zip(*(CURVE[address] for region in self.regions for address in region.span))
+        xs, ys = zip(*(corner for path in self.paths("region") for corner in next(polygons(path))))
+        self.zoom = (max(xs) - min(xs)) // (max(columns) + 1 - min(columns))
+        self.left, self.top = min(xs) - min(columns) * self.zoom, min(ys) - min(rows) * self.zoom
+        self.box = (min(xs), min(ys), max(xs), max(ys))
+
+        # The tooltips say which bank the group claims to show at each address.
+        self.bank_at = {address: bank for bank, span, _ in self.regions for address in span}
+        assert len(self.bank_at) == len(columns), "regions overlap"
+
+    def paths(self, name):
+        return find(self.group, "path", name)
+
+    def cell_at(self, x, y):
+        return (x - self.left) // self.zoom, (y - self.top) // self.zoom
+
+    def addresses_in(self, corners):
+        assert all((x - self.left) % self.zoom == (y - self.top) % self.zoom == 0 for x, y in corners)
+        corners, crossings = [self.cell_at(x, y) for x, y in corners], {}
+        for (x, y), (_, next_y) in zip(corners, corners[1:] + corners[:1]):
+            for row in range(min(y, next_y), max(y, next_y)):
+                crossings.setdefault(row, []).append(x)
+        for row, xs in crossings.items():
+            xs.sort()
+            for start, end in zip(xs[::2], xs[1::2]):
+                yield from (ADDRESS_AT[x, row] for x in range(start, end))
+
+    def addresses(self, path):
+        return sorted(address for corners in polygons(path) for address in self.addresses_in(corners))
+
+    def box_of(self, span):
+        """Returns the left, top, right and bottom of the span, in pixels."""
+        columns, rows = zip(*(CURVE[address] for address in span))
+        xs = [self.left + self.zoom * column for column in (min(columns), max(columns) + 1)]
+        ys = [self.top + self.zoom * row for row in (min(rows), max(rows) + 1)]
+        return xs[0], ys[0], xs[1], ys[1]
