@@ -104,6 +104,9 @@ class Model:
                 kinds.update({field: "variables" for field in range(low, high) if field in kinds})
         return kinds
 
+    def area_of(self, part):
+        return next(area for area in self.areas if area.bank == part.bank and part.span[0] in area.span)
+
     def counts_in(self, bank, span):
         """Returns the reads, writes and fetches."""
         found = [self.counts[bank, address] for address in span if (bank, address) in self.counts]

@@ -4,8 +4,8 @@ import xml.etree.ElementTree as ElementTree
 from collections import Counter
 from itertools import combinations, count, groupby
 
-from drawing import SVG, TITLES, View, find, kind_of, lightness, named_run, numbers, tooltip
-from model import label, run, samples
+from drawing import SVG, TITLES, View, find, kind_of, lightness, named_run, numbers, polygons, tooltip
+from model import ADDRESS_AT, label, run, samples
 
 
 def counted(number, noun, ending="s"):
@@ -95,6 +95,54 @@ def check_panel(panel, model, colors, areas):
     assert [panel.addresses(path) for path in panel.paths("window")] == windows
 
 
+def expected_insets(model):
+    """Returns the letter of each region or mark that NOTES.md gives an inset."""
+    tiny = [part for part in model.marks + model.regions if len(part.span) <= 128]
+    accesses = {part: sum(model.counts_in(part.bank, part.span)) for part in tiny if part.kind != "untouched"}
+    ranked = sorted(accesses, key=lambda part: (-accesses[part], model.areas.index(model.area_of(part))))
+
+    chosen = [part for part in ranked if part.kind == "marked"][:3]
+    everything = sum(model.totals())
+    for part in ranked:
+        is_busy = accesses[part] * len(model.counts) >= everything * len(part.span)
+        if is_busy and all(part[:2] != other[:2] for other in chosen):
+            chosen.append(part)
+    return dict(zip(sorted(chosen[:6], key=lambda part: part.span[0]), "ABCDEF"))
+
+
+def check_inset(group, model, colors, subject, letter):
+    """Returns the inset's box on the page."""
+    bank, span, kind = subject
+    counts = model.counts_in(bank, span)
+    assert ["".join(text.itertext()) for text in group.findall(SVG + "text")] == [
+        f"{letter} {TITLES[kind]}",
+        f"{bank} {label(span)}, {counted(len(span), 'byte')}",
+        "R {:,} · W {:,} · X {:,}".format(*counts),
+    ]
+    assert kind_of(group.find(f"{SVG}text/{SVG}tspan").get("fill")) == kind
+
+    view = View(group.find(SVG + "svg"))
+    x, y, width, height = numbers(view.group, "x", "y", "width", "height")
+    frame = (0, 0, width, height)
+    visible = set(view.addresses_in([(0, 0), (width, 0), (width, height), (0, height)]))
+    assert view.zoom >= 10 and visible >= set(span), "the inset enlarges all of its subject"
+    assert list(span) == sorted(view.addresses_in(list(polygons(view.paths("veil")[0]))[1]))
+
+    area = model.area_of(subject)
+    regions, marks = (
+        [part for part in runs if model.area_of(part) == area and overlap(view.box_of(part.span), frame)]
+        for runs in (model.regions, model.marks)
+    )
+    places = {(bank, address) for address in visible if address in area.span} & model.counts.keys()
+    check_layers(view, model, colors, regions, marks, places)
+
+    texts = view.group.findall(SVG + "text")
+    digits = [(ADDRESS_AT[view.cell_at(*numbers(text, "x", "y"))], text.text) for text in texts]
+    numbered = [address for address in span if (bank, address) in places and view.zoom >= 20]
+    assert digits == [(address, f"{address % 256:02X}") for address in numbered]
+    return x, y, x + width, y + height
+
+
 def check(trace, model):
     picture = ElementTree.fromstring(run("map", "-", trace=trace))
     colors = read_legend(picture, model)
@@ -123,9 +171,13 @@ def check(trace, model):
         caption = [f"{area.bank} at {label(area.span)}", described(model.counts_in(*area))]
         assert [text.text for text in children[at - 2 : at]] == caption
 
+    letters, insets = expected_insets(model), find(picture, "g", "inset")
+    assert len(insets) == len(letters)
+    boxes = [check_inset(group, model, colors, *item) for group, item in zip(insets, letters.items())]
+
     # A panel that's off the page or under another would hide its marks.
     width, height = numbers(picture, "width", "height")
-    boxes = [panel.box for panel in panels]
+    boxes += [panel.box for panel in panels]
     assert all(0 <= box[0] and 0 <= box[1] and box[2] <= width and box[3] <= height for box in boxes)
     assert not any(overlap(one, other) for one, other in combinations(boxes, 2))
 
