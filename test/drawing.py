@@ -90,6 +90,9 @@ class View:
     def cell_at(self, x, y):
         return (x - self.left) // self.zoom, (y - self.top) // self.zoom
 
+    def address_at(self, x, y):
+        return ADDRESS_AT.get(self.cell_at(x, y), -1)
+
     def addresses_in(self, corners):
         assert all((x - self.left) % self.zoom == (y - self.top) % self.zoom == 0 for x, y in corners)
         corners, crossings = [self.cell_at(x, y) for x, y in corners], {}

@@ -1,11 +1,14 @@
 #!/usr/bin/env python3
 """Reads the built program's SVG back into cells, and compares it with a plain reading of the trace."""
+import re
 import xml.etree.ElementTree as ElementTree
 from collections import Counter
 from itertools import combinations, count, groupby
 
 from drawing import SVG, TITLES, View, find, kind_of, lightness, named_run, numbers, polygons, tooltip
-from model import ADDRESS_AT, label, run, samples
+from model import label, run, samples
+
+SHORT_TITLES = {**TITLES, "constants": "table", "stack": "stack", "marked": "written+run"}
 
 
 def counted(number, noun, ending="s"):
@@ -85,11 +88,58 @@ def check_layers(view, model, colors, regions, marks, places):
     assert set(on_top) <= {"mark", "ring"}, "something covers a mark"
 
 
-def check_panel(panel, model, colors, areas):
+def check_labels(panel, model, letters, parts, names_banks):
+    """Checks that each label is true, and that it's on its own region or mark, or points at it."""
+    by_text = {}
+    for part in parts:
+        bank, span, kind = part
+        if kind == "code" and any(mark[:2] == part[:2] for mark in model.marks):
+            continue  # The mark's label will do.
+        letter = "".join(f"{letter} " for inset, letter in letters.items() if inset[:2] == part[:2])
+        prefix = f"{bank} " if names_banks and span[0] in model.window_at else ""
+        by_text[letter + SHORT_TITLES[kind], prefix + label(span)] = part
+
+    [group] = find(panel.group, "g", "labels")
+    lines = list(zip(find(group, "path", "leader"), find(group, "circle", "pin")))
+    plates, callouts = [], []
+    for element in find(group, "g"):
+        title, addresses = element.findall(SVG + "text")
+        part = by_text.pop((title.text, addresses.text))
+        assert kind_of(element.get("fill")) == part.kind
+        is_inside = panel.address_at(*numbers(title, "x", "y")) in part.span
+        if part.kind == "untouched":
+            assert is_inside
+            continue
+
+        x, y, width, height = numbers(element.find(SVG + "rect"), "x", "y", "width", "height")
+        plates.append((x, y, x + width, y + height))
+        if not is_inside:
+            leader, pin = lines[len(callouts)]
+            from_x, from_y, to_x, to_y = map(int, re.findall(r"\d+", leader.get("d")))
+            assert numbers(pin, "cx", "cy") == [from_x, from_y]
+            assert panel.address_at(from_x, from_y) in part.span, "the line points elsewhere"
+            assert x <= to_x <= x + width and y <= to_y <= y + height
+            callouts.append(part)
+    assert len(callouts) == len(lines) <= 40
+    assert not any(overlap(one, other) for one, other in combinations(plates, 2))
+
+    missed = [part for part in by_text.values() if part.kind != "untouched"]
+    note = [f"{len(missed):,} without a label (see the tooltips)"] if missed else []
+    assert [text.text for text in find(group, "text", "note")] == note
+
+    def rank(part):
+        return part not in letters, part.kind != "marked", -sum(model.counts_in(*part[:2]))
+
+    first = sorted(map(rank, callouts + missed))[:40]
+    assert all(rank(part) in first for part in callouts), "a label went to the wrong region"
+
+
+def check_panel(panel, model, colors, letters, areas, is_main=False):
     shown = {(bank, address) for bank, span in areas for address in span}
     regions = [region for region in model.regions if (region.bank, region.span[0]) in shown]
     marks = [mark for mark in model.marks if (mark.bank, mark.span[0]) in shown]
     check_layers(panel, model, colors, regions, marks, shown & model.counts.keys())
+    check_labels(panel, model, letters, regions + marks, names_banks=is_main)
 
     windows = [list(span) for _, span in areas if span[0] in model.window_at]
     assert [panel.addresses(path) for path in panel.paths("window")] == windows
@@ -137,7 +187,7 @@ def check_inset(group, model, colors, subject, letter):
     check_layers(view, model, colors, regions, marks, places)
 
     texts = view.group.findall(SVG + "text")
-    digits = [(ADDRESS_AT[view.cell_at(*numbers(text, "x", "y"))], text.text) for text in texts]
+    digits = [(view.address_at(*numbers(text, "x", "y")), text.text) for text in texts]
     numbered = [address for address in span if (bank, address) in places and view.zoom >= 20]
     assert digits == [(address, f"{address % 256:02X}") for address in numbered]
     return x, y, x + width, y + height
@@ -145,7 +195,7 @@ def check_inset(group, model, colors, subject, letter):
 
 def check(trace, model):
     picture = ElementTree.fromstring(run("map", "-", trace=trace))
-    colors = read_legend(picture, model)
+    colors, letters = read_legend(picture, model), expected_insets(model)
     totals = model.totals()
     assert find(picture, "text")[0].text == (
         f"{counted(sum(totals), 'access', 'es')} ({described(totals)})"
@@ -162,16 +212,16 @@ def check(trace, model):
     panels = [View(group) for group in find(picture, "g", "panel")]
     assert len(panels) == 1 + len(others)
     assert len(panels[0].bank_at) == 0x10000, "the main map lacks an address"
-    check_panel(panels[0], model, colors, main)
+    check_panel(panels[0], model, colors, letters, main, is_main=True)
 
     children = list(picture)
     for panel, area in zip(panels[1:], others):
-        check_panel(panel, model, colors, [area])
+        check_panel(panel, model, colors, letters, [area])
         at = children.index(panel.group)
         caption = [f"{area.bank} at {label(area.span)}", described(model.counts_in(*area))]
         assert [text.text for text in children[at - 2 : at]] == caption
 
-    letters, insets = expected_insets(model), find(picture, "g", "inset")
+    insets = find(picture, "g", "inset")
     assert len(insets) == len(letters)
     boxes = [check_inset(group, model, colors, *item) for group, item in zip(insets, letters.items())]
 
