@@ -40,6 +40,9 @@ fn is_trace(out: Path, input: Path?) -> Bool {
 
 // Reads the whole trace before any output is opened, so that a bad line leaves nothing behind.
 fn read_areas(input: Path?, out: Path?) -> List<Area> {
+  claim if succeeds { Trace.read_line never failed }
+  claim if succeeds and out is not none { is_trace returned false }
+
   if out is some(to) and is_trace(to, input) { fail OutputIsInput {} }
 
   var trace = Trace(), number = 0
@@ -52,6 +55,9 @@ fn read_areas(input: Path?, out: Path?) -> List<Area> {
 }
 
 fn run(command: Command, out: Path?) {
+  // A refused trace gives no output.
+  claim before io.save_or_print(_, _) { command is :demo(_) or read_areas(_, out) returned _ }
+
   match command {
     :map(trace, picture) => {
       svg = poster.draw(picture.title, read_areas(trace.path(), out))
