@@ -78,3 +78,34 @@ test "every byte of every area matches a plain search of the trace" (steps: List
     }
   }
 }
+
+// A nest pushes four bytes from its address on, and then pops them. The window is at 2 to 9.
+type Move = single(Action, Nearby) | nest(Nearby) | switch(Number)
+
+fn accesses_of(move: Move) -> List<(Action, Int)> {
+  match move {
+    :single(action, address) => [(action, address)]
+    :nest(base) => List.filled_by(4, i => (Action.write, base + i))
+      + List.filled_by(4, i => (Action.read, base + 3 - i))
+    :switch(_) => []
+  }
+}
+
+// The proofs leave out which bytes are stack-like, and where a region ends.
+test "a bank's kinds and regions don't depend on what happens outside it" (moves: List<Move>) {
+  var mixed = trace_of("window w 2 9; bank w 0"), alone = copy mixed, showing = 0
+  for move in [Move.nest(3)] + moves {
+    if move is :switch(number) {
+      mixed.add(:bank("w", u64(number)))
+      showing = number
+    }
+
+    for (action, address) in accesses_of(move) {
+      mixed.add(:access(action, address))
+      if showing == 0 and 2 <= address <= 9 { alone.add(:access(action, address)) }
+    }
+  }
+
+  expect areas_of(mixed)[1].name == "w:0"
+  expect areas_of(mixed)[1] == areas_of(alone)[1]
+}
