@@ -19,6 +19,11 @@ test "an inset is for a region that's both tiny and busy" {
   expect chosen_from("") == []
 }
 
+test "a region that's just as busy as the average byte is busy enough" {
+  expect chosen_from("R 0; W 100; W 100; X 200; X 200; X 200")
+    == ["A fixed 0100 variables", "B fixed 0200 code"]
+}
+
 test "a quiet mark gets an inset before busier regions, and only one" {
   busy = List.filled_by(8, i => reads(0x1000 * (i + 1), 1).repeat(100 + i)).join("")
   chosen = chosen_from(busy + "W 10; X 10")

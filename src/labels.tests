@@ -36,6 +36,11 @@ test "labels stay on the map and off each other, and each region has one or is c
   expect labels.count(label => label.subject.ink != :untouched) + missed == regions
 }
 
+test "where there's room for more, forty labels get a line" {
+  (labels, missed) = arranged(List.filled_by(45, i => "W {(i * 1400).hex(4)}").join(";"))
+  expect (labels.count(label => label.has_line), missed) == (40, 5)
+}
+
 test "in a crowd the mark is still labeled, and a note counts the rest" {
   crowd = List.filled_by(
     200,

@@ -37,6 +37,11 @@ test "an inset's letter is on its region's label" {
   expect picture.contains(">A written+run<") and picture.contains(">A written, then executed<")
 }
 
+test "an inset's letter isn't on the same addresses in another bank" {
+  picture = picture_of("window w 0 FFF; bank w 0; R 10; R 10; R 10; bank w 1; W 10")
+  expect picture.contains(">A table<") and not picture.contains(">A variables<")
+}
+
 test "a window of any shape can be drawn, with a mark in each bank" (
   one: Address,
   other: Address,

@@ -1,5 +1,5 @@
-// One letter for each address: c is code, m is marked code, t is a table, v is a variable, and . is
-// untouched.
+// One letter for each address: c is code, m is marked code, t is a table, v is a variable, s is
+// part of a stack, and . is untouched.
 fn bytes_of(letters: Str) -> List<Byte> {
   var bytes = List<Byte>()
   for address, letter in letters.bytes {
@@ -7,6 +7,7 @@ fn bytes_of(letters: Str) -> List<Byte> {
     kind: Kind = match letter {
       'v' => :variables
       't' => :constants
+      's' => :stack
       else => :code
     }
 
@@ -50,6 +51,14 @@ test "a gap of 15 bytes is bridged in variables, and one of 16 isn't" {
 test "a gap of 127 bytes is bridged in code, and one of 128 isn't" {
   expect divided("c" + ".".repeat(127) + "c") == "0000-0080 code"
   expect divided("c" + ".".repeat(128) + "c") == "0000 code, 0001-0080 untouched, 0081 code"
+}
+
+test "a stack bridges the gaps that variables do, and a table those that code does" {
+  expect divided("s" + ".".repeat(15) + "s") == "0000-0010 stack"
+  expect divided("s" + ".".repeat(16) + "s") == "0000 stack, 0001-0010 untouched, 0011 stack"
+  expect divided("t" + ".".repeat(127) + "t") == "0000-0080 constants"
+  expect divided("t" + ".".repeat(128) + "t")
+    == "0000 constants, 0001-0080 untouched, 0081 constants"
 }
 
 test "up to 15 read-only bytes between variables are fields, and not a table" {

@@ -34,6 +34,21 @@ test "a queue, a short nest, and bytes that are never read or read twice aren't 
   expect found_after([3, 2, 1, 0], [0, 0, 1, 1, 2, 2, 3, 3]) == []
 }
 
+test "bytes that are overwritten before they're read aren't a stack" {
+  expect found_after([3, 3, 2, 2, 1, 1, 0, 0], [0, 1, 2, 3]) == []
+}
+
+test "one round in a queue's order outweighs four in a stack's, and not five" {
+  rounds = each(4, 5)
+  var finder = StackFinder()
+  for round in 0..=rounds {
+    finder.touch(:write, [3, 2, 1, 0])
+    finder.touch(:read, if round == 0 { [3, 2, 1, 0] } else { [0, 1, 2, 3] })
+  }
+
+  expect finder.found().size == if rounds == 5 { 4 } else { 0 }
+}
+
 test "two banks don't make one stack" {
   var finder = StackFinder()
   finder.touch(:write, [3, 2], bank: 0)

@@ -3,6 +3,10 @@
 set -e
 
 "$PROGRAM" demo -o game.trace
+"$PROGRAM" demo --seed 1 | cmp - game.trace
+"$PROGRAM" demo --seed 2 -o other.trace
+if cmp -s other.trace game.trace; then echo 'the seed is ignored'; exit 1; fi
+
 grep -v '^window' game.trace > body
 { cat game.trace; for _ in 1 2 3 4 5 6 7 8 9; do cat body; done; } | "$PROGRAM" regions - > table
 counted=$(awk '$1 == "total" { print $2 + $3 + $4 }' table)
