@@ -37,4 +37,6 @@
   then the busiest. A note below the panel counts the marks and used regions that got no label.
   Untouched space is labeled only where there's room. A mark is drawn whether or not it has a label.
 - An empty trace gives an untouched map. A refused trace gives no output, and `--out` can't be the
-  trace itself.
+  trace itself, even by a link or as `- < FILE`. A trace that comes through a pipe has no file to
+  compare with, so `cat t | memcurve regions - -o t` does replace it.
+- If two banks of a window are equally busy, the main map shows the one with the lower number.

@@ -48,19 +48,37 @@ a dashed line, and every other bank that was touched has its own panel below.
 
 ## What's proved, and what's tested
 
-Proved, for every input:
+Proved, for every input on which the program doesn't panic or run out of memory:
 - Each address has one cell, each cell has one address, and consecutive addresses touch.
-- Each access that's accepted is counted once, at its address, in the bank that its window was
-  showing. A byte's counts come from no other byte or bank, and all the counts add up to the number
-  of accesses.
-- A byte is flagged exactly when it was written and later fetched in the same bank. A bank's marked
-  runs cover exactly the flagged bytes that they're made from.
-- A bank's regions cover its addresses with no gap or overlap, and each touched byte is in a region
-  of the kind that it was given. Whether the bytes that come in are in order and inside the bank is
-  checked on every call.
+- Once a line has been parsed, it's accepted exactly when it's valid: a window has a new name,
+  overlaps no other and comes before any access, a `bank` line names a window, and an access isn't
+  in a window that has no bank yet. A refused line changes nothing, and no output is opened after
+  one.
+- A `bank` line switches its own window and no other. An access is counted once, at its address, in
+  the bank that its window was showing, and switches nothing.
+- The listings and the picture are made from *areas*: one for each touched bank, stretch of fixed
+  memory or untouched window. Every address is in an area, and two areas share addresses only if
+  they're different banks of one window.
+- Each access is in exactly one area, which is its own bank's. A byte there has just the reads,
+  writes and fetches that were made to it in that bank, and the areas' counts add up to the trace.
+  The counts of a region or a mark are the sums of its bytes'.
+- An area's marks cover exactly the bytes that were written and later fetched in its bank.
+- An area's regions cover it with no gap or overlap, and each touched byte is in a region of its own
+  kind. That's code exactly if it was fetched, never a table if it was written, and never untouched.
 
-Only tested:
-- Reading the trace's text, and sorting the counted bytes into their banks.
-- Finding stacks, which is a guess from the order of accesses, and where one region ends.
-- The picture and the two listings. A script reads the SVG back into cells, and compares the painted
-  cells, outlines and marks of every panel with its own reading of the trace.
+The proofs start at a parsed line, and stop at the areas. The rest is only tested:
+- Splitting the file into lines, numbering them and parsing each, and how a bank's name is spelled.
+- That `--out` isn't the trace, however either is named (test/overwrite.sh).
+- Finding stacks, which is a guess from the order of accesses, and that another bank can't sway it.
+  Also which read-only bytes count as variables, and where one region ends.
+- The two listings. test/listings.py compares every field with a separate reading of the trace, in
+  test/model.py. That takes the program's word for which written bytes are stack-like.
+- The picture. test/picture.py reads the SVG back and compares it with the same reading: each cell's
+  color and shade, the outlines, marks, tooltips, legend and captions, the insets, and what each
+  label says and points at. It doesn't render the SVG, so it doesn't check the style sheet or the
+  fonts, and it skips the faint line that shows the curve.
+
+Checked on every call: no two areas in one panel of the picture share an address.
+
+`stet prove --thorough` runs the proofs, and `stet test --thorough --scripts` the tests. Two of the
+scripts need python3.
