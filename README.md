@@ -56,9 +56,9 @@ Proved, for every input on which the program doesn't panic or run out of memory:
   one.
 - A `bank` line switches its own window and no other. An access is counted once, at its address, in
   the bank that its window was showing, and switches nothing.
-- The listings and the picture are made from *areas*: one for each touched bank, stretch of fixed
-  memory or untouched window. Every address is in an area, and two areas share addresses only if
-  they're different banks of one window.
+- The listings and the picture are made from *areas*. Each is a bank of a window, a stretch of fixed
+  memory, or a window in which nothing was touched. Every address is in an area, and two areas share
+  addresses only if they're different banks of one window.
 - Each access is in exactly one area, which is its own bank's. A byte there has just the reads,
   writes and fetches that were made to it in that bank, and the areas' counts add up to the trace.
   The counts of a region or a mark are the sums of its bytes'.
@@ -68,7 +68,7 @@ Proved, for every input on which the program doesn't panic or run out of memory:
 
 The proofs start at a parsed line, and stop at the areas. The rest is only tested:
 - Splitting the file into lines, numbering them and parsing each, and how a bank's name is spelled.
-- That `--out` isn't the trace, however either is named (test/overwrite.sh).
+- That `--out` isn't the trace, by its name, a link or a redirection (test/overwrite.sh).
 - Finding stacks, which is a guess from the order of accesses, and that another bank can't sway it.
   Also which read-only bytes count as variables, and where one region ends.
 - The two listings. test/listings.py compares every field with a separate reading of the trace, in
