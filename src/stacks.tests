@@ -27,6 +27,11 @@ test "a stack may grow either way, even at the ends of memory" {
   expect found_after(top, top.reversed()) == top
 }
 
+test "a stack of words that are written and read low byte first is found" {
+  words = found_after([6, 7, 4, 5, 2, 3, 0, 1], [0, 1, 2, 3, 4, 5, 6, 7])
+  expect words == [0, 1, 2, 3, 4, 5, 6, 7]
+}
+
 test "a queue, a short nest, and bytes that are never read or read twice aren't stacks" {
   expect found_after([0, 1, 2, 3, 4], [0, 1, 2, 3, 4]) == []
   expect found_after([2, 1, 0], [0, 1, 2]) == []
