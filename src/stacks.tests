@@ -87,3 +87,45 @@ test "a stack in cleared memory is found to its deepest byte, among busy variabl
 
   expect finder.found() == List.filled_by(deepest, i => 64 - deepest + i)
 }
+
+// A byte or a word, and which end of it the processor writes first and reads first.
+data Value { is_word: Bool, writes_high_first: Bool, reads_high_first: Bool }
+
+fn StackFinder.move(edit self, action: Action, value: Value, low: Int) {
+  is_high_first = if action == :write { value.writes_high_first } else { value.reads_high_first }
+  if not value.is_word { return @touch(action, [low]) }
+  @touch(action, if is_high_first { [low + 1, low] } else { [low, low + 1] })
+}
+
+// Lays the values side by side from 0x8000, and returns each with its lowest address.
+fn laid_out(values: [Value], grows_down: Bool) -> List<(Value, Int)> {
+  var edge = 0x8000
+  values.map(value => {
+    size = if value.is_word { 2 } else { 1 }
+    edge += if grows_down { -size } else { size }
+    (value, if grows_down { edge } else { edge - size })
+  })
+}
+
+test "bytes and words are a stack if they're read last in and first out, and not as a queue" (
+  first_eight: [Value; 8],
+  more: List<Value>,
+  grows_down: Bool,
+) {
+  values = laid_out(first_eight[..] + more, grows_down)
+  var stack = StackFinder(), queue = StackFinder()
+
+  // Each round goes less deep than the one before.
+  for depth in reverse 1..=values.size {
+    for (value, low) in values[..depth] {
+      stack.move(:write, value, low)
+      queue.move(:write, value, low)
+    }
+
+    for (value, low) in values[..depth].reversed() { stack.move(:read, value, low) }
+    for (value, low) in values[..depth] { queue.move(:read, value, low) }
+  }
+
+  expect stack.found() == stack.slots.keys().map(place => Int(place.address)).sorted()
+  expect queue.found() == []
+}
