@@ -25,8 +25,10 @@
   a record.
 - A region carries on over up to 127 untouched bytes in code or a table, and up to 15 in variables
   or a stack. Those cells stay dark. No region crosses the edge of a window.
-- A stack may grow either way. Bytes that were pushed and never popped count as variables, and so do
-  those that are often read again, such as locals in a stack frame.
+- A stack may grow either way, and hold bytes and 16-bit words. A word's two bytes may be written
+  and read in either order, and then it takes eight bytes to be sure of a stack. Bytes that were
+  pushed and never popped count as variables, and so do those that are often read again, such as
+  locals in a stack frame.
 - Each window has its own banks. Bank 3 of one window isn't bank 3 of another, and mirrored
   addresses aren't known to be the same byte.
 - There are eight shades. Each takes a whole number of times the accesses of the one below, and all

@@ -8,8 +8,17 @@ import ./curve { Address }
 import ./tally { Access }
 
 // Two calls, one inside the other. A variable that's written high byte first and read low byte
-// first nests too, so fewer bytes than this wouldn't mean much.
+// first nests too, so fewer values than this wouldn't mean much.
 const min_depth = 4
+
+// The two bytes of a word may be written and read in either order, so they say nothing about each
+// other. But bytes that are two apart always belong to different values.
+table Growth    | direction: Int | value_size: Int {
+  down_by_bytes | -1             | 1
+  up_by_bytes   | 1              | 1
+  down_by_words | -1             | 2
+  up_by_words   | 1              | 2
+}
 
 // One access that a stack wouldn't make cancels this many that it would.
 const misfit_weight = 4
@@ -19,9 +28,8 @@ type Slot {
   written_at: Int = 0,
   is_waiting: Bool = false,  // Its value hasn't been read yet.
   pops: Int = 0,
-  misfits: Int = 0,      // Values that were overwritten unread, or read again.
-  nests_below: Int = 0,  // The evidence that the stack grows from here to the address below.
-  nests_above: Int = 0,
+  misfits: Int = 0,          // Values that were overwritten unread, or read again.
+  nests: [Int; 4] = [0; 4],  // For each Growth, the evidence that a stack grows that way from here.
 }
 
 // One misfit is free, since games clear their memory when they start.
@@ -52,8 +60,10 @@ fn StackFinder.record_read(edit self, place: Place) {
   if slot.is_waiting {
     slot.is_waiting = false
     slot.pops += 1
-    slot.nests_below += nesting(slot, @slot_at(place, -1))
-    slot.nests_above += nesting(slot, @slot_at(place, 1))
+    for growth in Growth.all {
+      neighbor = @slot_at(place, growth.direction * growth.value_size)
+      slot.nests[Int(growth)] += nesting(slot, neighbor)
+    }
   } else {
     slot.misfits += 1
   }
@@ -61,7 +71,7 @@ fn StackFinder.record_read(edit self, place: Place) {
   @slots[place] = slot
 }
 
-// What popping `outer` now says about whether `neighbor` is the next byte of its stack.
+// What popping `outer` now says about whether `neighbor` is in the next value of its stack.
 fn nesting(outer: Slot, neighbor: Slot?) -> Int {
   inner = neighbor else return 0
   if inner.written_at < outer.written_at {
@@ -77,12 +87,14 @@ fn StackFinder.slot_at(self, place: Place, offset: Int) -> Slot? {
   @slots.get(Place { ..place, address: try Address.of(place.address + offset) })
 }
 
-// Whether `min_depth` bytes from `base` on each nest inside the one before.
-fn StackFinder.grows_from(self, base: Place, step: Int) -> Bool {
-  for depth in 0..min_depth {
-    slot = @slot_at(base, depth * step) else return false
-    nests = if step < 0 { slot.nests_below } else { slot.nests_above }
-    if not slot.is_balanced() or (depth < min_depth - 1 and nests <= 0) { return false }
+// Whether `min_depth` values from `base` on each nest inside the one before.
+fn StackFinder.grows_from(self, base: Place, growth: Growth) -> Bool {
+  for offset in 0..min_depth * growth.value_size {
+    slot = @slot_at(base, offset * growth.direction) else return false
+    is_innermost = offset / growth.value_size == min_depth - 1
+    if not slot.is_balanced() or (not is_innermost and slot.nests[Int(growth)] <= 0) {
+      return false
+    }
   }
 
   true
@@ -91,10 +103,10 @@ fn StackFinder.grows_from(self, base: Place, step: Int) -> Bool {
 pub fn StackFinder.stack_bytes(self) -> Set<Place> {
   var found = Set<Place>()
   for base, _ in @slots {
-    for step in [-1, 1] {
-      if not @grows_from(base, step) { continue }
-      for depth in 0..min_depth {
-        found.add(Place { ..base, address: base.address + depth * step })
+    for growth in Growth.all {
+      if not @grows_from(base, growth) { continue }
+      for offset in 0..min_depth * growth.value_size {
+        found.add(Place { ..base, address: base.address + offset * growth.direction })
       }
     }
   }
