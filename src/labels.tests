@@ -22,6 +22,15 @@ test "a large region is labeled inside, and a small one or a mark by a line" {
   expect missed == 0
 }
 
+test "a program that's loaded into RAM and run there is labeled" {
+  program = List.filled_by(0x4000, i => "W {(0x8000 + i).hex(4)}; X {(0x8000 + i).hex(4)}")
+  (labels, missed) = arranged(program.join(";"))
+  used = labels.filter(label => label.subject.ink != :untouched)
+  expect used.map(label => "{label.subject.title} {label.subject.range}")
+    == ["written+run 8000-BFFF"]
+  expect missed == 0
+}
+
 test "labels stay on the map and off each other, and each region has one or is counted" (
   addresses: List<Address>,
 ) {
