@@ -161,11 +161,31 @@ def layout(seed):
     return "\n".join(lines)
 
 
+def sparse(seed):
+    """One block in each bank, of any kind and of any size up to its whole window."""
+    rng = random.Random(seed)
+    size = 2 ** (16 - seed)
+    start = rng.choice([rng.randrange(0, 0x10000, size), rng.randint(0, 0x10000 - size)])
+    lines = [f"window w {start:X} {start + size - 1:X}"]
+    for number, letters in enumerate(["R", "W", "X", "WX", "WX", "WX"]):
+        lines.append(f"bank w {number}")
+        count = max(1, rng.choice([size, rng.randint(1, size), size >> rng.randrange(8)]))
+        first = start + rng.randint(0, size - count)
+        block = range(first, first + count)
+        lines += [f"{letter} {address:X}" for letter in letters for address in block]
+
+        # These marks are in a slightly larger region, which needs a label too.
+        if number > 3 and first + count < start + size:
+            lines.append(f"X {first + count:X}")
+    return "\n".join(lines)
+
+
 def samples():
     """Yields each trace with its model, and prints its name in case a check fails."""
     traces = {"empty": "", "demo": run("demo")}
     traces.update({f"noise {seed}": noise(seed) for seed in range(5)})
     traces.update({f"layout {seed}": layout(seed) for seed in range(20)})
+    traces.update({f"sparse {seed}": sparse(seed) for seed in range(1, 13)})
     for name, trace in traces.items():
         print(name, flush=True)
         yield trace, Model(trace)

@@ -126,6 +126,7 @@ def check_labels(panel, model, letters, parts, names_banks):
     missed = [part for part in by_text.values() if part.kind != "untouched"]
     note = [f"{len(missed):,} without a label (see the tooltips)"] if missed else []
     assert [text.text for text in find(group, "text", "note")] == note
+    assert not missed or len(plates) + len(missed) > 3, "a label is missing where there's no crowd"
 
     def rank(part):
         return part not in letters, part.kind != "marked", -sum(model.counts_in(*part[:2]))
