@@ -65,8 +65,18 @@ fn Subject.box_at(self, offset: Point) -> Rect {
 
 fn Subject.centered_box(self) -> Rect { @box_at(Point { x: 0, y: 0 }) }
 
-// A mark's label always goes beside it, since the mark is drawn over the labels.
-fn Subject.has_room(self) -> Bool { @ink != :marked and @room.contains(@centered_box().grown(2)) }
+fn Subject.has_room(self) -> Bool { @room.contains(@centered_box().grown(2)) }
+
+// A region shares its room with its marks, so its label may have to move off the middle.
+fn Subject.box_inside(self, taken: [Rect]) -> Rect? {
+  if not @has_room() { return none }
+  offset = try offsets.first_where(each_offset => {
+    box = @box_at(each_offset)
+    @room.contains(box.grown(2)) and not taken.any(other => other.overlaps(box))
+  })
+
+  @box_at(offset)
+}
 
 fn subjects_of(placement: Placement, areas: [Area], insets: [Inset]) -> List<Subject> {
   var subjects = List<Subject>()
@@ -87,18 +97,22 @@ fn subjects_of(placement: Placement, areas: [Area], insets: [Inset]) -> List<Sub
 
 // Returns the labels, and how many marks and used regions got none.
 fn arrange(subjects: [Subject], space: Rect) -> (List<Label>, Int) {
-  small = subjects
-    .filter(subject => subject.ink != :untouched and not subject.has_room())
-    .sorted_by(subject => (not subject.has_inset, subject.ink != :marked, -subject.accesses))
-  callouts = small.first_items(max_callouts)
-
-  var labels = List<Label>(), missed = small.size - callouts.size
-  var taken =
-    callouts.map(subject => subject.bounds.grown(if subject.ink == :marked { 12 } else { 4 }))
+  var labels = List<Label>(), taken = List<Rect>(), small = List<Subject>()
   for subject in subjects {
-    if subject.ink == :untouched or not subject.has_room() { continue }
-    labels.push(Label { subject, box: subject.centered_box(), has_line: false })
-    taken.push(subject.centered_box().grown(3))
+    if subject.ink == :untouched { continue }
+    if subject.box_inside(taken) is some(box) {
+      labels.push(Label { subject, box, has_line: false })
+      taken.push(box.grown(3))
+    } else {
+      small.push(subject)
+    }
+  }
+
+  small.sort_by(subject => (not subject.has_inset, subject.ink != :marked, -subject.accesses))
+  callouts = small.first_items(max_callouts)
+  var missed = small.size - callouts.size
+  for subject in callouts {
+    taken.push(subject.bounds.grown(if subject.ink == :marked { 12 } else { 4 }))
   }
 
   var dots = List<Rect>()  // Along the lines so far.
