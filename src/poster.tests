@@ -24,6 +24,11 @@ test "the heading has the trace's totals" {
   )
 }
 
+test "pointing at code that's all marked shows its counts" {
+  on_top = picture_of("W 10; X 10; X 10").split_text("<title>").last() else ""
+  expect on_top.starts_with("fixed 0010 written, then executed: 0 reads, 1 write, 2 fetches<")
+}
+
 test "an empty trace is one untouched region" { expect picture_of("").count("class='region'") == 1 }
 
 test "a title can't add markup" { expect not picture_of("", "<script>&").contains("<script>") }
