@@ -54,7 +54,12 @@ def read_legend(picture, model):
 def check_layers(view, model, colors, regions, marks, places):
     """Checks that the view has just these regions, marks and touched bytes."""
     assert Counter(view.regions) == Counter(regions)
-    for path in view.paths("region"):
+    assert [named_run(path) for path in view.paths("mark")] == marks
+
+    # Whatever is on top takes the pointer, so every tooltip needs the counts of what it outlines.
+    pointable = view.group.findall(f".//*[{SVG}title]")
+    assert set(pointable) == set(view.paths("region") + view.paths("mark"))
+    for path in pointable:
         bank, span, kind = named_run(path)
         assert view.addresses(path) == list(span)
         counts = described(model.counts_in(bank, span))
@@ -70,12 +75,6 @@ def check_layers(view, model, colors, regions, marks, places):
         for address in view.addresses(path)
     ]
     assert sorted(painted) == sorted((place, colors[place]) for place in places), "a cell is wrong"
-
-    assert [named_run(path) for path in view.paths("mark")] == marks
-    for path in view.paths("mark"):
-        bank, span, _ = named_run(path)
-        assert view.addresses(path) == list(span)
-        assert tooltip(path) == f"{bank} {label(span)} {TITLES['marked']}"
 
     boxes = [view.box_of(mark.span) for mark in marks]
     small = [box for box in boxes if max(box[2] - box[0], box[3] - box[1]) <= 16]
