@@ -42,9 +42,9 @@ The curve runs from 0000 at the top left to FFFF at the top right. A lighter cel
 | dark | untouched | never accessed |
 | red | a mark on code | written and later fetched. A small mark also gets a ring |
 
-Regions are outlined and labeled, and a browser shows their counts when you point at them. Up to six
-tiny busy ones are enlarged at the right. The main map shows the busiest bank of each window, inside
-a dashed line, and every other bank that was touched has its own panel below.
+Regions and marks are outlined and labeled, and a browser shows their counts when you point at them.
+Up to six tiny busy ones are enlarged at the right. The main map shows the busiest bank of each
+window, inside a dashed line, and every other bank that was touched has its own panel below.
 
 ## What's proved, and what's tested
 

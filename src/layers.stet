@@ -89,12 +89,16 @@ pub fn outlines(view: View, area: Area, regions: [Region]) -> Html {
   for region in regions {
     ink = palette.ink_for(region.kind)
     path = view.path(region.span)
-    tip = "{area.name} {region.span.label()} {ink.title}: {describe(area.counts_in(region.span))}"
+    tip = tooltip(area, region.span, ink)
     edit layer = if region.kind == :untouched { untouched } else { used }
     layer.add("<path class='region' stroke='{ink.edge()}' d='{path}'><title>{tip}</title></path>\n")
   }
 
   "{untouched}{used}"
+}
+
+fn tooltip(area: Area, span: Span, ink: Ink) -> Text {
+  "{area.name} {span.label()} {ink.title}: {describe(area.counts_in(span))}"
 }
 
 pub fn describe(counts: tally.Counts) -> Text {
@@ -110,7 +114,7 @@ pub fn marks(view: View, area: Area, spans: [Span]) -> Html {
   var html: Html = ""
   color = Ink.marked.edge()
   for span in spans {
-    tip = "{area.name} {span.label()} {Ink.marked.title}"
+    tip = tooltip(area, span, :marked)
     html.add(
       "<path class='mark' stroke='{color}' d='{view.path(span)}'><title>{tip}</title></path>\n"
     )

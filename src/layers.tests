@@ -21,6 +21,8 @@ test "neighbors with the same shade share a shape, and a busier byte is painted 
 test "a single marked byte gets an outline and a ring" {
   area = survey.areas_of(trace_of("X 0; W 1; X 1; X 2"))[0]
   drawn = marks(view, area, area.marks).into_text()
-  expect drawn.contains("d='M14 20H18V24H14Z'><title>fixed 0001 written, then executed</title>")
+  expect drawn.contains(
+    "d='M14 20H18V24H14Z'><title>fixed 0001 written, then executed: 0 reads, 1 write, 1 fetch</title>"
+  )
   expect drawn.contains("cx='16' cy='22'")
 }

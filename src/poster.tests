@@ -14,7 +14,9 @@ test "the busiest bank is on the map, and the other has a panel with its own mar
   (map, _) = map_and_insets.cut_text("<g class='inset'>")
   expect map.contains("<title>rom:1 8000 constant table: 3 reads, 0 writes, 0 fetches</title>")
   expect not map.contains("<title>rom:0") and not map.contains("class='mark'")
-  expect bank.contains("<title>rom:0 8000 written, then executed</title>")
+  expect bank.contains(
+    "<title>rom:0 8000 written, then executed: 0 reads, 1 write, 1 fetch</title>"
+  )
   expect not bank.contains("<title>rom:1")
 }
 
