@@ -49,6 +49,12 @@ test "an inset's letter isn't on the same addresses in another bank" {
   expect picture.contains(">A table<") and not picture.contains(">A variables<")
 }
 
+test "an inset at a window's edge shows what the map has across it" {
+  picture = picture_of("window w 8000 BFFF; bank w 0; X 8000; W 7FFF; W 7FFF; W 7FFF")
+  [_, inset] = picture.split_text("<g class='inset'>").list() else panic("there's one inset")
+  expect inset.contains("<title>fixed 7FFF variables") and inset.contains("<title>w:0 8000 code")
+}
+
 test "a window of any shape can be drawn, with a mark in each bank" (
   one: Address,
   other: Address,
