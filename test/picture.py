@@ -160,7 +160,7 @@ def expected_insets(model):
     return dict(zip(sorted(chosen[:6], key=lambda part: part.span[0]), "ABCDEF"))
 
 
-def check_inset(group, model, colors, subject, letter):
+def check_inset(group, model, colors, main, subject, letter):
     """Returns the inset's box on the page."""
     bank, span, kind = subject
     counts = model.counts_in(bank, span)
@@ -178,12 +178,16 @@ def check_inset(group, model, colors, subject, letter):
     assert view.zoom >= 10 and visible >= set(span), "the inset enlarges all of its subject"
     assert list(span) == sorted(view.addresses_in(list(polygons(view.paths("veil")[0]))[1]))
 
-    area = model.area_of(subject)
+    # Every cell shows a byte: the subject's own bank in its window, and the main map's elsewhere.
+    own = model.area_of(subject)
+    areas = [own if area.span == own.span else area for area in main]
+    assert visible <= view.bank_at.keys(), "a cell is dark, and may not be untouched"
     regions, marks = (
-        [part for part in runs if model.area_of(part) == area and overlap(view.box_of(part.span), frame)]
+        [part for part in runs if model.area_of(part) in areas and overlap(view.box_of(part.span), frame)]
         for runs in (model.regions, model.marks)
     )
-    places = {(bank, address) for address in visible if address in area.span} & model.counts.keys()
+    places = {(area.bank, address) for area in areas for address in visible if address in area.span}
+    places &= model.counts.keys()
     check_layers(view, model, colors, regions, marks, places)
 
     texts = view.group.findall(SVG + "text")
@@ -223,7 +227,7 @@ def check(trace, model):
 
     insets = find(picture, "g", "inset")
     assert len(insets) == len(letters)
-    boxes = [check_inset(group, model, colors, *item) for group, item in zip(insets, letters.items())]
+    boxes = [check_inset(group, model, colors, main, *item) for group, item in zip(insets, letters.items())]
 
     # A panel that's off the page or under another would hide its marks.
     width, height = numbers(picture, "width", "height")
