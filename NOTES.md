@@ -34,7 +34,8 @@
 - There are eight shades. Each takes a whole number of times the accesses of the one below, and all
   banks share the scale.
 - Tiny means at most 128 bytes, and busy means at least the accesses of the average touched byte.
-  The three busiest tiny marks get an inset even if they aren't busy.
+  The three busiest tiny marks get an inset even if they aren't busy. Around its region, an inset
+  shows the same bank, and past the edge of that bank's window whatever the main map shows.
 - Up to 40 labels in a panel are placed beside their regions: first those with insets, then marks,
   then the busiest. A note below the panel counts the marks and used regions that got no label.
   Untouched space is labeled only where there's room. A mark is drawn whether or not it has a label.

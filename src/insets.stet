@@ -59,26 +59,41 @@ fn cells_around(span: Span) -> Rect {
   Rect { x, y, width, height: width }
 }
 
-// Only the inset's own bank is drawn. Its caption goes below it.
-pub fn draw(inset: Inset, areas: [Area], scale: Scale, origin: Point) -> Html {
+// The main map's areas, with the inset's bank switched in if it's one of the others.
+fn areas_around(inset: Inset, shown: [Area], others: [Area]) -> List<Area> {
+  own = others.first_where(area => area.name == inset.bank)
+  shown.map(area => if own is some(bank) and bank.span == area.span { bank } else { area })
+}
+
+// `shown` are the main map's areas, and `others` the banks below it. The caption goes underneath.
+pub fn draw(inset: Inset, shown: [Area], others: [Area], scale: Scale, origin: Point) -> Html {
+  areas = areas_around(inset, shown, others)
   area = areas.first_where(
     each_area => each_area.name == inset.bank and each_area.span.has(inset.span.first)
   ) else panic("the inset was chosen from these areas")
   cells = cells_around(inset.span)
   view = View { cells, origin: Point { x: 0, y: 0 }, zoom: side / cells.width }
 
-  regions = area.regions.filter(region => shapes.bounds(region.span).overlaps(cells))
-  bytes = area.bytes.filter(byte => cells.contains(shapes.square_at(byte.address, 1)))
-  marks = area.marks.filter(span => shapes.bounds(span).overlaps(cells))
+  var paint: Html = "", lines: Html = "", marks: Html = ""
+  for near in areas {
+    regions = near.regions.filter(region => shapes.bounds(region.span).overlaps(cells))
+    bytes = near.bytes.filter(byte => cells.contains(shapes.square_at(byte.address, 1)))
+    marked = near.marks.filter(span => shapes.bounds(span).overlaps(cells))
+    paint.add(layers.grounds(view, regions))
+    paint.add(layers.cells(view, bytes, scale))
+    lines.add(layers.outlines(view, near, regions))
+    marks.add(layers.marks(view, near, marked))
+  }
+
   surroundings = "M0 0H{side}V{side}H0Z" + view.path(inset.span)
   Point { x, y } = origin
   """
     <g class='inset'><svg x='{x}' y='{y}' width='{side}' height='{side}'>
     <rect width='{side}' height='{side}' fill='#141927'/>
-    {layers.grounds(view, regions)}{layers.cells(view, bytes, scale)}
+    {paint}
     <path class='veil' d='{surroundings}'/>
     {layers.thread(view, inset.span, 1)}{low_bytes(view, area.bytes_in(inset.span), scale)}
-    {layers.outlines(view, area, regions)}{layers.marks(view, area, marks)}</svg>
+    {lines}{marks}</svg>
     <rect class='frame' x='{x}' y='{y}' width='{side}' height='{side}'/>
     {caption(inset, area, Point { x, y: y + side })}</g>
 

@@ -44,9 +44,11 @@ test "the largest tiny span fits wherever it starts" {
   }
 }
 
-test "an inset shows its own bank and no other" {
+test "an inset shows its own bank of a window and no other" {
   areas = survey.areas_of(trace_of("window a 0 FF; bank a 0; R 10; bank a 1; W 11; X 11"))
-  drawn = draw(choose(areas)[0], areas, Scale.up_to(2), Point { x: 0, y: 0 }).into_text()
+  shown = areas.filter(area => area.name != "a:1")
+  others = areas.filter(area => area.name == "a:1")
+  drawn = draw(choose(areas)[0], shown, others, Scale.up_to(2), Point { x: 0, y: 0 }).into_text()
   expect drawn.contains("<title>a:1 0011 written, then executed: 0 reads, 1 write, 1 fetch</title>")
     and drawn.contains(">11<")
   expect not drawn.contains("a:0") and not drawn.contains(Ink.constants.shade(0).text())

@@ -29,8 +29,8 @@ pub fn draw(title: Str, take areas: List<Area>) -> Text {
   scale = Scale.up_to(areas.map(area => busiest_count(area)).max() else 0)
   top = heading(title, areas)
   chosen = insets.choose(areas)
-  enlarged = inset_grid(chosen, areas, scale)
   (shown, others) = split_banks(areas)
+  enlarged = inset_grid(chosen, shown, others, scale)
 
   placement = Placement { view: main_view, space: main_view.frame(), names_banks: true }
   map = panels.draw(placement, shown, scale, chosen)
@@ -138,7 +138,7 @@ fn map_caption(shown: [Area]) -> Html {
 }
 
 // Two columns beside the main map.
-fn inset_grid(chosen: [Inset], areas: [Area], scale: Scale) -> Html {
+fn inset_grid(chosen: [Inset], shown: [Area], others: [Area], scale: Scale) -> Html {
   left = main_view.frame().right() + margin
   top = main_view.origin.y
   title = if chosen.is_empty() {
@@ -154,7 +154,7 @@ fn inset_grid(chosen: [Inset], areas: [Area], scale: Scale) -> Html {
       y: top + index / 2 * (insets.side + 92),
     }
 
-    html.add(insets.draw(inset, areas, scale, origin))
+    html.add(insets.draw(inset, shown, others, scale, origin))
   }
 
   html
