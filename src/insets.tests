@@ -53,3 +53,12 @@ test "an inset shows its own bank of a window and no other" {
     and drawn.contains(">11<")
   expect not drawn.contains("a:0") and not drawn.contains(Ink.constants.shade(0).text())
 }
+
+test "a caption with a long window name is squeezed to the inset's width" {
+  areas = survey.areas_of(
+    trace_of("window cartridge_save_ram 0 FFFF; bank cartridge_save_ram 12; {reads(0, 128)}")
+  )
+  drawn = draw(choose(areas)[0], areas, [], Scale.up_to(2), Point { x: 0, y: 0 }).into_text()
+  caption = drawn.lines().first_where(line => line.contains("128 bytes")) else ""
+  expect caption.contains("textLength='{side}'")
+}
