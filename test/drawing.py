@@ -45,6 +45,18 @@ def numbers(element, *names):
     return [int(element.get(name)) for name in names]
 
 
+def text_box(text, style):
+    """Returns the box of a line of text, in a font whose letters are 0.6 of its size wide."""
+    rule = "\\." + text.get("class") if text.get("class") else "svg"
+    size = int(re.search(rf"^{rule} {{.*font-size: (\d+)px", style, re.MULTILINE)[1])
+    natural = 0.6 * size * len("".join(text.itertext()))
+    width = int(text.get("textLength", natural))
+    assert width <= natural + size, "text is stretched"
+    x, y = numbers(text, "x", "y")
+    x -= width * {None: 0, "middle": 0.5, "end": 1}[text.get("text-anchor")]
+    return x, y - size, x + width, y
+
+
 def span_of(text):
     return range(int(text[:4], 16), int(text[-4:], 16) + 1)
 

@@ -180,12 +180,24 @@ def sparse(seed):
     return "\n".join(lines)
 
 
+def named(seed):
+    """Busy tiny regions in several banks of a window whose name may be long."""
+    rng = random.Random(seed)
+    name = "n" * rng.randrange(1 + 10 * seed, 11 + 10 * seed)
+    lines = [f"window {name} 8000 BFFF"]
+    for number in rng.sample([0, 1, 2, 10, 255, 2**32, 2**64 - 1], 6):
+        first = rng.randrange(0x8000, 0xBF00)
+        lines += [f"bank {name} {number}"] + [f"W {first + offset:X}" for offset in range(128)]
+    return "\n".join(lines)
+
+
 def samples():
     """Yields each trace with its model, and prints its name in case a check fails."""
     traces = {"empty": "", "demo": run("demo")}
     traces.update({f"noise {seed}": noise(seed) for seed in range(5)})
     traces.update({f"layout {seed}": layout(seed) for seed in range(20)})
     traces.update({f"sparse {seed}": sparse(seed) for seed in range(1, 13)})
+    traces.update({f"named {seed}": named(seed) for seed in range(4)})
     for name, trace in traces.items():
         print(name, flush=True)
         yield trace, Model(trace)

@@ -5,7 +5,8 @@ import xml.etree.ElementTree as ElementTree
 from collections import Counter
 from itertools import combinations, count, groupby
 
-from drawing import SVG, TITLES, View, find, kind_of, lightness, named_run, numbers, polygons, tooltip
+from drawing import SVG, TITLES, View, find, kind_of, lightness, named_run, numbers, polygons
+from drawing import text_box, tooltip
 from model import label, run, samples
 
 SHORT_TITLES = {**TITLES, "constants": "table", "stack": "stack", "marked": "written+run"}
@@ -198,7 +199,9 @@ def check_inset(group, model, colors, main, subject, letter):
 
 
 def check(trace, model):
-    picture = ElementTree.fromstring(run("map", "-", trace=trace))
+    title = "A game " * (len(trace) % 30)
+    picture = ElementTree.fromstring(run("map", "-", "--title", title, trace=trace))
+    assert (find(picture, "text", "title")[0].text or "") == title
     colors, letters = read_legend(picture, model), expected_insets(model)
     totals = model.totals()
     assert find(picture, "text")[0].text == (
@@ -229,9 +232,11 @@ def check(trace, model):
     assert len(insets) == len(letters)
     boxes = [check_inset(group, model, colors, main, *item) for group, item in zip(insets, letters.items())]
 
-    # A panel that's off the page or under another would hide its marks.
+    # A panel that's off the page or under another would hide its marks, and text couldn't be read.
     width, height = numbers(picture, "width", "height")
     boxes += [panel.box for panel in panels]
+    style = picture.find(SVG + "style").text
+    boxes += [text_box(text, style) for group in [picture, *insets] for text in group.findall(SVG + "text")]
     assert all(0 <= box[0] and 0 <= box[1] and box[2] <= width and box[3] <= height for box in boxes)
     assert not any(overlap(one, other) for one, other in combinations(boxes, 2))
 
