@@ -39,6 +39,7 @@
 - Up to 40 labels in a panel are placed beside their regions: first those with insets, then marks,
   then the busiest. A note below the panel counts the marks and used regions that got no label.
   Untouched space is labeled only where there's room. A mark is drawn whether or not it has a label.
+- A title or a caption that's too long for its place is squeezed, and never cut.
 - An empty trace gives an untouched map. A refused trace gives no output, and `--out` can't be the
   trace itself, even by a link or as `- < FILE`. A trace that comes through a pipe has no file to
   compare with, so `cat t | memcurve regions - -o t` does replace it.

@@ -75,8 +75,8 @@ The proofs start at a parsed line, and stop at the areas. The rest is only teste
   test/model.py. That takes the program's word for which written bytes are stack-like.
 - The picture. test/picture.py reads the SVG back and compares it with the same reading: each cell's
   color and shade, the outlines, marks, tooltips, legend and captions, the insets, and what each
-  label says and points at. It doesn't render the SVG, so it doesn't check the style sheet or the
-  fonts, and it skips the faint line that shows the curve.
+  label says and points at. It doesn't render the SVG, so it only estimates how wide text is, takes
+  nothing but font sizes from the style sheet, and skips the faint line that shows the curve.
 
 Checked on every call: no two areas in one panel of the picture share an address.
 

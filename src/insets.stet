@@ -1,5 +1,6 @@
 // Enlarges the regions that are busy, but too small to make out on the map.
 import markup
+import ./captions
 import ./curve { Span }
 import ./layers { View }
 import ./palette { Ink, Scale }
@@ -120,9 +121,11 @@ fn low_bytes(view: View, bytes: [Byte], scale: Scale) -> Html {
 fn caption(inset: Inset, area: Area, top: Point) -> Html {
   Point { x, y } = top
   counts = area.counts_in(inset.span)
+  place = "{area.name} {inset.span.label()}, {inset.span.size().with_noun("byte")}"
+  numbers = "R {counts.reads.with_commas()} · W {counts.writes.with_commas()} · X {counts.fetches.with_commas()}"
   """
     <text class='heading' x='{x}' y='{y + 21}'><tspan fill='{inset.ink.edge()}'>{inset.letter} {inset.ink.title}</tspan></text>
-    <text x='{x}' y='{y + 39}'>{area.name} {inset.span.label()}, {inset.span.size().with_noun("byte")}</text>
-    <text class='note' x='{x}' y='{y + 55}'>R {counts.reads.with_commas()} · W {counts.writes.with_commas()} · X {counts.fetches.with_commas()}</text>
+    {captions.line(:plain, place, Point { x, y: y + 39 }, side)}
+    {captions.line(:note, numbers, Point { x, y: y + 55 }, side)}
     """
 }

@@ -1,6 +1,7 @@
 // Lays out the whole picture: a heading, a legend, the main map with its insets, and the other
 // banks below it.
 import markup
+import ./captions
 import ./curve
 import ./insets { Inset }
 import ./labels { Placement }
@@ -76,7 +77,7 @@ fn heading(title: Str, areas: [Area]) -> Html {
   touched = areas.sum(area => area.bytes.size).with_noun("byte")
   marked = areas.sum(area => area.marked_in(area.span)).with_commas()
   """
-    <text class='title' x='{margin}' y='62'>{title}</text>
+    {captions.line(:title, title, Point { x: margin, y: 62 }, content_width)}
     <text x='{margin}' y='88'>{accesses} ({layers.describe(counts)}) to {touched}, of which {marked} ran after being written</text>
 
     """
@@ -170,11 +171,10 @@ fn bank_rows(banks: [Area], scale: Scale, chosen: [Inset], top: Int) -> (Html, I
     if x + width > margin + content_width { (x, y) = (margin, bottom) }
 
     view = View { cells, origin: Point { x, y: y + caption_height }, zoom }
-    html.add("""
-      <text class='heading' x='{x}' y='{y + 16}'>{bank.name} at {bank.span.label()}</text>
-      <text class='note' x='{x}' y='{y + 35}'>{layers.describe(bank.counts_in(bank.span))}</text>
-
-      """)
+    place = "{bank.name} at {bank.span.label()}"
+    counts = layers.describe(bank.counts_in(bank.span))
+    html.add(captions.line(:heading, place, Point { x, y: y + 16 }, width))
+    html.add(captions.line(:note, counts, Point { x, y: y + 35 }, width))
     space = Rect { ..view.frame(), width, height: max(view.frame().height, min_bank_height) }
     placement = Placement { view, space, names_banks: false }
     html.add(panels.draw(placement, banks[index..index + 1], scale, chosen))

@@ -2,6 +2,7 @@
 svg { font-family: "DejaVu Sans Mono", Menlo, Consolas, monospace; font-size: 13px; fill: #c9d1e6 }
 .title { font-size: 30px; font-weight: bold; fill: #f2f5ff }
 .heading { font-size: 15px; font-weight: bold; fill: #f2f5ff }
+.plain { font-size: 13px }
 .note { font-size: 11px; fill: #8d97b5 }
 .cells { shape-rendering: crispEdges }
 .thread { fill: none; stroke: #1b2133; stroke-width: 6; stroke-linejoin: round }
