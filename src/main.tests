@@ -51,6 +51,25 @@ test "cells reads standard input, and prints or saves" with scenarios {
   })
 }
 
+const readme_trace = """
+  window rom 8000 BFFF   # these addresses are switchable. Declare windows before any access
+  bank rom 3             # from here on, the window shows bank 3
+  X 8000                 # an instruction fetch
+  R $0012                # a read
+  W 0x01FF               # a write
+  """
+
+test "README's trace is read, also as a Windows editor saves it" with scenarios {
+  input = each(readme_trace, "\u{FEFF}" + readme_trace.replace("\n", "\r\n") + "\r\n")
+  with_tool(() => {
+    expect run_command("cells -", input: input).stdout.lines()[1..] == [
+      "fixed,0012,5,1,constants,1,0,0,false",
+      "fixed,01FF,16,15,variables,0,1,0,false",
+      "rom:3,8000,128,128,code,0,0,1,false",
+    ]
+  })
+}
+
 test "map saves an SVG with the title" with scenarios {
   with_tool(() => {
     expect run_command("map in --title Comet -o out.svg") == CommandResult {}
