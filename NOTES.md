@@ -6,6 +6,17 @@
   one access on each line. A larger machine can be described as banks.
 - **Is a write to a cartridge's bank register a write to the byte at that address?** A trace can't
   tell them apart, so it counts as one. If that byte is executed later, it's marked.
+- **Should a last line with no line ending be refused?** It's read, since people write traces that
+  way. But if an emulator dies while it writes `R 8000`, the `R 80` that's left counts at 0080.
+- **Should `--out` refuse to replace any file that reads as a trace?** A pipe has no file to compare
+  with, so `cat t | memcurve regions - -o t` replaces t. Refusing would mean reading the old output.
+- **Will traces have a processor's dummy reads?** A 6502 reads its stack an extra time on each call
+  and return. If those reads are logged, the stack counts as variables. Allowing for them would
+  make more variables look like stacks.
+- **Should a comment refuse other line separators?** Only LF ends a line, and only CR is refused in
+  a comment. So accesses after a form feed, U+0085 or U+2028 in a comment are part of the comment.
+- **Should `fixed` be refused as a window's name?** If nothing in such a window was touched, it's
+  listed under the same name as fixed memory. No counts are mixed.
 
 ## Rules that must always hold
 1. Every address has exactly one cell, and no two addresses share one. Addresses that are next to
@@ -36,11 +47,11 @@
 - Tiny means at most 128 bytes, and busy means at least the accesses of the average touched byte.
   The three busiest tiny marks get an inset even if they aren't busy. Around its region, an inset
   shows the same bank, and past the edge of that bank's window whatever the main map shows.
-- Up to 40 labels in a panel are placed beside their regions: first those with insets, then marks,
-  then the busiest. A note below the panel counts the marks and used regions that got no label.
-  Untouched space is labeled only where there's room. A mark is drawn whether or not it has a label.
+- A region or a mark is labeled inside if there's room. Up to 40 more labels in a panel are placed
+  beside theirs: first those with insets, then marks, then the busiest. A note below the panel
+  counts the marks and used regions that got no label. Untouched space is labeled only where there's
+  room. A mark is drawn whether or not it has a label.
 - A title or a caption that's too long for its place is squeezed, and never cut.
 - An empty trace gives an untouched map. A refused trace gives no output, and `--out` can't be the
-  trace itself, even by a link or as `- < FILE`. A trace that comes through a pipe has no file to
-  compare with, so `cat t | memcurve regions - -o t` does replace it.
+  trace itself, even by a link or as `- < FILE`.
 - If two banks of a window are equally busy, the main map shows the one with the lower number.

@@ -13,8 +13,8 @@ neighbors stay together.
 
 A trace named `-` is read from standard input, and without `-o` the result is printed. The exit code
 is 1 for a mistake in the trace, and 2 for a wrong option or a file that can't be read or written.
-A trace of 100 million lines takes about 3 seconds. Memory grows with the number of different bytes
-that it touches, and not with its length.
+A trace of 100 million lines takes 3 to 8 seconds, depending on the machine. Memory grows with the
+number of different bytes that it touches, and not with its length.
 
 ## The trace
 
