@@ -125,6 +125,27 @@ test "however lines end, every access is counted or the trace is refused" (
   })
 }
 
+fn cut_off_at(line: Int) -> CommandResult {
+  message = "the trace may be cut off in this address, so end the line or remove it"
+  CommandResult { exit_code: 1, stderr: "memcurve: line {line}: {message}\n" }
+}
+
+test "a trace that stops in the middle of an address is refused" with scenarios {
+  command = each("map", "regions", "cells")
+  (input, line) = each(
+    ("W 000C\nX C000\nX C", 3),
+    ("W 0C00\nX $C000\nX $C00", 3),
+    ("R 0x8000\r\nR 0", 2),
+    ("R 00008000\nR 000080", 2),
+  )
+  with_tool(() => {
+    expect run_command("{command} -", input: input) == cut_off_at(line)
+    write_file("game.trace", input)
+    expect run_command("{command} game.trace -o out") == cut_off_at(line)
+    expect read_file("out") is none
+  })
+}
+
 test "a missing trace, and an output that is the trace" with scenarios {
   with_tool(() => {
     expect run_command("regions x")
