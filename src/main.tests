@@ -1,5 +1,6 @@
 // These tests run the real main on a simulated machine.
 import server/scenarios { CommandResult, read_file, run_command, write_file }
+import ./curve { Address }
 
 const small_trace = """
   window rom 8000 BFFF
@@ -143,6 +144,76 @@ test "a trace that stops in the middle of an address is refused" with scenarios 
     write_file("game.trace", input)
     expect run_command("{command} game.trace -o out") == cut_off_at(line)
     expect read_file("out") is none
+  })
+}
+
+table Prefix | text: Str {
+  bare       | ""
+  dollar     | "$"
+  zero_x     | "0x"
+}
+
+table Tail | text: Str {
+  nothing  | ""
+  space    | " "
+  tab      | "\t"
+  comment  | " # key 12"
+  tight    | "#AB"
+}
+
+type Width = Int where 1 <= it <= 4
+
+// An access as an emulator might log it. Its address is padded to `width` digits.
+data Logged { letter: Letter, prefix: Prefix, address: Address, width: Width, tail: Tail }
+
+table Letter | text: Str {
+  read       | "R"
+  write      | "W"
+  fetch      | "X"
+}
+
+fn Logged.digits(self) -> Text { @address.hex(@width) }
+
+fn Logged.access(self) -> Text { "{@letter.text} {@prefix.text}{@digits()}" }
+
+test "wherever an access is cut, it's refused unless it's known to be whole" (
+  earlier: List<Logged>,
+  last: Logged,
+  has_return: Bool,
+) with scenarios {
+  ending = if has_return { "\r\n" } else { "\n" }
+  start = earlier.map(logged => logged.access() + logged.tail.text + ending).join("")
+  line = last.access() + last.tail.text + ending
+  whole_from = last.access().size + if last.digits().size == 4 { 0 } else { 1 }
+  with_tool(() => {
+    whole = run_command("cells -", input: start + line)
+    expect whole.exit_code == 0
+    for size in 1..line.size {
+      outcome = run_command("cells -", input: start + line[..size])
+      if size >= whole_from {
+        expect outcome == whole
+      } else {
+        expect outcome.exit_code == 1 and outcome.stdout == ""
+        expect outcome.stderr.starts_with("memcurve: line {earlier.size + 1}: ")
+      }
+    }
+  })
+}
+
+test "wherever any other line is cut, it adds no access and moves none" with scenarios {
+  (start, line) = each(
+    ("", "window rom 8000 BFFF"),
+    (small_trace + "\n", "bank rom 12"),
+    (small_trace + "\n", "# X 8000"),
+  )
+  with_tool(() => {
+    before = run_command("cells -", input: start)
+    for size in 1..=line.size {
+      input = start + line[..size]
+      outcome = run_command("cells -", input: input)
+      expect outcome == run_command("cells -", input: input + "\n")
+      expect outcome == before or (outcome.exit_code == 1 and outcome.stdout == "")
+    }
   })
 }
 
