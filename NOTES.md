@@ -6,8 +6,6 @@
   one access on each line. A larger machine can be described as banks.
 - **Is a write to a cartridge's bank register a write to the byte at that address?** A trace can't
   tell them apart, so it counts as one. If that byte is executed later, it's marked.
-- **Should a last line with no line ending be refused?** It's read, since people write traces that
-  way. But if an emulator dies while it writes `R 8000`, the `R 80` that's left counts at 0080.
 - **Should `--out` refuse to replace any file that reads as a trace?** A pipe has no file to compare
   with, so `cat t | memcurve regions - -o t` replaces t. Refusing would mean reading the old output.
 - **Will traces have a processor's dummy reads?** A 6502 reads its stack an extra time on each call
@@ -28,6 +26,8 @@
 5. Every byte is in exactly one region, and a byte that the game used is in a region of its own
    kind, however small that makes the region.
 6. A trace that can't be understood is refused, with the number of the line. Nothing is guessed.
+7. Wherever a trace is cut, if its addresses have at most four digits, it's either refused or counts
+   only accesses that the whole trace has. A trace that ends with a line ending is never cut off.
 
 ## Other rules
 - A byte that was ever fetched is code. Otherwise one write is enough to make it a variable or part
@@ -54,4 +54,5 @@
 - A title or a caption that's too long for its place is squeezed, and never cut.
 - An empty trace gives an untouched map. A refused trace gives no output, and `--out` can't be the
   trace itself, even by a link or as `- < FILE`.
+- A last line that's cut off and has another mistake too gets that mistake's message.
 - If two banks of a window are equally busy, the main map shows the one with the lower number.

@@ -29,6 +29,12 @@ used. Log one line for each byte, in the order that the processor made them, and
 instruction's operands as well as its opcode. A line ends with LF or CR LF, and a carriage return in
 the middle of one is refused.
 
+A stopped emulator may leave its log cut off. So if the trace's very last byte is a digit of an
+access's address, that address needs exactly four digits, not counting `$` or `0x`. Otherwise the
+trace is refused, and you can end the line or remove it. An address that's followed by anything, even
+a space, may have any number of digits. One that's padded to more than four digits and cut after the
+fourth can't be told from a whole one, so `R 0000` that was to be `R 00008000` counts at 0000.
+
 ## The picture
 
 The curve runs from 0000 at the top left to FFFF at the top right. A lighter cell was busier.
@@ -52,8 +58,8 @@ Proved, for every input on which the program doesn't panic or run out of memory:
 - Each address has one cell, each cell has one address, and consecutive addresses touch.
 - Once a line has been parsed, it's accepted exactly when it's valid: a window has a new name,
   overlaps no other and comes before any access, a `bank` line names a window, and an access isn't
-  in a window that has no bank yet. A refused line changes nothing, and no output is opened after
-  one.
+  in a window that has no bank yet, or found to be cut off. A line that has an ending is never
+  refused as cut off. A refused line changes nothing, and no output is opened after one.
 - A `bank` line switches its own window and no other. An access is counted once, at its address, in
   the bank that its window was showing, and switches nothing.
 - The listings and the picture are made from *areas*. Each is a bank of a window, a stretch of fixed
@@ -68,6 +74,8 @@ Proved, for every input on which the program doesn't panic or run out of memory:
 
 The proofs start at a parsed line, and stop at the areas. The rest is only tested:
 - Splitting the file into lines, numbering them and parsing each, and how a bank's name is spelled.
+- Finding that the last line is cut off. The tests cut drawn accesses at every byte, and test/cuts.sh
+  cuts the demo's trace.
 - That `--out` isn't the trace, by its name, a link or a redirection (test/overwrite.sh).
 - Finding stacks, which is a guess from the order of accesses, and that another bank can't sway it.
   Also which read-only bytes count as variables, and where one region ends.

@@ -5,7 +5,7 @@ pub fn trace_of(lines: Str) -> Trace {
   var trace = Trace(), number = 0
   for line in lines.split(';') {
     number += 1
-    trace.read_line(number, line)
+    trace.read_line(number, line, has_ending: true)
   }
 
   trace

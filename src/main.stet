@@ -38,6 +38,29 @@ fn is_trace(out: Path, input: Path?) -> Bool {
   io.stat(out) is some(stat) and stat.kind == :file and io.is_same_file("/dev/stdin", out)
 }
 
+const byte_order_mark = "\u{FEFF}"
+
+// Like `Reader.each_line`, but also tells `handle` whether the line had an ending.
+fn each_line<E>(take reader: io.Reader, handle: fn([u8], Bool) fails E) {
+  _ = reader.fill(byte_order_mark.size)
+  if reader.buffered().starts_with(byte_order_mark) { reader.skip(byte_order_mark.size) }
+
+  var searched = 0  // The buffer has no LF before this, so a long line isn't searched again.
+  while reader.fill(searched + 1) > searched {
+    if reader.buffered()[searched..].find_last('\n') is some(at) {
+      for line in reader.buffered()[..searched + at].split('\n') {
+        handle(line.strip_suffix("\r") else line, true)
+      }
+
+      reader.skip(searched + at + 1)
+    }
+
+    searched = reader.buffered().size
+  }
+
+  if searched > 0 { handle(reader.buffered(), false) }
+}
+
 // Reads the whole trace before any output is opened, so that a bad line leaves nothing behind.
 fn read_areas(input: Path?, out: Path?) -> List<Area> {
   claim if succeeds { Trace.read_line never failed }
@@ -46,9 +69,9 @@ fn read_areas(input: Path?, out: Path?) -> List<Area> {
   if out is some(to) and is_trace(to, input) { fail OutputIsInput {} }
 
   var trace = Trace(), number = 0
-  io.reader_or_stdin(input).each_line(line => {
+  each_line(io.reader_or_stdin(input), (line, has_ending) => {
     number += 1
-    trace.read_line(number, line)
+    trace.read_line(number, line, has_ending)
   })
 
   survey.areas_of(trace)

@@ -147,6 +147,41 @@ test "a trace that stops in the middle of an address is refused" with scenarios 
   })
 }
 
+test "a last address is whole if it has four digits, or anything follows it" with scenarios {
+  (input, rows) = each(
+    (
+      "W 000C\nX C000\nX 0xC001",
+      "fixed,000C,3,1,variables,0,1,0,false\nfixed,C000,255,127,code,0,0,1,false\nfixed,C001,254,127,code,0,0,1,false\n",
+    ),
+    ("W C\r\nX C\r", "fixed,000C,3,1,code,0,1,1,true\n"),
+    ("R 80\nR 80 # the last key", "fixed,0080,8,8,constants,2,0,0,false\n"),
+    ("R 000080\nR 000080 ", "fixed,0080,8,8,constants,2,0,0,false\n"),
+  )
+  header = "bank,address,x,y,kind,reads,writes,fetches,written_then_executed\n"
+  with_tool(() => {
+    expect run_command("cells -", input: input) == CommandResult { stdout: header + rows }
+  })
+}
+
+test "a last line that has another mistake gets that one's message" with scenarios {
+  input = each("R", "R $", "R 0x", "R 1G", "R 10000", "R 1 2", "R\r0", "window w 0 FF\nR 8")
+  with_tool(() => {
+    outcome = run_command("cells -", input: input)
+    expect outcome.exit_code == 1 and outcome == run_command("cells -", input: input + "\n")
+  })
+}
+
+test "a line may be longer than the reader's buffer" with scenarios {
+  long_line = "R" + " ".repeat(200_000) + "7"
+  with_tool(() => {
+    write_file("whole", "{long_line}\n{long_line}\n")
+    expect run_command("cells whole").stdout.lines()[1..]
+      == ["fixed,0007,1,2,constants,2,0,0,false"]
+    write_file("cut", "{long_line}\n{long_line}")
+    expect run_command("cells cut") == cut_off_at(2)
+  })
+}
+
 table Prefix | text: Str {
   bare       | ""
   dollar     | "$"

@@ -14,6 +14,7 @@ pub table Mistake | message: Str {
   backward_window | "this window ends before it starts"
   late_window     | "windows have to be declared before the first access"
   lone_return     | "a line ends with LF or CR LF, and not with a carriage return alone"
+  cut_off         | "the trace may be cut off in this address, so end the line or remove it"
 }
 
 pub fn parse_line(line: [u8]) -> Line {
@@ -32,9 +33,20 @@ pub fn parse_line(line: [u8]) -> Line {
   }
 }
 
+// Whether an access's line stops in its address, which may have had more digits. Four are enough
+// for any address, but more are padding, and there's no telling how much.
+pub fn stops_in_address(line: [u8]) -> Bool {
+  // Whatever follows an address shows that it's whole.
+  if line.has('#') or line.trim_end().size < line.size { return false }
+  line.words().list() is [_, address] and digits_of(address).size != 4
+}
+
+fn digits_of(address: [u8]) -> [u8] {
+  address.strip_prefix("$") else address.strip_prefix("0x") else address
+}
+
 fn parse_address(word: [u8]) -> Address {
-  digits = word.strip_prefix("$") else word.strip_prefix("0x") else word
-  number = digits.parse_digits(16) else fail Mistake.bad_address
+  number = digits_of(word).parse_digits(16) else fail Mistake.bad_address
   Address.of(number) else fail Mistake.bad_address
 }
 
@@ -123,15 +135,26 @@ pub fn Trace.add(edit self, line: Line) {
 pub type BadLine { pub number: Int, pub message: Text }
 
 // `number` is the line's position in the file, for the message.
-pub fn Trace.read_line(edit self, number: Int, text: [u8]) {
+pub fn Trace.read_line(edit self, number: Int, text: [u8], has_ending: Bool) {
   // A line is never skipped. It's refused by its number, or else it does what `add` does.
-  claim succeeds == (parse_line(text) returns line and (old self).allows(line))
+  claim succeeds
+    == (parse_line(text) returns line
+      and (old self).allows(line)
+      and (has_ending or line is not :access(_, _) or not stops_in_address(text)))
   claim if fails bad { bad.number == number and identical(self, old self) }
   claim if succeeds and parse_line(text) returns line {
     is_mapped(old @mapper, @mapper, line) and is_counted(old self, @tally, line)
   }
 
-  @add(parse_line(text)) catch e {
+  {
+    line = parse_line(text)
+    if not has_ending and line is :access(_, address) and stops_in_address(text) {
+      _ = @mapper.place_of(address)  // A window with no bank is reported first.
+      fail Mistake.cut_off
+    }
+
+    @add(line)
+  } catch e {
     message = match e {
       Mistake(mistake) => mistake.message
       banks.Refusal(refusal) => refusal.message

@@ -60,7 +60,7 @@ test "accesses go to the bank that's showing" {
   expect bytes[Place { bank: :fixed, address: 0x20 }].counts == Counts { reads: 1 }
 }
 
-test "any bytes are either read or refused" (line: List<u8>) {
+test "any bytes are either read or refused" (line: List<u8>, has_ending: Bool) {
   var trace = Trace()
-  trace.read_line(7, line) catch e { expect e.number == 7 }
+  trace.read_line(7, line, has_ending) catch e { expect e.number == 7 }
 }

@@ -124,6 +124,10 @@ def regions_of(kinds, span):
     return runs_of(span, lambda address: filled.get(address, "untouched"))
 
 
+def text_of(lines):
+    return "".join(line + "\n" for line in lines)
+
+
 def noise(seed):
     """Random accesses around windows whose edges aren't aligned to anything."""
     rng = random.Random(seed)
@@ -135,7 +139,7 @@ def noise(seed):
             lines.append(f"bank {rng.choice('ab')} {rng.randrange(3)}")
         address = (rng.choice(edges + [0]) + rng.randrange(-150, 150)) % 0x10000
         lines.append(f"{rng.choice('RWX')} {address:X}")
-    return "\n".join(lines)
+    return text_of(lines)
 
 
 def layout(seed):
@@ -158,7 +162,7 @@ def layout(seed):
                 lines += [f"{letter} {digits}" for digits in block]
                 block.reverse()  # This makes a stack of "WR".
             address += size + rng.choice([0, 0, 1, 14, 15, 16, 127, 128])
-    return "\n".join(lines)
+    return text_of(lines)
 
 
 def sparse(seed):
@@ -177,7 +181,7 @@ def sparse(seed):
         # These marks are in a slightly larger region, which needs a label too.
         if number > 3 and first + count < start + size:
             lines.append(f"X {first + count:X}")
-    return "\n".join(lines)
+    return text_of(lines)
 
 
 def named(seed):
@@ -188,7 +192,7 @@ def named(seed):
     for number in rng.sample([0, 1, 2, 10, 255, 2**32, 2**64 - 1], 6):
         first = rng.randrange(0x8000, 0xBF00)
         lines += [f"bank {name} {number}"] + [f"W {first + offset:X}" for offset in range(128)]
-    return "\n".join(lines)
+    return text_of(lines)
 
 
 def samples():
