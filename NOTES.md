@@ -1,20 +1,7 @@
 # Notes
 
 ## Open questions
-- **What does a trace look like, and how large is the console?** SPEC.md doesn't say. This console
-  has 16-bit addresses and a bus that's one byte wide, so a cell is one byte. A trace is text, with
-  one access on each line. A larger machine can be described as banks.
-- **Is a write to a cartridge's bank register a write to the byte at that address?** A trace can't
-  tell them apart, so it counts as one. If that byte is executed later, it's marked.
-- **Should `--out` refuse to replace any file that reads as a trace?** A pipe has no file to compare
-  with, so `cat t | memcurve regions - -o t` replaces t. Refusing would mean reading the old output.
-- **Will traces have a processor's dummy reads?** A 6502 reads its stack an extra time on each call
-  and return. If those reads are logged, the stack counts as variables. Allowing for them would
-  make more variables look like stacks.
-- **Should a comment refuse other line separators?** Only LF ends a line, and only CR is refused in
-  a comment. So accesses after a form feed, U+0085 or U+2028 in a comment are part of the comment.
-- **Should `fixed` be refused as a window's name?** If nothing in such a window was touched, it's
-  listed under the same name as fixed memory. No counts are mixed.
+None.
 
 ## Rules that must always hold
 1. Every address has exactly one cell, and no two addresses share one. Addresses that are next to
@@ -30,6 +17,13 @@
    only accesses that the whole trace has. A trace that ends with a line ending is never cut off.
 
 ## Other rules
+- The console has 16-bit addresses and a bus that's one byte wide, so a cell is one byte. A trace is
+  text, with one access on each line. A larger machine can be described as banks.
+- A write to a bank register counts as a write to the byte at that address. If that byte is executed
+  later, it's marked.
+- Only LF ends a line. A form feed, U+0085 or U+2028 in a comment is part of the comment.
+- A window may be named `fixed`. If nothing in it was touched, it's listed under the same name as
+  fixed memory, but no counts are mixed.
 - A byte that was ever fetched is code. Otherwise one write is enough to make it a variable or part
   of a stack, so RAM that the game clears at the start isn't untouched.
 - Up to 15 read-only or untouched bytes between two variables belong to the variables, as fields of

@@ -16,6 +16,9 @@ is 1 for a mistake in the trace, and 2 for a wrong option or a file that can't b
 A trace of 100 million lines takes 3 to 8 seconds, depending on the machine. Memory grows with the
 number of different bytes that it touches, and not with its length.
 
+`--out` refuses to be the trace's own file, but it doesn't look into the file that it replaces. So a
+trace that came through a pipe isn't protected: `cat t | memcurve regions - -o t` replaces t.
+
 ## The trace
 
     window rom 8000 BFFF   # these addresses are switchable. Declare windows before any access
@@ -47,6 +50,9 @@ The curve runs from 0000 at the top left to FFFF at the top right. A lighter cel
 | violet | stack-like | written and read back, last in and first out, at least four deep |
 | dark | untouched | never accessed |
 | red | a mark on code | written and later fetched. A small mark also gets a ring |
+
+Finding stacks makes no allowance for a processor's dummy reads. A 6502 reads its stack an extra time
+on each call and return, and if those reads are logged, its stack counts as variables.
 
 Regions and marks are outlined and labeled, and a browser shows their counts when you point at them.
 Up to six tiny busy ones are enlarged at the right. The main map shows the busiest bank of each

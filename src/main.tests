@@ -97,6 +97,22 @@ test "a trace whose lines end in carriage returns is refused" with scenarios {
   })
 }
 
+test "no other line separator ends a comment" with scenarios {
+  separator = each("\u{C}", "\u{85}", "\u{2028}")
+  with_tool(() => {
+    expect run_command("cells -", input: "R 7 # a key{separator}W 7\n").stdout.lines()[1..]
+      == ["fixed,0007,1,2,constants,1,0,0,false"]
+  })
+}
+
+test "a window may be named fixed" with scenarios {
+  input = "window fixed 8000 BFFF\nbank fixed 0\nX 8000\nR 7\n"
+  with_tool(() => {
+    expect run_command("cells -", input: input).stdout.lines()[1..]
+      == ["fixed,0007,1,2,constants,1,0,0,false", "fixed:0,8000,128,128,code,0,0,1,false"]
+  })
+}
+
 table Sample | text: Str     | reads: Int {
   blank      | ""            | 0
   comment    | "# R 7"       | 0
