@@ -94,5 +94,5 @@ The proofs start at a parsed line, and stop at the areas. The rest is only teste
 
 Checked on every call: no two areas in one panel of the picture share an address.
 
-`stet prove --thorough` runs the proofs, and `stet test --thorough --scripts` the tests. Two of the
-scripts need python3.
+`stet prove --thorough` runs the proofs, and `stet test --thorough --scripts` the tests. Three of the
+scripts need python3, and test/visible.py also needs Chromium.

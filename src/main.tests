@@ -44,6 +44,24 @@ test "regions lists each bank by itself, the totals and the marks" with scenario
   })
 }
 
+test "regions lists a lone marked byte and a lone byte of code" with scenarios {
+  table_text = """
+    bank   addresses  kind       bytes  reads  writes  fetches
+    fixed  0000-04FF  untouched   1280      0       0        0
+    fixed  0500       code           1      0       1        1
+    fixed  0501-7FFF  untouched  31487      0       0        0
+    fixed  8000       code           1      0       0        1
+    fixed  8001-FFFF  untouched  32767      0       0        0
+    total                                   0       1        2
+    written, then executed: fixed 0500
+
+    """
+  with_tool(() => {
+    expect run_command("regions -", input: "W 0500\nX 0500\nX 8000\n")
+      == CommandResult { stdout: table_text }
+  })
+}
+
 test "cells reads standard input, and prints or saves" with scenarios {
   with_tool(() => {
     expect run_command("cells -", input: small_trace) == CommandResult { stdout: small_cells }

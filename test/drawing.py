@@ -28,7 +28,7 @@ HUES = {
 
 def kind_of(color):
     hue = round(360 * colorsys.rgb_to_hsv(*bytes.fromhex(color[1:]))[0])
-    return next(kind for kind, hues in HUES.items() if hue in hues)
+    return next((kind for kind, hues in HUES.items() if hue in hues), None)
 
 
 def lightness(color):

@@ -11,6 +11,8 @@ Run = namedtuple("Run", "bank span kind")
 
 MAX_GAP = {"code": 127, "constants": 127, "variables": 15, "stack": 15}
 
+LONE_BYTES = "W 0500\nX 0500\nX 8000\n"
+
 
 def run(*arguments, trace=None):
     command = [os.environ["PROGRAM"], *arguments]
@@ -197,7 +199,7 @@ def named(seed):
 
 def samples():
     """Yields each trace with its model, and prints its name in case a check fails."""
-    traces = {"empty": "", "demo": run("demo")}
+    traces = {"empty": "", "lone bytes": LONE_BYTES, "demo": run("demo")}
     traces.update({f"noise {seed}": noise(seed) for seed in range(5)})
     traces.update({f"layout {seed}": layout(seed) for seed in range(20)})
     traces.update({f"sparse {seed}": sparse(seed) for seed in range(1, 13)})
