@@ -1,7 +1,12 @@
 # Notes
 
 ## Open questions
-None.
+- **Should a label's pin leave a lone cell showing?** The pin is a white dot as wide as a cell of
+  the main map. With `W 0500`, `X 0500`, `X 8000`, it covers the shade of both cells. So 8000 is a
+  white dot in a blue outline, and 0500 a white dot in a red outline and a ring, with its red cell
+  in an inset. The owner asked to see a blue and a red cell there, but also that the picture not
+  change, so it hasn't. Leaving out the pin on a tiny region, and ending its line at the edge, would
+  do it.
 
 ## Rules that must always hold
 1. Every address has exactly one cell, and no two addresses share one. Addresses that are next to
@@ -15,6 +20,8 @@ None.
 6. A trace that can't be understood is refused, with the number of the line. Nothing is guessed.
 7. Wherever a trace is cut, if its addresses have at most four digits, it's either refused or counts
    only accesses that the whole trace has. A trace that ends with a line ending is never cut off.
+8. A mark can be seen in the picture: nothing covers its outline or its ring. A touched cell shows
+   its shade, except under an outline, a ring, a label with its line and pin, or an inset's digits.
 
 ## Other rules
 - The console has 16-bit addresses and a bus that's one byte wide, so a cell is one byte. A trace is

@@ -34,9 +34,10 @@ the middle of one is refused.
 
 A stopped emulator may leave its log cut off. So if the trace's very last byte is a digit of an
 access's address, that address needs exactly four digits, not counting `$` or `0x`. Otherwise the
-trace is refused, and you can end the line or remove it. An address that's followed by anything, even
-a space, may have any number of digits. One that's padded to more than four digits and cut after the
-fourth can't be told from a whole one, so `R 0000` that was to be `R 00008000` counts at 0000.
+trace is refused, and you can end the line or remove it. An address that's followed by anything,
+even a space, may have any number of digits. One that's padded to more than four digits and cut
+after the fourth can't be told from a whole one, so `R 0000` that was to be `R 00008000` counts at
+0000.
 
 ## The picture
 
@@ -51,8 +52,8 @@ The curve runs from 0000 at the top left to FFFF at the top right. A lighter cel
 | dark | untouched | never accessed |
 | red | a mark on code | written and later fetched. A small mark also gets a ring |
 
-Finding stacks makes no allowance for a processor's dummy reads. A 6502 reads its stack an extra time
-on each call and return, and if those reads are logged, its stack counts as variables.
+Finding stacks makes no allowance for a processor's dummy reads. A 6502 reads its stack an extra
+time on each call and return, and if those reads are logged, its stack counts as variables.
 
 Regions and marks are outlined and labeled, and a browser shows their counts when you point at them.
 Up to six tiny busy ones are enlarged at the right. The main map shows the busiest bank of each
@@ -80,8 +81,8 @@ Proved, for every input on which the program doesn't panic or run out of memory:
 
 The proofs start at a parsed line, and stop at the areas. The rest is only tested:
 - Splitting the file into lines, numbering them and parsing each, and how a bank's name is spelled.
-- Finding that the last line is cut off. The tests cut drawn accesses at every byte, and test/cuts.sh
-  cuts the demo's trace.
+- Finding that the last line is cut off. The tests cut drawn accesses at every byte, and
+  test/cuts.sh cuts the demo's trace.
 - That `--out` isn't the trace, by its name, a link or a redirection (test/overwrite.sh).
 - Finding stacks, which is a guess from the order of accesses, and that another bank can't sway it.
   Also which read-only bytes count as variables, and where one region ends.
@@ -89,10 +90,13 @@ The proofs start at a parsed line, and stop at the areas. The rest is only teste
   test/model.py. That takes the program's word for which written bytes are stack-like.
 - The picture. test/picture.py reads the SVG back and compares it with the same reading: each cell's
   color and shade, the outlines, marks, tooltips, legend and captions, the insets, and what each
-  label says and points at. It doesn't render the SVG, so it only estimates how wide text is, takes
-  nothing but font sizes from the style sheet, and skips the faint line that shows the curve.
+  label says and points at. It only estimates how wide text is.
+- That the picture can be seen. test/visible.py has Chromium draw five pictures at twice their size,
+  and reads the pixels. Each mark and ring has to show all the way around. Each cell, outline, label
+  and caption has to show wherever nothing is meant to lie on top of it. It doesn't check that the
+  faint line of the curve can be seen, and no other browser is tried.
 
 Checked on every call: no two areas in one panel of the picture share an address.
 
-`stet prove --thorough` runs the proofs, and `stet test --thorough --scripts` the tests. Three of the
-scripts need python3, and test/visible.py also needs Chromium.
+`stet prove --thorough` runs the proofs, and `stet test --thorough --scripts` the tests. Three of
+the scripts need python3, and test/visible.py also needs Chromium and the font DejaVu Sans Mono.

@@ -197,13 +197,17 @@ def named(seed):
     return text_of(lines)
 
 
-def samples():
-    """Yields each trace with its model, and prints its name in case a check fails."""
+def named_traces():
     traces = {"empty": "", "lone bytes": LONE_BYTES, "demo": run("demo")}
     traces.update({f"noise {seed}": noise(seed) for seed in range(5)})
     traces.update({f"layout {seed}": layout(seed) for seed in range(20)})
     traces.update({f"sparse {seed}": sparse(seed) for seed in range(1, 13)})
     traces.update({f"named {seed}": named(seed) for seed in range(4)})
-    for name, trace in traces.items():
+    return traces
+
+
+def samples():
+    """Yields each trace with its model, and prints its name in case a check fails."""
+    for name, trace in named_traces().items():
         print(name, flush=True)
         yield trace, Model(trace)
