@@ -65,8 +65,8 @@ Proved, for every input on which the program doesn't panic or run out of memory:
 - Each address has one cell, each cell has one address, and consecutive addresses touch.
 - Once a line has been parsed, it's accepted exactly when it's valid: a window has a new name,
   overlaps no other and comes before any access, a `bank` line names a window, and an access isn't
-  in a window that has no bank yet, or found to be cut off. A line that has an ending is never
-  refused as cut off. A refused line changes nothing, and no output is opened after one.
+  in a window that has no bank yet, and wasn't found to be cut off. A refused line changes nothing,
+  and no output is opened after one.
 - A `bank` line switches its own window and no other. An access is counted once, at its address, in
   the bank that its window was showing, and switches nothing.
 - The listings and the picture are made from *areas*. Each is a bank of a window, a stretch of fixed
@@ -81,8 +81,8 @@ Proved, for every input on which the program doesn't panic or run out of memory:
 
 The proofs start at a parsed line, and stop at the areas. The rest is only tested:
 - Splitting the file into lines, numbering them and parsing each, and how a bank's name is spelled.
-- Finding that the last line is cut off. The tests cut drawn accesses at every byte, and
-  test/cuts.sh cuts the demo's trace.
+- Finding that the last line has no ending, and is cut off. The tests cut generated accesses at
+  every byte, and test/cuts.sh cuts the demo's trace.
 - That `--out` isn't the trace, by its name, a link or a redirection (test/overwrite.sh).
 - Finding stacks, which is a guess from the order of accesses, and that another bank can't sway it.
   Also which read-only bytes count as variables, and where one region ends.
