@@ -4,11 +4,12 @@ import ./curve { Span }
 import ./insets { Inset }
 import ./layers { View }
 import ./palette { Ink }
-import ./shapes { Point, Rect }
+import ./shapes { Point, Rect, Segment }
 import ./survey { Area }
 
 const char_width = 7  // Slightly more than an 11 pixel monospace font needs.
 const label_height = 30
+const max_pinless_size = 4  // A pin would hide this many cells.
 
 // With more lines than this, a panel can't be read. The regions that are left keep their tooltips.
 const max_callouts = 40
@@ -31,12 +32,17 @@ data Subject {
   accesses: Int,
   bounds: Rect,
   room: Rect,
+  target: Target,
 }
+
+// A label's line ends in a pin, or at the edge of these squares.
+type Target = pin(Point) | edge(List<Rect>)
 
 data Label { subject: Subject, box: Rect, has_line: Bool }
 
 fn Subject.new(placement: Placement, area: Area, span: Span, ink: Ink, insets: [Inset]) -> Subject {
   inset = insets.first_where(inset => inset.bank == area.name and inset.span == span)
+  room = placement.view.pixels(shapes.room_in(span))
   Subject {
     title: if inset is some(found) { "{found.letter} {ink.short_title}" } else { ink.short_title },
     range: if placement.names_banks and area.is_switched() {
@@ -48,7 +54,12 @@ fn Subject.new(placement: Placement, area: Area, span: Span, ink: Ink, insets: [
     has_inset: inset is not none,
     accesses: area.counts_in(span).total(),
     bounds: placement.view.pixels(shapes.bounds(span)),
-    room: placement.view.pixels(shapes.room_in(span)),
+    room,
+    target: if span.size() <= max_pinless_size {
+      :edge(shapes.squares(span).map(square => placement.view.pixels(square)))
+    } else {
+      :pin(room.center())
+    },
   }
 }
 
@@ -170,17 +181,25 @@ pub fn draw(placement: Placement, areas: [Area], insets: [Inset]) -> Html {
   "<g class='labels'>\n{boxes}{lines}</g>\n"
 }
 
-// Runs from the middle of the subject to the nearest point of its label's box.
-fn leader(subject: Subject, box: Rect) -> (Point, Point) {
-  from = subject.room.center()
-  (
-    from,
-    Point { x: from.x.clamp(box.x + 3, box.right() - 3), y: from.y.clamp(box.y, box.bottom()) },
-  )
+// Runs from the subject to the nearest point of its label's box.
+fn leader(subject: Subject, box: Rect) -> Segment {
+  landing = Rect { ..box, x: box.x + 3, width: box.width - 6 }  // The box's corners are round.
+  match subject.target {
+    :pin(from) => Segment { from, to: landing.nearest_to(from) }
+    :edge(squares) => {
+      // From the nearest point of all, the line can't pass over any of the subject's cells.
+      to = landing.nearest_to(subject.room.center())
+      from = squares
+          .map(square => square.nearest_to(to))
+          .min_by(point => point.squared_distance(to))
+        else panic("a span isn't empty")
+      Segment { from, to }
+    }
+  }
 }
 
 fn dots_to(subject: Subject, box: Rect) -> List<Rect> {
-  (from, to) = leader(subject, box)
+  Segment { from, to } = leader(subject, box)
   List.filled_by(12, i => Rect {
     x: from.x + (to.x - from.x) * i / 12,
     y: from.y + (to.y - from.y) * i / 12,
@@ -190,11 +209,14 @@ fn dots_to(subject: Subject, box: Rect) -> List<Rect> {
 }
 
 fn Label.line(self) -> Html {
-  (from, to) = leader(@subject, @box)
-  """
-    <path class='leader' d='M{from.x} {from.y}L{to.x} {to.y}'/><circle class='pin' cx='{from.x}' cy='{from.y}' r='2'/>
+  Segment { from, to } = leader(@subject, @box)
+  pin: Html = if @subject.target is :pin(_) {
+    "<circle class='pin' cx='{from.x}' cy='{from.y}' r='2'/>"
+  } else {
+    ""
+  }
 
-    """
+  "<path class='leader' d='M{from.x} {from.y}L{to.x} {to.y}'/>{pin}\n"
 }
 
 fn Label.html(self) -> Html {

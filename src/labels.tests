@@ -59,3 +59,12 @@ test "in a crowd the mark is still labeled, and a note counts the rest" {
   drawn = draw(placement, areas, []).into_text()
   expect drawn.contains(">written+run<") and drawn.contains("without a label")
 }
+
+test "a region or a mark of up to four bytes has a line, but no pin" {
+  size = each(1..=5)
+  letters = each("R", "WX")
+  lines = letters.char_list().flat_map(letter => List.filled_by(size, i => "{letter} 500{i}"))
+  drawn = draw(placement, survey.areas_of(trace_of(lines.join(";"))), []).into_text()
+  expect drawn.count("class='leader'") == 1
+  expect drawn.count("class='pin'") == if size == 5 { 1 } else { 0 }
+}

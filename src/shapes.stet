@@ -3,6 +3,11 @@ import ./curve { Cell, Coordinate, Span }
 
 pub data Point { x: Int, y: Int }
 pub data Rect { x: Int, y: Int, width: Int, height: Int }
+pub data Segment { from: Point, to: Point }
+
+pub fn Point.squared_distance(self, other: Point) -> Int {
+  (@x - other.x).pow(2) + (@y - other.y).pow(2)
+}
 
 pub fn Rect.right(self) -> Int { @x + @width }
 pub fn Rect.bottom(self) -> Int { @y + @height }
@@ -20,6 +25,11 @@ pub fn Rect.grown(self, margin: Int) -> Rect {
   Rect { x: @x - margin, y: @y - margin, width: @width + 2 * margin, height: @height + 2 * margin }
 }
 
+// The point in the rectangle, or on its border, that's nearest to this one.
+pub fn Rect.nearest_to(self, point: Point) -> Point {
+  Point { x: point.x.clamp(@x, @right()), y: point.y.clamp(@y, @bottom()) }
+}
+
 fn Rect.joined(self, other: Rect) -> Rect {
   x = min(@x, other.x)
   y = min(@y, other.y)
@@ -33,7 +43,7 @@ pub fn square_at(address: curve.Address, side: Int) -> Rect {
 }
 
 // The fewest aligned squares that make up the span. The curve fills each before it leaves it.
-fn squares(span: Span) -> List<Rect> {
+pub fn squares(span: Span) -> List<Rect> {
   var found = List<Rect>(), next: Int = span.first
   while next <= span.last {
     var side = curve.side

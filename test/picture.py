@@ -3,6 +3,7 @@
 import re
 import xml.etree.ElementTree as ElementTree
 from collections import Counter
+from fractions import Fraction
 from itertools import combinations, count, groupby
 
 from drawing import SVG, TITLES, View, find, kind_of, lightness, named_run, numbers, polygons
@@ -22,6 +23,22 @@ def described(counts):
 
 def overlap(one, other):
     return one[0] < other[2] and other[0] < one[2] and one[1] < other[3] and other[1] < one[3]
+
+
+def grown(box, margin):
+    return box[0] - margin, box[1] - margin, box[2] + margin, box[3] + margin
+
+
+def meets(line, box):
+    """Whether any of the line is left when it's clipped to the box, which includes its border."""
+    first, last = 0, 1
+    for start, end, low, high in (line[0::2] + list(box[0::2]), line[1::2] + list(box[1::2])):
+        if start != end:
+            enters, leaves = sorted(Fraction(edge - start, end - start) for edge in (low, high))
+            first, last = max(first, enters), min(last, leaves)
+        elif not low <= start <= high:
+            return False
+    return first <= last
 
 
 def read_legend(picture, model):
@@ -88,6 +105,19 @@ def check_layers(view, model, colors, regions, marks, places):
     assert set(on_top) <= {"mark", "ring"}, "something covers a mark"
 
 
+def check_line_end(panel, span, line, pins):
+    """Checks that the line ends in a pin on the span, or at its edge if a pin would hide it."""
+    start = line[:2]
+    if len(span) > 4:
+        assert numbers(pins.pop(0), "cx", "cy") == start
+        assert panel.address_at(*start) in span, "the line points elsewhere"
+        return
+
+    cells = [panel.box_of([address]) for address in span]
+    assert any(meets(start + start, cell) for cell in cells), "the line points elsewhere"
+    assert not any(meets(line, grown(cell, Fraction(-1, 100))) for cell in cells), "the line hides a cell"
+
+
 def check_labels(panel, model, letters, parts, names_banks):
     """Checks that each label is true, and that it's on its own region or mark, or points at it."""
     by_text = {}
@@ -100,7 +130,8 @@ def check_labels(panel, model, letters, parts, names_banks):
         by_text[letter + SHORT_TITLES[kind], prefix + label(span)] = part
 
     [group] = find(panel.group, "g", "labels")
-    lines = list(zip(find(group, "path", "leader"), find(group, "circle", "pin")))
+    lines = [list(map(int, re.findall(r"\d+", path.get("d")))) for path in find(group, "path", "leader")]
+    pins = find(group, "circle", "pin")
     plates, callouts = [], []
     for element in find(group, "g"):
         title, addresses = element.findall(SVG + "text")
@@ -114,13 +145,11 @@ def check_labels(panel, model, letters, parts, names_banks):
         x, y, width, height = numbers(element.find(SVG + "rect"), "x", "y", "width", "height")
         plates.append((x, y, x + width, y + height))
         if not is_inside:
-            leader, pin = lines[len(callouts)]
-            from_x, from_y, to_x, to_y = map(int, re.findall(r"\d+", leader.get("d")))
-            assert numbers(pin, "cx", "cy") == [from_x, from_y]
-            assert panel.address_at(from_x, from_y) in part.span, "the line points elsewhere"
-            assert x <= to_x <= x + width and y <= to_y <= y + height
+            line = lines[len(callouts)]
+            check_line_end(panel, part.span, line, pins)
+            assert x <= line[2] <= x + width and y <= line[3] <= y + height
             callouts.append(part)
-    assert len(callouts) == len(lines) <= 40
+    assert len(callouts) == len(lines) <= 40 and not pins
     assert not any(overlap(one, other) for one, other in combinations(plates, 2))
 
     missed = [part for part in by_text.values() if part.kind != "untouched"]

@@ -236,13 +236,14 @@ def check_lone_bytes():
     def kind_at(x, y):
         return kind_of(screen.color_at(x, y))
 
-    # On the map, a label's pin covers the middle of a lone cell, so these look at its outline.
     panel = View(find(picture, "g", "panel")[0])
     left, top, _, _ = panel.box_of([0x8000])
-    assert kind_at(left - 0.25, top - 0.25) == "code", "8000 isn't blue"
+    assert kind_at(left - 0.25, top - 0.25) == "code", "8000 has no blue outline"
+    assert kind_at(left + 2, top + 2) == "code", "8000 isn't blue"
     left, top, right, bottom = panel.box_of([0x0500])
     assert kind_at(left - 0.75, top - 0.75) == "marked", "0500 has no red outline"
     x, y = (left + right) / 2, (top + bottom) / 2
+    assert kind_at(x, y) == "marked", "0500 isn't red"
     assert kind_at(x - 11, y) == kind_at(x + 11, y) == kind_at(x, y + 11) == "marked", "0500 has no ring"
 
     inset = View(picture.find(f"{SVG}g/{SVG}svg"))
