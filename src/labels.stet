@@ -10,6 +10,7 @@ import ./survey { Area }
 const char_width = 7  // Slightly more than an 11 pixel monospace font needs.
 const label_height = 30
 const max_pinless_size = 4  // A pin would hide this many cells.
+const clearance = 2  // A line stays more than this far from other labels, and from their pins.
 
 // With more lines than this, a panel can't be read. The regions that are left keep their tooltips.
 const max_callouts = 40
@@ -32,13 +33,13 @@ data Subject {
   accesses: Int,
   bounds: Rect,
   room: Rect,
-  target: Target,
+  targets: List<Target>,  // The best is first.
 }
 
 // A label's line ends in a pin, or at the edge of these squares.
 type Target = pin(Point) | edge(List<Rect>)
 
-data Label { subject: Subject, box: Rect, has_line: Bool }
+data Label { subject: Subject, box: Rect, line: Segment? = none }
 
 fn Subject.new(placement: Placement, area: Area, span: Span, ink: Ink, insets: [Inset]) -> Subject {
   inset = insets.first_where(inset => inset.bank == area.name and inset.span == span)
@@ -55,12 +56,18 @@ fn Subject.new(placement: Placement, area: Area, span: Span, ink: Ink, insets: [
     accesses: area.counts_in(span).total(),
     bounds: placement.view.pixels(shapes.bounds(span)),
     room,
-    target: if span.size() <= max_pinless_size {
-      :edge(shapes.squares(span).map(square => placement.view.pixels(square)))
-    } else {
-      :pin(room.center())
-    },
+    targets: targets_in(placement.view, span, room),
   }
+}
+
+// A pin goes in the middle of the room, or toward a corner if no line can get out from there.
+fn targets_in(view: View, span: Span, room: Rect) -> List<Target> {
+  if span.size() <= max_pinless_size {
+    return [:edge(shapes.squares(span).map(square => view.pixels(square)))]
+  }
+
+  margin = max(min(room.width, room.height) / 8, view.zoom / 2)
+  [Target.pin(room.center())] + room.grown(-margin).corners().map(corner => Target.pin(corner))
 }
 
 fn Subject.box_at(self, offset: Point) -> Rect {
@@ -77,6 +84,9 @@ fn Subject.box_at(self, offset: Point) -> Rect {
 fn Subject.centered_box(self) -> Rect { @box_at(Point { x: 0, y: 0 }) }
 
 fn Subject.has_room(self) -> Bool { @room.contains(@centered_box().grown(2)) }
+
+// The lowest get a label beside them first.
+fn Subject.rank(self) -> (Bool, Bool, Int) { (not @has_inset, @ink != :marked, -@accesses) }
 
 // A region shares its room with its marks, so its label may have to move off the middle.
 fn Subject.box_inside(self, taken: [Rect]) -> Rect? {
@@ -108,40 +118,35 @@ fn subjects_of(placement: Placement, areas: [Area], insets: [Inset]) -> List<Sub
 
 // Returns the labels, and how many marks and used regions got none.
 fn arrange(subjects: [Subject], space: Rect) -> (List<Label>, Int) {
-  var labels = List<Label>(), taken = List<Rect>(), small = List<Subject>()
+  var labels = List<Label>(), small = List<Subject>()
+
+  // No line could reach a small mark that's under its region's label.
+  var taken = subjects
+    .filter(subject => subject.ink == :marked and not subject.has_room())
+    .sorted_by(subject => subject.rank())
+    .first_items(max_callouts)
+    .map(subject => subject.room.grown(clearance))
   for subject in subjects {
     if subject.ink == :untouched { continue }
     if subject.box_inside(taken) is some(box) {
-      labels.push(Label { subject, box, has_line: false })
+      labels.push(Label { subject, box })
       taken.push(box.grown(3))
     } else {
       small.push(subject)
     }
   }
 
-  small.sort_by(subject => (not subject.has_inset, subject.ink != :marked, -subject.accesses))
+  small.sort_by(subject => subject.rank())
   callouts = small.first_items(max_callouts)
   var missed = small.size - callouts.size
   for subject in callouts {
     taken.push(subject.bounds.grown(if subject.ink == :marked { 12 } else { 4 }))
   }
 
-  var dots = List<Rect>()  // Along the lines so far.
   for subject in callouts {
-    // A line that crosses a label is hard to follow, so that's a last resort.
-    tidy = offsets.first_where(offset => {
-      box = subject.box_at(offset)
-      is_free(box, space, taken)
-        and is_free(box, space, dots)
-        and not dots_to(subject, box).any(dot => labels.any(label => label.box.overlaps(dot)))
-    })
-
-    found = tidy else offsets.first_where(offset => is_free(subject.box_at(offset), space, taken))
-    if found is some(offset) {
-      box = subject.box_at(offset)
-      labels.push(Label { subject, box, has_line: true })
-      taken.push(box.grown(3))
-      dots.append(dots_to(subject, box))
+    if callout(subject, space, taken, labels) is some(label) {
+      taken.push(label.box.grown(3))
+      labels.push(label)
     } else {
       missed += 1
     }
@@ -151,17 +156,41 @@ fn arrange(subjects: [Subject], space: Rect) -> (List<Label>, Int) {
   for subject in subjects {
     if subject.ink == :untouched
         and subject.has_room()
-        and is_free(subject.centered_box(), space, taken) {
-      labels.push(Label { subject, box: subject.centered_box(), has_line: false })
+        and is_free(subject.centered_box(), space, taken, labels) {
+      labels.push(Label { subject, box: subject.centered_box() })
     }
   }
 
   (labels, missed)
 }
 
-fn is_free(box: Rect, space: Rect, taken: [Rect]) -> Bool {
-  space.contains(box.grown(3)) and not taken.any(other => other.overlaps(box))
+// The nearest label that's free, and whose line crosses nothing.
+fn callout(subject: Subject, space: Rect, taken: [Rect], labels: [Label]) -> Label? {
+  for target in subject.targets {
+    for offset in offsets {
+      box = subject.box_at(offset)
+      if not is_free(box, space, taken, labels) { continue }
+      line = leader(subject, target, box)
+      if not labels.any(label => label.blocks(line)) { return Label { subject, box, line } }
+    }
+  }
+
+  none
 }
+
+fn is_free(box: Rect, space: Rect, taken: [Rect], labels: [Label]) -> Bool {
+  space.contains(box.grown(3))
+    and not taken.any(other => other.overlaps(box))
+    and not labels.any(label => label.line is some(line) and is_near(line, box))
+}
+
+fn Label.blocks(self, line: Segment) -> Bool {
+  if is_near(line, @box) { return true }
+  own = @line else return false
+  own.meets(line) or is_near(line, own.from.box()) or is_near(own, line.from.box())
+}
+
+fn is_near(line: Segment, box: Rect) -> Bool { line.touches(box.grown(clearance)) }
 
 // A note below the panel says how many labels didn't fit.
 pub fn draw(placement: Placement, areas: [Area], insets: [Inset]) -> Html {
@@ -169,7 +198,7 @@ pub fn draw(placement: Placement, areas: [Area], insets: [Inset]) -> Html {
   (labels, missed) = arrange(subjects_of(placement, areas, insets), space)
   var lines: Html = "", boxes: Html = ""
   for label in labels {
-    if label.has_line { lines.add(label.line()) }
+    if label.line is some(line) { lines.add(line_html(label.subject, line)) }
     boxes.add(label.html())
   }
 
@@ -182,9 +211,9 @@ pub fn draw(placement: Placement, areas: [Area], insets: [Inset]) -> Html {
 }
 
 // Runs from the subject to the nearest point of its label's box.
-fn leader(subject: Subject, box: Rect) -> Segment {
+fn leader(subject: Subject, target: Target, box: Rect) -> Segment {
   landing = Rect { ..box, x: box.x + 3, width: box.width - 6 }  // The box's corners are round.
-  match subject.target {
+  match target {
     :pin(from) => Segment { from, to: landing.nearest_to(from) }
     :edge(squares) => {
       // From the nearest point of all, the line can't pass over any of the subject's cells.
@@ -198,19 +227,9 @@ fn leader(subject: Subject, box: Rect) -> Segment {
   }
 }
 
-fn dots_to(subject: Subject, box: Rect) -> List<Rect> {
-  Segment { from, to } = leader(subject, box)
-  List.filled_by(12, i => Rect {
-    x: from.x + (to.x - from.x) * i / 12,
-    y: from.y + (to.y - from.y) * i / 12,
-    width: 1,
-    height: 1,
-  })
-}
-
-fn Label.line(self) -> Html {
-  Segment { from, to } = leader(@subject, @box)
-  pin: Html = if @subject.target is :pin(_) {
+fn line_html(subject: Subject, line: Segment) -> Html {
+  Segment { from, to } = line
+  pin: Html = if subject.targets[0] is :pin(_) {
     "<circle class='pin' cx='{from.x}' cy='{from.y}' r='2'/>"
   } else {
     ""

@@ -17,7 +17,7 @@ test "a large region is labeled inside, and a small one or a mark by a line" {
   table_reads = List.filled_by(4096, i => "R {(0x8000 + i).hex(4)}").join(";")
   (labels, missed) = arranged("{table_reads}; W 0; W FFFF; X FFFF")
   used = labels.filter(label => label.subject.ink != :untouched)
-  expect used.map(label => "{label.subject.title} {label.subject.range} {label.has_line}")
+  expect used.map(label => "{label.subject.title} {label.subject.range} {label.line is not none}")
     == ["table 8000-8FFF false", "written+run FFFF true", "variables 0000 true"]
   expect missed == 0
 }
@@ -47,7 +47,7 @@ test "labels stay on the map and off each other, and each region has one or is c
 
 test "where there's room for more, forty labels get a line" {
   (labels, missed) = arranged(List.filled_by(45, i => "W {(i * 1400).hex(4)}").join(";"))
-  expect (labels.count(label => label.has_line), missed) == (40, 5)
+  expect (labels.count(label => label.line is not none), missed) == (40, 5)
 }
 
 test "in a crowd the mark is still labeled, and a note counts the rest" {
@@ -67,4 +67,36 @@ test "a region or a mark of up to four bytes has a line, but no pin" {
   drawn = draw(placement, survey.areas_of(trace_of(lines.join(";"))), []).into_text()
   expect drawn.count("class='leader'") == 1
   expect drawn.count("class='pin'") == if size == 5 { 1 } else { 0 }
+}
+
+test "no line crosses another label or another line" (start: Address, gaps: List<u8>) {
+  var lines = "", address = start % 0xF000
+  for gap in gaps.first_items(max_callouts) {
+    for _ in 0..1 + gap % 8 {
+      lines.add("{if gap % 3 == 0 { "R" } else { "X" }} {address.hex(4)};")
+      address += 1
+    }
+
+    address += gap % 64
+  }
+
+  (labels, _) = arranged(lines)
+  for i, label in labels {
+    line = label.line else continue
+    for j, other in labels {
+      expect i == j or not line.touches(other.box)
+      expect i == j or not (other.line is some(other_line) and line.meets(other_line))
+    }
+  }
+}
+
+fn sweep(letter: Str, first: Int, size: Int) -> Text {
+  List.filled_by(size, i => "{letter} {(first + i).hex(4)};").join("")
+}
+
+test "a mark and the code around it both get labels, whichever is in the other's way" {
+  (first, size) = each((0x8800, 1), (0x8000, 0x400))
+  code_size = if size == 1 { 0x1000 } else { size + 1 }
+  (labels, missed) = arranged(sweep("W", first, size) + sweep("X", 0x8000, code_size))
+  expect labels.count(label => label.subject.ink != :untouched) == 2 and missed == 0
 }

@@ -25,6 +25,15 @@ pub fn Rect.grown(self, margin: Int) -> Rect {
   Rect { x: @x - margin, y: @y - margin, width: @width + 2 * margin, height: @height + 2 * margin }
 }
 
+pub fn Rect.corners(self) -> [Point; 4] {
+  [
+    Point { x: @x, y: @y },
+    Point { x: @right(), y: @y },
+    Point { x: @x, y: @bottom() },
+    Point { x: @right(), y: @bottom() },
+  ]
+}
+
 // The point in the rectangle, or on its border, that's nearest to this one.
 pub fn Rect.nearest_to(self, point: Point) -> Point {
   Point { x: point.x.clamp(@x, @right()), y: point.y.clamp(@y, @bottom()) }
@@ -34,6 +43,31 @@ fn Rect.joined(self, other: Rect) -> Rect {
   x = min(@x, other.x)
   y = min(@y, other.y)
   Rect { x, y, width: max(@right(), other.right()) - x, height: max(@bottom(), other.bottom()) - y }
+}
+
+pub fn Point.box(self) -> Rect { Rect { x: @x, y: @y, width: 0, height: 0 } }
+
+fn Segment.box(self) -> Rect { @from.box().joined(@to.box()) }
+
+// Whether the points are all on one side of the segment's line, with none on it.
+fn Segment.passes_by(self, points: [Point]) -> Bool {
+  points.all(point => @side_of(point) < 0) or points.all(point => @side_of(point) > 0)
+}
+
+fn Segment.side_of(self, point: Point) -> Int {
+  (@to.x - @from.x) * (point.y - @from.y) - (@to.y - @from.y) * (point.x - @from.x)
+}
+
+// Whether any point of the segment is in the rectangle, or on its border.
+pub fn Segment.touches(self, rect: Rect) -> Bool {
+  rect.grown(1).overlaps(@box()) and not @passes_by(rect.corners())
+}
+
+// Whether the two have any point in common.
+pub fn Segment.meets(self, other: Segment) -> Bool {
+  @box().grown(1).overlaps(other.box())
+    and not @passes_by([other.from, other.to])
+    and not other.passes_by([@from, @to])
 }
 
 // The aligned square with this side, a power of two, that holds the address.

@@ -54,3 +54,29 @@ test "an aligned block has four corners, and is all room" {
   expect room_in(Span { first: 0x4000, last: 0xBFFF })
     == Rect { x: 0, y: 128, width: 256, height: 128 }
 }
+
+fn segment(from_x: Int, from_y: Int, to_x: Int, to_y: Int) -> Segment {
+  Segment { from: Point { x: from_x, y: from_y }, to: Point { x: to_x, y: to_y } }
+}
+
+test "a segment touches a rectangle if it enters it, or only grazes it" {
+  box = Rect { x: 4, y: 4, width: 2, height: 2 }
+  expect each(segment(0, 5, 99, 5), segment(0, 8, 8, 0), segment(6, 9, 6, 6), segment(5, 5, 5, 5))
+    .touches(box)
+  expect not each(segment(0, 7, 7, 0), segment(0, 5, 3, 5), segment(7, 0, 7, 9)).touches(box)
+}
+
+test "segments meet if they cross, touch or overlap" {
+  diagonal = segment(0, 0, 4, 4)
+  (other, is_met) = each(
+    (segment(0, 1, 1, 0), true),
+    (segment(2, 2, 9, 0), true),
+    (segment(4, 4, 9, 9), true),
+    (segment(1, 1, 2, 2), true),
+    (segment(5, 5, 9, 9), false),
+    (segment(1, 0, 5, 4), false),
+    (segment(4, 0, 3, 2), false),
+    (segment(3, 9, 6, 3), false),
+  )
+  expect diagonal.meets(other) == is_met and other.meets(diagonal) == is_met
+}

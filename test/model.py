@@ -197,12 +197,24 @@ def named(seed):
     return text_of(lines)
 
 
+def tables_between_routines(seed):
+    """A crowd of small regions, which has more labels than there's room for."""
+    rng = random.Random(seed)
+    lines, address = [], rng.randrange(0xC000)
+    for letter in "XR" * 40:
+        size = rng.choice([1, 3, 8, 40, 100, 200])
+        lines += [f"{letter} {address + offset:X}" for offset in range(size)] * rng.randint(1, 3)
+        address += size
+    return text_of(lines)
+
+
 def named_traces():
     traces = {"empty": "", "lone bytes": LONE_BYTES, "demo": run("demo")}
     traces.update({f"noise {seed}": noise(seed) for seed in range(5)})
     traces.update({f"layout {seed}": layout(seed) for seed in range(20)})
     traces.update({f"sparse {seed}": sparse(seed) for seed in range(1, 13)})
     traces.update({f"named {seed}": named(seed) for seed in range(4)})
+    traces.update({f"tables {seed}": tables_between_routines(seed) for seed in range(4)})
     return traces
 
 

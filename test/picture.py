@@ -41,6 +41,18 @@ def meets(line, box):
     return first <= last
 
 
+def cross(one, other):
+    """Whether two lines have a point in common, by solving for how far along each it would be."""
+    (x, y, to_x, to_y), (u, v, to_u, to_v) = one, other
+    determinant = (to_x - x) * (to_v - v) - (to_y - y) * (to_u - u)
+    if determinant == 0:
+        ends = [(one, other[:2]), (one, other[2:]), (other, one[:2])]
+        return any(meets(line, end + end) for line, end in ends)
+    along_one = Fraction((u - x) * (to_v - v) - (v - y) * (to_u - u), determinant)
+    along_other = Fraction((u - x) * (to_y - y) - (v - y) * (to_x - x), determinant)
+    return 0 <= along_one <= 1 and 0 <= along_other <= 1
+
+
 def read_legend(picture, model):
     """Checks the legend, and returns the color that it gives each touched byte."""
     shades, row, scale = {}, [], []
@@ -132,7 +144,7 @@ def check_labels(panel, model, letters, parts, names_banks):
     [group] = find(panel.group, "g", "labels")
     lines = [list(map(int, re.findall(r"\d+", path.get("d")))) for path in find(group, "path", "leader")]
     pins = find(group, "circle", "pin")
-    plates, callouts = [], []
+    plates, callouts, boxes = [], [], []  # Each box is a label's, with its line if it has one.
     for element in find(group, "g"):
         title, addresses = element.findall(SVG + "text")
         part = by_text.pop((title.text, addresses.text))
@@ -140,17 +152,23 @@ def check_labels(panel, model, letters, parts, names_banks):
         is_inside = panel.address_at(*numbers(title, "x", "y")) in part.span
         if part.kind == "untouched":
             assert is_inside
+            x, y = numbers(title, "x", "y")
+            reach = Fraction(34, 10) * max(len(title.text), len(addresses.text))
+            boxes.append(((x - reach, y - 11, x + reach, y + 15), None))
             continue
 
         x, y, width, height = numbers(element.find(SVG + "rect"), "x", "y", "width", "height")
         plates.append((x, y, x + width, y + height))
-        if not is_inside:
-            line = lines[len(callouts)]
+        line = None if is_inside else lines[len(callouts)]
+        boxes.append((plates[-1], line))
+        if line:
             check_line_end(panel, part.span, line, pins)
             assert x <= line[2] <= x + width and y <= line[3] <= y + height
             callouts.append(part)
     assert len(callouts) == len(lines) <= 40 and not pins
     assert not any(overlap(one, other) for one, other in combinations(plates, 2))
+    assert not any(cross(one, other) for one, other in combinations(lines, 2)), "two lines cross"
+    assert not any(meets(line, box) for line in lines for box, own in boxes if own is not line), "a line crosses a label"
 
     missed = [part for part in by_text.values() if part.kind != "untouched"]
     note = [f"{len(missed):,} without a label (see the tooltips)"] if missed else []
