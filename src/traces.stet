@@ -1,18 +1,26 @@
 // Reads a trace, a line at a time. README.md describes the format.
 import ./banks { Mapper, Window }
 import ./curve { Address, Span }
+import ./declarations { Declaration, Declarations, Role }
 import ./stacks { StackFinder }
 import ./tally { Access, Action, Tally }
 
-pub type Line = blank | window(Text, Span) | bank(Text, u64) | access(Action, Address)
+pub type Line =
+  | blank
+  | window(Text, Span)
+  | bank(Text, u64)
+  | declaration(Declaration)
+  | access(Action, Address)
 
 pub table Mistake | message: Str {
-  unknown_line    | "expected R, W or X and an address, `window NAME FIRST LAST` or `bank NAME NUMBER`"
+  unknown_line    | "expected R, W or X and an address, `window NAME FIRST LAST`, `bank NAME NUMBER`, or rom, io or stack and `FIRST LAST`"
   bad_address     | "an address is hexadecimal, from 0000 to FFFF"
   bad_name        | "a window's name is made of ASCII letters, digits and underscores"
   bad_number      | "a bank's number is decimal, and fits in 64 bits"
   backward_window | "this window ends before it starts"
   late_window     | "windows have to be declared before the first access"
+  backward_range  | "this range ends before it starts"
+  late_range      | "ranges have to be declared before the first access"
   lone_return     | "a line ends with LF or CR LF, and not with a carriage return alone"
   cut_off         | "the trace may be cut off in this address, so end the line or remove it"
 }
@@ -27,8 +35,12 @@ pub fn parse_line(line: [u8]) -> Line {
     ["R", address] => :access(:read, parse_address(address))
     ["W", address] => :access(:write, parse_address(address))
     ["X", address] => :access(:fetch, parse_address(address))
-    ["window", name, first, last] => :window(parse_name(name), parse_span(first, last))
+    ["window", name, first, last] =>
+      :window(parse_name(name), parse_span(first, last, :backward_window))
     ["bank", name, number] => :bank(parse_name(name), number.to_u64() else fail Mistake.bad_number)
+    ["rom", first, last] => parse_declaration(first, last, :rom)
+    ["io", first, last] => parse_declaration(first, last, :io)
+    ["stack", first, last] => parse_declaration(first, last, :stack)
     else => fail Mistake.unknown_line
   }
 }
@@ -50,11 +62,15 @@ fn parse_address(word: [u8]) -> Address {
   Address.of(number) else fail Mistake.bad_address
 }
 
-fn parse_span(first_word: [u8], last_word: [u8]) -> Span {
+fn parse_span(first_word: [u8], last_word: [u8], if_backward: Mistake) -> Span {
   first = parse_address(first_word)
   last = parse_address(last_word)
-  if last < first { fail Mistake.backward_window }
+  if last < first { fail if_backward }
   Span { first, last }
+}
+
+fn parse_declaration(first: [u8], last: [u8], role: Role) -> Line {
+  :declaration(Declaration { span: parse_span(first, last, :backward_range), role })
 }
 
 fn parse_name(word: [u8]) -> Text {
@@ -65,6 +81,7 @@ fn parse_name(word: [u8]) -> Text {
 // All that's known from the lines so far.
 pub type Trace {
   pub readonly mapper: Mapper = Mapper(),
+  pub readonly declared: Declarations = Declarations(),
   pub readonly tally: Tally = Tally(),
   pub readonly stacks: StackFinder = StackFinder(),
 }
@@ -72,7 +89,8 @@ pub type Trace {
   claim every place, _ in @tally.bytes { @mapper.has_place(place) }
 
 pub fn Trace.new() -> Trace {
-  claim result.mapper.windows.size == 0 and result.tally.trace.size == 0
+  claim result.mapper.windows.size == 0 and result.declared.ranges.size == 0
+  claim result.tally.trace.size == 0
 
   Trace {}
 }
@@ -83,6 +101,7 @@ pub spec fn Trace.allows(self, line: Line) -> Bool {
     :blank => true
     :window(name, span) => @tally.trace.size == 0 and @mapper.has_room_for(name, span)
     :bank(name, _) => any window in @mapper.windows { window.name == name }
+    :declaration(new) => @tally.trace.size == 0 and @declared.has_room_for(new)
     :access(_, address) => every window in @mapper.windows {
       if window.span.has(address) { window.selected is not none }
     }
@@ -94,7 +113,15 @@ pub spec fn is_mapped(before: Mapper, after: Mapper, line: Line) -> Bool {
   match line {
     :window(name, span) => after.windows == before.windows + [Window { name, span }]
     :bank(name, number) => banks.is_switch(before, after, name, number)
-    :blank | :access(_, _) => identical(after, before)
+    :blank | :declaration(_) | :access(_, _) => identical(after, before)
+  }
+}
+
+pub spec fn is_declared(before: Declarations, after: Declarations, line: Line) -> Bool {
+  if line is :declaration(new) {
+    declarations.is_added(before, after, new)
+  } else {
+    identical(after, before)
   }
 }
 
@@ -113,7 +140,9 @@ pub fn Trace.add(edit self, line: Line) {
   claim succeeds == (old self).allows(line)
   claim if fails { identical(self, old self) }
   claim if succeeds {
-    is_mapped(old @mapper, @mapper, line) and is_counted(old self, @tally, line)
+    is_mapped(old @mapper, @mapper, line)
+      and is_declared(old @declared, @declared, line)
+      and is_counted(old self, @tally, line)
   }
 
   match line {
@@ -124,6 +153,10 @@ pub fn Trace.add(edit self, line: Line) {
       @mapper.add_window(name, span)
     }
     :bank(name, number) => @mapper.select(name, number)
+    :declaration(new) => {
+      if not @tally.bytes.is_empty() { fail Mistake.late_range }
+      @declared.add(new)
+    }
     :access(action, address) => {
       access = Access { place: @mapper.place_of(address), action }
       @tally.record(access)
@@ -143,7 +176,9 @@ pub fn Trace.read_line(edit self, number: Int, text: [u8], has_ending: Bool) {
       and (has_ending or line is not :access(_, _) or not stops_in_address(text)))
   claim if fails bad { bad.number == number and identical(self, old self) }
   claim if succeeds and parse_line(text) returns line {
-    is_mapped(old @mapper, @mapper, line) and is_counted(old self, @tally, line)
+    is_mapped(old @mapper, @mapper, line)
+      and is_declared(old @declared, @declared, line)
+      and is_counted(old self, @tally, line)
   }
 
   {
@@ -158,6 +193,7 @@ pub fn Trace.read_line(edit self, number: Int, text: [u8], has_ending: Bool) {
     message = match e {
       Mistake(mistake) => mistake.message
       banks.Refusal(refusal) => refusal.message
+      declarations.Clash(clash) => clash.message
     }
 
     fail BadLine { number, message }

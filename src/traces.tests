@@ -64,3 +64,27 @@ test "any bytes are either read or refused" (line: List<u8>, has_ending: Bool) {
   var trace = Trace()
   trace.read_line(7, line, has_ending) catch e { expect e.number == 7 }
 }
+
+test "a declared range is read, with both its ends" (span: Span) {
+  (word, role) = each(("rom", Role.rom), ("io", Role.io), ("stack", Role.stack))
+  expect parse_line("{word} ${span.first.hex(4)} {span.last.hex(1)} # note")
+    == :declaration(Declaration { span, role })
+}
+
+test "a range is refused if it's backward, late or over another, but not for a window" {
+  word = each("rom", "io", "stack")
+  expect parse_line(each("{word} 1", "{word} 1 2 3")) fails :unknown_line
+  expect parse_line("{word} 0 10000") fails :bad_address
+  expect parse_line("{word} 2 1") fails :backward_range
+  expect trace_of("R 0; {word} 8 9") fails BadLine {
+    number: 2,
+    message: "ranges have to be declared before the first access",
+  }
+
+  expect trace_of("io 10 1F; {word} {each("0 10", "1F 20", "12 12", "0 FF")}") fails BadLine {
+    number: 2,
+    message: "this range overlaps another declared range",
+  }
+
+  expect trace_of("{word} 0 10; window a 8 18; bank a 0; {word} 11 20") succeeds
+}

@@ -1,0 +1,61 @@
+// What's known about the machine's addresses before the trace starts. It holds in every bank.
+import ./curve { Address, Span }
+
+pub type Role = rom | io | stack
+pub data Declaration { span: Span, role: Role }
+
+pub table Clash | message: Str {
+  overlap       | "this range overlaps another declared range"
+}
+
+// The ranges are in order, since every access looks its address up.
+pub type Declarations { pub readonly ranges: List<Declaration> = [] }
+  claim every i in 0..@ranges.size {
+    every j in 0..i { @ranges[j].span.last < @ranges[i].span.first }
+  }
+
+pub fn Declarations.new() -> Declarations {
+  claim result.ranges.size == 0
+
+  Declarations {}
+}
+
+pub spec fn Declarations.has_room_for(self, new: Declaration) -> Bool {
+  every range in @ranges { not range.span.overlaps(new.span) }
+}
+
+// Whether `after` has this one range more.
+pub spec fn is_added(before: Declarations, after: Declarations, new: Declaration) -> Bool {
+  every range: Declaration {
+    after.ranges.has(range) == (range == new or before.ranges.has(range))
+  }
+}
+
+pub fn Declarations.add(edit self, new: Declaration) {
+  claim succeeds == (old self).has_room_for(new)
+  claim if succeeds { is_added(old self, self, new) } else { identical(self, old self) }
+
+  at = @count_before(new.span.first)
+  if @ranges.get(at) is some(next) and next.span.overlaps(new.span) { fail Clash.overlap }
+  @ranges.insert(at, new)
+}
+
+// How many of the ranges end before the address.
+fn Declarations.count_before(self, address: Address) -> Size {
+  claim result <= @ranges.size
+  claim every i, range in @ranges { (i < result) == (range.span.last < address) }
+
+  @ranges.partition_point(range => range.span.last < address)
+}
+
+pub fn Declarations.range_at(self, address: Address) -> Declaration? {
+  claim if result is some(range) { @ranges.has(range) and range.span.has(address) }
+  claim every range in @ranges {
+    if range.span.has(address) { result == range }
+  }
+
+  range = try @ranges.get(@count_before(address))
+  if range.span.has(address) { range } else { none }
+}
+
+pub fn Declarations.role_at(self, address: Address) -> Role? { @range_at(address)?.role }
