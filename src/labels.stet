@@ -86,7 +86,9 @@ fn Subject.centered_box(self) -> Rect { @box_at(Point { x: 0, y: 0 }) }
 fn Subject.has_room(self) -> Bool { @room.contains(@centered_box().grown(2)) }
 
 // The lowest get a label beside them first.
-fn Subject.rank(self) -> (Bool, Bool, Int) { (not @has_inset, @ink != :marked, -@accesses) }
+fn Subject.rank(self) -> (Bool, Bool, Bool, Int) {
+  (not @has_inset, @ink != :marked, @ink != :registers, -@accesses)
+}
 
 // A region shares its room with its marks, so its label may have to move off the middle.
 fn Subject.box_inside(self, taken: [Rect]) -> Rect? {

@@ -100,3 +100,9 @@ test "a mark and the code around it both get labels, whichever is in the other's
   (labels, missed) = arranged(sweep("W", first, size) + sweep("X", 0x8000, code_size))
   expect labels.count(label => label.subject.ink != :untouched) == 2 and missed == 0
 }
+
+test "quiet registers are labeled after marks, and before busier regions" {
+  busy = List.filled_by(45, i => "W {(i * 1400).hex(4)};".repeat(3)).join("")
+  (labels, _) = arranged("io 8000 8007; {busy} R 8000; W F000; X F000")
+  expect labels[..3].map(label => label.subject.title) == ["written+run", "registers", "variables"]
+}

@@ -11,6 +11,7 @@ pub table Ink | title: Str               | short_title: Str | hue: F64 | chroma:
   constants   | "constant table"         | "table"          | 160.0    | 0.12
   variables   | "variables"              | "variables"      | 75.0     | 0.13
   stack       | "stack-like"             | "stack"          | 305.0    | 0.16
+  registers   | "registers"              | "registers"      | 112.0    | 0.15
   untouched   | "untouched"              | "untouched"      | 265.0    | 0.02
   marked      | "written, then executed" | "written+run"    | 20.0     | 0.24
 }
@@ -20,6 +21,7 @@ pub table ink_for(kind: Kind) -> Ink {
   :constants => :constants
   :variables => :variables
   :stack     => :stack
+  :registers => :registers
   :untouched => :untouched
 }
 

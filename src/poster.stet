@@ -19,6 +19,8 @@ const gutter = 24
 const bank_side = 384        // Four banks fit in a row.
 const min_bank_height = 120  // Even a tiny bank needs room for labels.
 const caption_height = 48
+const max_legend_step = 152
+const last_legend_width = 172  // for "written, then executed"
 
 const main_view = View {
   cells: Rect { x: 0, y: 0, width: curve.side, height: curve.side },
@@ -29,6 +31,7 @@ const main_view = View {
 pub fn draw(title: Str, take areas: List<Area>) -> Text {
   scale = Scale.up_to(areas.map(area => busiest_count(area)).max() else 0)
   top = heading(title, areas)
+  key = legend(legend_inks(areas), scale)
   chosen = insets.choose(areas)
   (shown, others) = split_banks(areas)
   enlarged = inset_grid(chosen, shown, others, scale)
@@ -41,7 +44,7 @@ pub fn draw(title: Str, take areas: List<Area>) -> Text {
     <svg xmlns='http://www.w3.org/2000/svg' width='{width}' height='{bottom}' viewBox='0 0 {width} {bottom}'>
     <title>{title}</title>
     {style}<rect width='{width}' height='{bottom}' fill='#0b0e17'/>
-    {top}{legend(scale)}{map_caption(shown)}{map}{enlarged}{banks}</svg>
+    {top}{key}{map_caption(shown)}{map}{enlarged}{banks}</svg>
 
     """
   page.xml()
@@ -83,10 +86,19 @@ fn heading(title: Str, areas: [Area]) -> Html {
     """
 }
 
+// Only a machine that's been described has registers, so they're left out unless they occur.
+fn legend_inks(areas: [Area]) -> List<Ink> {
+  Ink.all.filter(
+    ink => ink != :registers
+      or areas.any(area => area.regions.any(region => palette.ink_for(region.kind) == ink))
+  )
+}
+
 // A row of shades for each ink, and one in gray that has the numbers.
-fn legend(scale: Scale) -> Html {
+fn legend(inks: [Ink], scale: Scale) -> Html {
+  step = min((main_view.frame().width - last_legend_width) / (inks.size - 1), max_legend_step)
   var html: Html = "", x = margin
-  for ink in Ink.all {
+  for ink in inks {
     if ink == :untouched {
       html.add(
         "<rect x='{x}' y='110' width='112' height='14' fill='#141927' stroke='{ink.edge()}'/>"
@@ -100,7 +112,7 @@ fn legend(scale: Scale) -> Html {
     }
 
     html.add("<text x='{x}' y='142'>{ink.title}</text>\n")
-    x += 152
+    x += step
   }
 
   x = main_view.frame().right() + margin

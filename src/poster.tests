@@ -72,3 +72,8 @@ test "a window of any shape can be drawn, with a mark in each bank" (
     expect picture.contains("<title>w:{number} {curve.hex(one)} written, then executed")
   }
 }
+
+test "the legend has registers only if there are some" {
+  expect picture_of("io 10 1F; R 10").contains("y='142'>registers<")
+  expect not picture_of("io 10 1F; X 10; W 20").contains("registers")
+}

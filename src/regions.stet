@@ -1,5 +1,6 @@
 // Divides the addresses of one bank into regions, by how the game used them.
 import ./curve { Address, Span }
+import ./declarations { Role }
 import ./tally { Counts, Usage }
 
 // A gap of up to `max_gap` untouched bytes doesn't split a region. Code has branches that were
@@ -10,39 +11,52 @@ pub table Kind | max_gap: Int {
   constants    | 127
   variables    | 15
   stack        | 15
+  registers    | 15
   untouched    | 0
 }
 
 // A byte that the trace touched.
 pub data Byte { address: Address, usage: Usage, kind: Kind }
 
-// Whatever is guessed about stacks and records, a byte's kind never contradicts its counts.
-pub spec fn Byte.has_fitting_kind(self) -> Bool {
+// Whatever is guessed about stacks and records, a byte's kind never contradicts its counts, or
+// the `role` that was declared for it.
+pub spec fn Byte.has_fitting_kind(self, role: Role?) -> Bool {
   counts = @usage.counts
+  if counts.fetches == 0 and role is some(declared) {
+    return counts.reads + counts.writes > 0 and match declared {
+      :rom => @kind == if counts.reads > 0 { Kind.constants } else { Kind.registers }
+      :io => @kind == :registers
+      :stack => @kind == :stack
+    }
+  }
+
   match @kind {
     :code => counts.fetches > 0
     :constants => counts.fetches == 0 and counts.writes == 0 and counts.reads > 0
     :variables => counts.fetches == 0 and counts.reads + counts.writes > 0
     :stack => counts.fetches == 0 and counts.writes > 0
-    :untouched => false
+    :registers | :untouched => false
   }
 }
 
 pub data Region { span: Span, kind: Kind }
 
-pub fn kind_of(counts: Counts, is_stack_like: Bool) -> Kind {
+pub fn kind_of(counts: Counts, is_stack_like: Bool, role: Role? = none) -> Kind {
   claim (result == :code) == (counts.fetches > 0)
   claim (result == :untouched) == (counts.total() == 0)
 
-  // Nothing that the game changed is ever called constant.
-  claim if result == :constants { counts.writes == 0 }
+  // Nothing that the game changed is ever called constant. A write to ROM changes nothing.
+  claim if result == :constants { counts.writes == 0 or role == :rom }
 
+  if counts.total() == 0 { return :untouched }
   if counts.fetches > 0 { return :code }
-  if counts.writes > 0 {
-    return if is_stack_like { :stack } else { :variables }
+  match role {
+    some(:rom) => if counts.reads > 0 { :constants } else { :registers }
+    some(:io) => :registers
+    some(:stack) => :stack
+    none if counts.writes == 0 => :constants
+    none => if is_stack_like { :stack } else { :variables }
   }
-
-  if counts.reads > 0 { :constants } else { :untouched }
 }
 
 // A record often has fields that were set before the trace began, and are only read in it. Counting

@@ -1,5 +1,5 @@
 // One letter for each address: c is code, m is marked code, t is a table, v is a variable, s is
-// part of a stack, and . is untouched.
+// part of a stack, r is a register, and . is untouched.
 fn bytes_of(letters: Str) -> List<Byte> {
   var bytes = List<Byte>()
   for address, letter in letters.bytes {
@@ -8,6 +8,7 @@ fn bytes_of(letters: Str) -> List<Byte> {
       'v' => :variables
       't' => :constants
       's' => :stack
+      'r' => :registers
       else => :code
     }
 
@@ -71,4 +72,22 @@ test "up to 15 read-only bytes between variables are fields, and not a table" {
 
 test "marks cover just the marked bytes" {
   expect marked_spans(bytes_of("mcmm.m")).map(span => span.label()) == ["0000", "0002-0003", "0005"]
+}
+
+test "a declared role decides the kind of a byte that wasn't fetched" {
+  is_stack_like = each(false, true)
+  (read, written, both) =
+    (Counts { reads: 1 }, Counts { writes: 1 }, Counts { reads: 1, writes: 1 })
+  expect kind_of(each(read, both), is_stack_like, :rom) == :constants
+  expect kind_of(written, is_stack_like, :rom) == :registers
+  expect kind_of(each(read, written, both), is_stack_like, :io) == :registers
+  expect kind_of(each(read, written, both), is_stack_like, :stack) == :stack
+  expect kind_of(Counts { ..both, fetches: 1 }, is_stack_like, each(Role.rom, Role.io, Role.stack))
+    == :code
+}
+
+test "registers carry on over 15 untouched bytes, and not 16" {
+  expect divided("r" + ".".repeat(15) + "r") == "0000-0010 registers"
+  expect divided("r" + ".".repeat(16) + "r")
+    == "0000 registers, 0001-0010 untouched, 0011 registers"
 }

@@ -3,6 +3,7 @@ part proofs/survey
 
 import ./banks { Bank, Mapper, Place }
 import ./curve { Address, Span }
+import ./declarations { Declarations }
 import ./regions { Byte, Region }
 import ./tally { Access, Counts, Tally, Usage }
 import ./traces { Trace }
@@ -28,12 +29,21 @@ pub type Area {
     @marks.any(span => span.has(address))
       == @bytes.any(byte => byte.address == address and byte.usage.is_marked)
   }
-  claim every byte in @bytes { byte.has_fitting_kind() }
 
-fn Area.new(name: Str, bank: Bank?, span: Span, take bytes: List<Byte>) -> Area {
+fn Area.new(
+  name: Str,
+  bank: Bank?,
+  span: Span,
+  take bytes: List<Byte>,
+  declared: Declarations,
+) -> Area {
   proved require bytes.all_distinct(byte => byte.address)
-  proved require every byte in bytes { span.has(byte.address) and byte.has_fitting_kind() }
+  proved require every byte in bytes {
+    span.has(byte.address) and byte.has_fitting_kind(declared.role_at(byte.address))
+  }
+
   claim result.name == name and result.bank == bank and result.span == span
+  claim result.follows(declared)
   claim has_usages_of(result.bytes, old bytes) and has_usages_of(old bytes, result.bytes)
   claim accesses_to(result.bytes) == accesses_to(old bytes)
 
@@ -62,18 +72,25 @@ pub spec fn Area.has_place(self, place: Place) -> Bool {
   @bank == place.bank and @span.has(place.address)
 }
 
+pub spec fn Area.follows(self, declared: Declarations) -> Bool {
+  every byte in @bytes { byte.has_fitting_kind(declared.role_at(byte.address)) }
+}
+
 // Whether the area has all that was counted at its own addresses in its own bank, and nothing else.
-pub spec fn Area.agrees_with(self, counted: Tally) -> Bool {
-  (every byte in @bytes { @bank is some(bank) and is_counted(counted, bank, byte) })
-    and every place, _ in counted.bytes {
+pub spec fn Area.agrees_with(self, trace: Trace) -> Bool {
+  @follows(trace.declared)
+    and (every byte in @bytes { @bank is some(bank) and is_counted(trace, bank, byte) })
+    and every place, _ in trace.tally.bytes {
       if @has_place(place) {
         any byte in @bytes { byte.address == place.address }
       }
     }
 }
 
-pub spec fn is_counted(counted: Tally, bank: Bank, byte: Byte) -> Bool {
-  counted.bytes.get(Place { bank, address: byte.address }) == byte.usage
+pub spec fn is_counted(trace: Trace, bank: Bank, byte: Byte) -> Bool {
+  trace.tally.bytes.get(Place { bank, address: byte.address }) is some(usage)
+    and byte.usage.counts == usage.counts
+    and byte.usage.is_marked == (usage.is_marked and trace.declared.role_at(byte.address) != :rom)
 }
 
 pub spec fn is_fixed(mapper: Mapper, span: Span) -> Bool {
@@ -142,7 +159,7 @@ pub fn Area.marked_in(self, span: Span) -> Int {
 // left out, but a window with no touched bank gets one empty area, so that no address is missing.
 pub fn areas_of(trace: Trace) -> List<Area> {
   // Each counted byte is in one area, which is its own bank's.
-  claim every area in result { area.fits(trace.mapper) and area.agrees_with(trace.tally) }
+  claim every area in result { area.fits(trace.mapper) and area.agrees_with(trace) }
   claim every place, _ in trace.tally.bytes {
     any area in result { area.has_place(place) }
   }
@@ -166,13 +183,15 @@ pub fn areas_of(trace: Trace) -> List<Area> {
 }
 
 // These two say what the claims of `areas_of` come to, in terms of the trace's own accesses.
-pub proof fn an_area_shows_its_own_accesses(area: Area, counted: Tally, place: Place) {
-  require area.agrees_with(counted) and area.has_place(place)
+pub proof fn an_area_shows_its_own_accesses(area: Area, trace: Trace, place: Place) {
+  require area.agrees_with(trace) and area.has_place(place)
 
   spec byte = area.bytes.first_where(byte => byte.address == place.address)
-  claim tally.is_usage_in(counted.trace, place, byte?.usage else Usage {})
+  spec is_rom =
+    trace.declared.ranges.any(range => range.role == :rom and range.span.has(place.address))
+  claim tally.are_counts_in(trace.tally.trace, place, byte?.usage.counts else Counts {})
   claim area.marks.any(span => span.has(place.address))
-    == tally.is_written_then_executed(counted.trace, place)
+    == (tally.is_written_then_executed(trace.tally.trace, place) and not is_rom)
 }
 
 pub proof fn every_access_is_in_one_area(trace: Trace, access: Access) {
@@ -188,10 +207,12 @@ fn Area.bank_number(self) -> u64 {
 }
 
 // Whether these are the bytes that were counted in the bank, once each.
-spec fn is_bank(counted: Tally, bank: Bank, bytes: [Byte]) -> Bool {
+spec fn is_bank(trace: Trace, bank: Bank, bytes: [Byte]) -> Bool {
   bytes.all_distinct(byte => byte.address)
-    and (every byte in bytes { is_counted(counted, bank, byte) and byte.has_fitting_kind() })
-    and every place, _ in counted.bytes {
+    and (every byte in bytes {
+      is_counted(trace, bank, byte) and byte.has_fitting_kind(trace.declared.role_at(byte.address))
+    })
+    and every place, _ in trace.tally.bytes {
       if place.bank == bank {
         any byte in bytes { byte.address == place.address }
       }
@@ -199,7 +220,7 @@ spec fn is_bank(counted: Tally, bank: Bank, bytes: [Byte]) -> Bool {
 }
 
 fn bytes_by_bank(trace: Trace) -> Map<Bank, List<Byte>> {
-  claim every bank, bytes in result { bytes.size > 0 and is_bank(trace.tally, bank, bytes) }
+  claim every bank, bytes in result { bytes.size > 0 and is_bank(trace, bank, bytes) }
   claim every place, _ in trace.tally.bytes { result.has(place.bank) }
   claim result.values().sum(bytes => accesses_to(bytes)) == trace.tally.trace.size
 
@@ -211,8 +232,8 @@ fn bytes_by_bank(trace: Trace) -> Map<Bank, List<Byte>> {
       == trace.tally.trace.size
     invariant every bank, bytes in by_bank {
       bytes.size > 0 and bytes.all_distinct(byte => byte.address) and every byte in bytes {
-        is_counted(trace.tally, bank, byte)
-          and byte.has_fitting_kind()
+        is_counted(trace, bank, byte)
+          and byte.has_fitting_kind(trace.declared.role_at(byte.address))
           and not _rest.has(Place { bank, address: byte.address })
       }
     }
@@ -223,8 +244,13 @@ fn bytes_by_bank(trace: Trace) -> Map<Bank, List<Byte>> {
           and any byte in bytes { byte.address == done.address })
     }
 
-    kind = regions.kind_of(usage.counts, stack_bytes.has(place))
-    by_bank.get_or_insert(place.bank, []).push(Byte { address: place.address, usage, kind })
+    role = trace.declared.role_at(place.address)
+    by_bank.get_or_insert(place.bank, []).push(Byte {
+      address: place.address,
+      // A write to ROM changes no byte, so what ran there wasn't what was written.
+      usage: Usage { ..usage, is_marked: usage.is_marked and role != :rom },
+      kind: regions.kind_of(usage.counts, stack_bytes.has(place), role),
+    })
   }
 
   by_bank
@@ -232,8 +258,8 @@ fn bytes_by_bank(trace: Trace) -> Map<Bank, List<Byte>> {
 
 // An area for each stretch of fixed memory.
 fn fixed_areas(trace: Trace, bytes: [Byte]) -> List<Area> {
-  proved require is_bank(trace.tally, :fixed, bytes)
-  claim every area in result { area.bank == :fixed and area.agrees_with(trace.tally) }
+  proved require is_bank(trace, :fixed, bytes)
+  claim every area in result { area.bank == :fixed and area.agrees_with(trace) }
   claim every area in result { area.fits(trace.mapper) }
   claim every address: Address {
     if trace.mapper.has_place(Place { bank: :fixed, address }) {
@@ -251,7 +277,7 @@ fn fixed_areas(trace: Trace, bytes: [Byte]) -> List<Area> {
     invariant every i, area in areas {
       area.span == spans[i]
         and area.bank == :fixed
-        and area.agrees_with(trace.tally)
+        and area.agrees_with(trace)
         and area.fits(trace.mapper)
     }
 
@@ -259,9 +285,8 @@ fn fixed_areas(trace: Trace, bytes: [Byte]) -> List<Area> {
       == accesses_below(bytes, end_of(spans[..at]))
 
     proof span_adds_its_bytes(bytes, end_of(spans[..at]), span)
-    areas.push(
-      Area(trace.mapper.name_of(:fixed), :fixed, span, bytes.filter(byte => span.has(byte.address)))
-    )
+    own = bytes.filter(byte => span.has(byte.address))
+    areas.push(Area(trace.mapper.name_of(:fixed), :fixed, span, own, trace.declared))
   }
 
   prove every byte in bytes { byte.address < end_of(spans) }
@@ -309,11 +334,11 @@ fn fixed_spans(mapper: Mapper) -> List<Span> {
 // An area for each of these banks, and an empty one for each window that has none of them.
 fn window_areas(trace: Trace, take by_bank: Map<Bank, List<Byte>>) -> List<Area> {
   proved require every bank, bytes in by_bank {
-    bank != :fixed and bytes.size > 0 and is_bank(trace.tally, bank, bytes)
+    bank != :fixed and bytes.size > 0 and is_bank(trace, bank, bytes)
   }
 
   claim every area in result {
-    area.is_switched() and area.fits(trace.mapper) and area.agrees_with(trace.tally)
+    area.is_switched() and area.fits(trace.mapper) and area.agrees_with(trace)
   }
 
   claim every bank, _ in old by_bank {
@@ -337,7 +362,7 @@ fn window_areas(trace: Trace, take by_bank: Map<Bank, List<Byte>>) -> List<Area>
         + by_bank.values().sum(bytes => accesses_to(bytes))
       == (old by_bank).values().sum(bytes => accesses_to(bytes))
     invariant is_used.size == trace.mapper.windows.size
-    invariant every area in areas { area.fits(trace.mapper) and area.agrees_with(trace.tally) }
+    invariant every area in areas { area.fits(trace.mapper) and area.agrees_with(trace) }
     invariant every area in areas {
       area.bank is some(:switched(index, number))
         and is_used[index]
@@ -358,14 +383,15 @@ fn window_areas(trace: Trace, take by_bank: Map<Bank, List<Byte>>) -> List<Area>
 
     bytes = by_bank.swap_remove(bank) else panic("the bank came from this map")
     :switched(index, _) = bank else panic("fixed memory isn't in a window")
-    areas.push(Area(trace.mapper.name_of(bank), bank, trace.mapper.windows[index].span, bytes))
+    span = trace.mapper.windows[index].span
+    areas.push(Area(trace.mapper.name_of(bank), bank, span, bytes, trace.declared))
     is_used[index] = true
   }
 
   prove by_bank.is_empty()
   for index, window in trace.mapper.windows {
     invariant every area in areas {
-      area.is_switched() and area.fits(trace.mapper) and area.agrees_with(trace.tally)
+      area.is_switched() and area.fits(trace.mapper) and area.agrees_with(trace)
     }
 
     invariant every done, _ in old by_bank {
@@ -378,7 +404,9 @@ fn window_areas(trace: Trace, take by_bank: Map<Bank, List<Byte>>) -> List<Area>
 
     invariant are_all_apart(areas)
 
-    if not is_used[index] { areas.push(Area(window.name, none, window.span, [])) }
+    if not is_used[index] {
+      areas.push(Area(window.name, none, window.span, [], trace.declared))
+    }
   }
 
   areas

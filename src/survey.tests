@@ -109,3 +109,18 @@ test "a bank's kinds and regions don't depend on what happens outside it" (moves
   expect areas_of(mixed)[1].name == "w:0"
   expect areas_of(mixed)[1] == areas_of(alone)[1]
 }
+
+test "ROM is marked in no bank, and the bytes on each side of it are" {
+  runs = "W 10; W 11; W 12; W 13; X 10; X 11; X 12; X 13"
+  areas =
+    areas_of(trace_of("window w 0 FF; rom 11 12; io 13 13; bank w 0; {runs}; bank w 1; {runs}"))
+  area = areas[each(0, 1)]
+  expect area.marks.map(span => span.label()) == ["0010", "0013"]
+  expect area.counts_in(area.span) == Counts { writes: 4, fetches: 4 }
+}
+
+test "a stack is still guessed outside a declared range" {
+  nest = "W 203; W 202; W 201; W 200; R 200; R 201; R 202; R 203"
+  area = areas_of(trace_of("stack 100 1FF; {nest}"))[0]
+  expect area.bytes.map(byte => byte.kind.name) == ["stack", "stack", "stack", "stack"]
+}

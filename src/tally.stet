@@ -1,4 +1,5 @@
 // Counts what a trace does to each byte, and marks the bytes that it writes and later executes.
+// It doesn't know which are ROM, so survey.stet drops the marks on those.
 import ./banks { Place }
 
 pub type Action = read | write | fetch
@@ -31,10 +32,14 @@ pub type Tally {
   claim every _, usage in @bytes { usage.counts.total() > 0 }
 
 pub spec fn is_usage_in(trace: [Access], place: Place, usage: Usage) -> Bool {
-  usage.counts.reads == trace.count_of(Access { place, action: :read })
-    and usage.counts.writes == trace.count_of(Access { place, action: :write })
-    and usage.counts.fetches == trace.count_of(Access { place, action: :fetch })
+  are_counts_in(trace, place, usage.counts)
     and usage.is_marked == is_written_then_executed(trace, place)
+}
+
+pub spec fn are_counts_in(trace: [Access], place: Place, counts: Counts) -> Bool {
+  counts.reads == trace.count_of(Access { place, action: :read })
+    and counts.writes == trace.count_of(Access { place, action: :write })
+    and counts.fetches == trace.count_of(Access { place, action: :fetch })
 }
 
 pub spec fn is_written_then_executed(trace: [Access], place: Place) -> Bool {
