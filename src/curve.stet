@@ -81,6 +81,7 @@ pub data Span { first: Address, last: Address } where first <= last
 pub fn Span.size(self) -> Int { @last - @first + 1 }
 pub fn Span.has(self, address: Int) -> Bool { @first <= address <= @last }
 pub fn Span.overlaps(self, other: Span) -> Bool { @first <= other.last and other.first <= @last }
+pub fn Span.contains(self, other: Span) -> Bool { @has(other.first) and @has(other.last) }
 
 // The claims about banks and regions rest on `has` and `overlaps`, so this pins both down.
 pub proof fn spans_mean_their_addresses(a: Span, b: Span, address: Address) {

@@ -59,3 +59,19 @@ pub fn Declarations.range_at(self, address: Address) -> Declaration? {
 }
 
 pub fn Declarations.role_at(self, address: Address) -> Role? { @range_at(address)?.role }
+
+// Whether a run from `low` to `high` would cross the edge of a declared range.
+pub spec fn Declarations.has_edge_between(self, low: Int, high: Int) -> Bool {
+  any range in @ranges {
+    low < range.span.first <= high or low <= range.span.last < high
+  }
+}
+
+// How far a run that starts here can go without crossing an edge.
+pub fn Declarations.reach_from(self, address: Address) -> Address {
+  claim address <= result and not @has_edge_between(address, result)
+  claim result == curve.last_address or @has_edge_between(address, result + 1)
+
+  range = @ranges.get(@count_before(address)) else return curve.last_address
+  if range.span.has(address) { range.span.last } else { range.span.first - 1 }
+}

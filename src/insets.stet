@@ -28,7 +28,9 @@ pub fn choose(areas: [Area]) -> List<Inset> {
   for inset in candidates {
     if chosen.size == letters.size { break }
     is_busy = i128(inset.accesses) * touched >= i128(accesses) * inset.span.size()
-    is_shown = chosen.any(other => other.bank == inset.bank and other.span == inset.span)
+    is_shown = chosen.any(
+      other => other.ink == :marked and other.bank == inset.bank and other.span.contains(inset.span)
+    )
     if is_busy and not is_shown { chosen.push(inset) }
   }
 

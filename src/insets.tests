@@ -62,3 +62,7 @@ test "a caption with a long window name is squeezed to the inset's width" {
   caption = drawn.lines().first_where(line => line.contains("128 bytes")) else ""
   expect caption.contains("textLength='{side}'")
 }
+
+test "a mark that crosses a declared edge gets one inset, and its regions get none" {
+  expect chosen_from("stack 100 1FF; W 1FF; W 200; X 1FF; X 200") == ["A fixed 01FF-0200 marked"]
+}

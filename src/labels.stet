@@ -42,7 +42,8 @@ type Target = pin(Point) | edge(List<Rect>)
 data Label { subject: Subject, box: Rect, line: Segment? = none }
 
 fn Subject.new(placement: Placement, area: Area, span: Span, ink: Ink, insets: [Inset]) -> Subject {
-  inset = insets.first_where(inset => inset.bank == area.name and inset.span == span)
+  inset =
+    insets.first_where(inset => inset.bank == area.name and inset.span == span and inset.ink == ink)
   room = placement.view.pixels(shapes.room_in(span))
   Subject {
     title: if inset is some(found) { "{found.letter} {ink.short_title}" } else { ink.short_title },
@@ -109,9 +110,11 @@ fn subjects_of(placement: Placement, areas: [Area], insets: [Inset]) -> List<Sub
     }
 
     for region in area.regions {
-      // The mark's label will do.
-      if area.marked_in(region.span) == region.span.size() { continue }
-      subjects.push(Subject(placement, area, region.span, palette.ink_for(region.kind), insets))
+      subject = Subject(placement, area, region.span, palette.ink_for(region.kind), insets)
+
+      // The mark's label will do, unless an inset's letter needs a place.
+      if area.marked_in(region.span) == region.span.size() and not subject.has_inset { continue }
+      subjects.push(subject)
     }
   }
 

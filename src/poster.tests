@@ -77,3 +77,9 @@ test "the legend has registers only if there are some" {
   expect picture_of("io 10 1F; R 10").contains("y='142'>registers<")
   expect not picture_of("io 10 1F; X 10; W 20").contains("registers")
 }
+
+test "an inset's letter is on the map even if its code is part of a larger mark" {
+  program = List.filled_by(200, i => "W {(0x1FF + i).hex(4)}; X {(0x1FF + i).hex(4)}").join(";")
+  picture = picture_of("stack 100 1FF; {program}")
+  expect picture.count(">A code<") == 2  // in the inset's caption, and in a label
+}

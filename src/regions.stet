@@ -1,6 +1,6 @@
 // Divides the addresses of one bank into regions, by how the game used them.
 import ./curve { Address, Span }
-import ./declarations { Role }
+import ./declarations { Declarations, Role }
 import ./tally { Counts, Usage }
 
 // A gap of up to `max_gap` untouched bytes doesn't split a region. Code has branches that were
@@ -39,6 +39,10 @@ pub spec fn Byte.has_fitting_kind(self, role: Role?) -> Bool {
   }
 }
 
+pub spec fn have_fitting_kinds(bytes: [Byte], declared: Declarations) -> Bool {
+  every byte in bytes { byte.has_fitting_kind(declared.role_at(byte.address)) }
+}
+
 pub data Region { span: Span, kind: Kind }
 
 pub fn kind_of(counts: Counts, is_stack_like: Bool, role: Role? = none) -> Kind {
@@ -61,8 +65,14 @@ pub fn kind_of(counts: Counts, is_stack_like: Bool, role: Role? = none) -> Kind 
 
 // A record often has fields that were set before the trace began, and are only read in it. Counting
 // a few such bytes between two variables as variables keeps an array of records in one region.
-pub fn absorb_read_only_fields(edit bytes: [Byte]) {
+pub fn absorb_read_only_fields(edit bytes: [Byte], declared: Declarations) {
+  proved require every i in 0..bytes.size {
+    every j in 0..i { bytes[j].address < bytes[i].address }
+  }
+
+  proved require have_fitting_kinds(bytes, declared)
   claim only_constants_became_variables(old bytes, bytes)
+  claim have_fitting_kinds(bytes, declared)
 
   var previous: Size? = none  // The latest variable, if only constants have come since.
   for at in 0..bytes.size {
@@ -74,7 +84,8 @@ pub fn absorb_read_only_fields(edit bytes: [Byte]) {
     is_variable = bytes[at].kind == :variables
     if is_variable and previous is some(start) {
       gap = bytes[at].address - bytes[start].address - 1
-      if gap <= Kind.variables.max_gap {
+      if gap <= Kind.variables.max_gap
+          and bytes[at].address <= declared.reach_from(bytes[start].address) {
         for field in start + 1..at { bytes[field].kind = :variables }
       }
     }
@@ -101,23 +112,32 @@ pub spec fn is_in_own_kind(regions: [Region], byte: Byte) -> Bool {
   any region in regions { region.span.has(byte.address) and region.kind == byte.kind }
 }
 
-pub fn divide(span: Span, bytes: [Byte]) -> List<Region> {
+pub spec fn Region.follows(self, declared: Declarations) -> Bool {
+  not declared.has_edge_between(@span.first, @span.last)
+}
+
+pub fn divide(span: Span, bytes: [Byte], declared: Declarations) -> List<Region> {
   proved require every i in 1..bytes.size { bytes[i - 1].address < bytes[i].address }
   proved require every byte in bytes { span.has(byte.address) }
   claim tiles(result, span.first, span.last + 1)
   claim every byte in bytes { is_in_own_kind(result, byte) }
+  claim every region in result { region.follows(declared) }
 
   var regions = List<Region>(), next: Int = span.first
   for at, byte in bytes {
     invariant next == if at == 0 { span.first } else { bytes[at - 1].address + 1 }
     invariant tiles(regions, span.first, next)
     invariant every done in bytes[..at] { is_in_own_kind(regions, done) }
+    invariant every region in regions { region.follows(declared) }
 
     gap = byte.address - next
-    if edit regions.last() is some(open) and open.kind == byte.kind and gap <= byte.kind.max_gap {
+    if edit regions.last() is some(open)
+        and open.kind == byte.kind
+        and gap <= byte.kind.max_gap
+        and byte.address <= declared.reach_from(open.span.first) {
       open.span = Span { ..open.span, last: byte.address }
     } else {
-      if gap > 0 { regions.push(untouched(next, byte.address - 1)) }
+      regions.append(untouched(next, byte.address, declared))
       regions.push(Region {
         span: Span { first: byte.address, last: byte.address },
         kind: byte.kind,
@@ -127,12 +147,24 @@ pub fn divide(span: Span, bytes: [Byte]) -> List<Region> {
     next = byte.address + 1
   }
 
-  if next <= span.last { regions.push(untouched(next, span.last)) }
+  regions.append(untouched(next, span.last + 1, declared))
   regions
 }
 
-fn untouched(first: Address, last: Address) -> Region {
-  Region { span: Span { first, last }, kind: :untouched }
+// The regions for the addresses from `start` up to `end`, of which none was touched.
+fn untouched(start: Int, end: Int, declared: Declarations) -> List<Region> {
+  proved require 0 <= start <= end <= curve.last_address + 1
+  claim tiles(result, start, end)
+  claim every region in result { region.follows(declared) }
+
+  var regions = List<Region>(), first = start
+  while first < end {
+    last = min(declared.reach_from(first), end - 1)
+    regions.push(Region { span: Span { first, last }, kind: :untouched })
+    first = last + 1
+  }
+
+  regions
 }
 
 // The runs of bytes that were written and later executed. No gap is bridged, and no run is too

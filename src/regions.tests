@@ -20,8 +20,8 @@ fn bytes_of(letters: Str) -> List<Byte> {
 
 fn divided(letters: Str) -> Text {
   var bytes = bytes_of(letters)
-  absorb_read_only_fields(edit bytes)
-  divide(Span { first: 0, last: letters.size - 1 }, bytes)
+  absorb_read_only_fields(edit bytes, Declarations())
+  divide(Span { first: 0, last: letters.size - 1 }, bytes, Declarations())
     .map(region => "{region.span.label()} {region.kind.name}")
     .join(", ")
 }

@@ -38,9 +38,8 @@ fn Area.new(
   declared: Declarations,
 ) -> Area {
   proved require bytes.all_distinct(byte => byte.address)
-  proved require every byte in bytes {
-    span.has(byte.address) and byte.has_fitting_kind(declared.role_at(byte.address))
-  }
+  proved require every byte in bytes { span.has(byte.address) }
+  proved require regions.have_fitting_kinds(bytes, declared)
 
   claim result.name == name and result.bank == bank and result.span == span
   claim result.follows(declared)
@@ -48,12 +47,12 @@ fn Area.new(
   claim accesses_to(result.bytes) == accesses_to(old bytes)
 
   bytes.sort_by_int(byte => byte.address)
-  regions.absorb_read_only_fields(edit bytes)
+  regions.absorb_read_only_fields(edit bytes, declared)
   Area {
     name,
     bank,
     span,
-    regions: regions.divide(span, bytes),
+    regions: regions.divide(span, bytes, declared),
     marks: regions.marked_spans(bytes),
     bytes,
   }
@@ -73,7 +72,8 @@ pub spec fn Area.has_place(self, place: Place) -> Bool {
 }
 
 pub spec fn Area.follows(self, declared: Declarations) -> Bool {
-  every byte in @bytes { byte.has_fitting_kind(declared.role_at(byte.address)) }
+  regions.have_fitting_kinds(@bytes, declared)
+    and every region in @regions { region.follows(declared) }
 }
 
 // Whether the area has all that was counted at its own addresses in its own bank, and nothing else.

@@ -124,3 +124,26 @@ test "a stack is still guessed outside a declared range" {
   area = areas_of(trace_of("stack 100 1FF; {nest}"))[0]
   expect area.bytes.map(byte => byte.kind.name) == ["stack", "stack", "stack", "stack"]
 }
+
+fn regions_of(lines: Str) -> Text {
+  areas_of(trace_of(lines))[0].regions
+    .map(region => "{region.span.label()} {region.kind.name}")
+    .join(", ")
+}
+
+test "no region crosses a declared edge, even if it's untouched or has one kind on both sides" {
+  expect regions_of("io 10 1F; io 20 20")
+    == "0000-000F untouched, 0010-001F untouched, 0020 untouched, 0021-FFFF untouched"
+  expect regions_of("io 0 1; io 2 FFFF; W 0; W 2; W FFFF")
+    == "0000 registers, 0001 untouched, 0002 registers, 0003-FFFE untouched, FFFF registers"
+  expect regions_of("rom 2 2; X 0; X 4")
+    == "0000 code, 0001 untouched, 0002 untouched, 0003 untouched, 0004 code, 0005-FFFF untouched"
+  expect regions_of("window w 0 FF; rom 80 1FF") == "0000-007F untouched, 0080-00FF untouched"
+}
+
+test "a record's fields don't cross a declared range, even an untouched one" {
+  expect regions_of("rom 1 1; W 0; R 1; W 2")
+    == "0000 variables, 0001 constants, 0002 variables, 0003-FFFF untouched"
+  expect regions_of("io 2 2; W 0; R 1; W 3")
+    == "0000 variables, 0001 constants, 0002 untouched, 0003 variables, 0004-FFFF untouched"
+}

@@ -11,16 +11,18 @@ TITLES = {
     "constants": "constant table",
     "variables": "variables",
     "stack": "stack-like",
+    "registers": "registers",
     "untouched": "untouched",
     "marked": "written, then executed",
 }
 
-# README.md's blue, green, amber, violet, dark gray and red, in degrees.
+# README.md's blue, green, amber, violet, lime, dark gray and red, in degrees.
 HUES = {
     "code": range(190, 214),
     "constants": range(130, 170),
     "variables": range(25, 50),
     "stack": range(260, 300),
+    "registers": range(55, 75),
     "untouched": range(216, 230),
     "marked": range(340, 360),
 }

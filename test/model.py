@@ -9,7 +9,7 @@ from itertools import groupby
 Area = namedtuple("Area", "bank span")
 Run = namedtuple("Run", "bank span kind")
 
-MAX_GAP = {"code": 127, "constants": 127, "variables": 15, "stack": 15}
+MAX_GAP = {"code": 127, "constants": 127, "variables": 15, "stack": 15, "registers": 15}
 
 LONE_BYTES = "W 0500\nX 0500\nX 8000\n"
 
@@ -53,6 +53,7 @@ def runs_of(span, key):
 class Model:
     def __init__(self, trace):
         self.window_at, self.counts, self.marked = {}, defaultdict(Counter), set()
+        self.range_at = {}  # Each declared address has its line's word, and the range.
         self.read(trace)
         self.counts = dict(self.counts)
 
@@ -62,9 +63,11 @@ class Model:
 
         self.areas, self.kinds, self.regions, self.marks = list(self.find_areas()), {}, [], []
         for bank, span in self.areas:
-            kinds = self.kinds_in(bank, span)
+            kinds = {}
+            for piece in self.pieces_of(span):
+                kinds.update(self.kinds_in(bank, piece))
             self.kinds.update({(bank, address): kind for address, kind in kinds.items()})
-            self.regions += [Run(bank, part, kind) for kind, part in regions_of(kinds, span)]
+            self.regions += [Run(bank, part, kind) for kind, part in self.regions_in(kinds, span)]
             parts = runs_of(span, lambda address: (bank, address) in self.marked)
             self.marks += [Run(bank, part, "marked") for is_marked, part in parts if is_marked]
 
@@ -77,13 +80,27 @@ class Model:
                 self.window_at.update(dict.fromkeys(span, rest[0]))
             elif word == "bank":
                 selected[rest[0]] = ":".join(rest)
+            elif word in ("rom", "io", "stack"):
+                span = range(int(rest[0], 16), int(rest[1], 16) + 1)
+                self.range_at.update(dict.fromkeys(span, (word, span)))
             elif word != "#":
                 address = int(rest[0], 16)
                 window = self.window_at.get(address)
                 place = (selected[window] if window else "fixed", address)
                 self.counts[place][word] += 1
-                if word == "X" and self.counts[place]["W"]:
+                if word == "X" and self.counts[place]["W"] and self.role_at(address) != "rom":
                     self.marked.add(place)
+
+    def role_at(self, address):
+        return self.range_at.get(address, [None])[0]
+
+    def pieces_of(self, span):
+        """Cuts the span at the edges of the declared ranges."""
+        return [piece for _, piece in runs_of(span, self.range_at.get)]
+
+    def regions_in(self, kinds, span):
+        for piece in self.pieces_of(span):
+            yield from regions_of({address: kinds[address] for address in piece if address in kinds}, piece)
 
     def find_areas(self):
         banks = {bank for bank, _ in self.counts}
@@ -98,7 +115,12 @@ class Model:
         for address in span:
             if counts := self.counts.get((bank, address)):
                 written = "stack" if (bank, address) in self.stacks else "variables"
-                kinds[address] = "code" if counts["X"] else written if counts["W"] else "constants"
+                kinds[address] = "code" if counts["X"] else {
+                    "rom": "constants" if counts["R"] else "registers",
+                    "io": "registers",
+                    "stack": "stack",
+                    None: written if counts["W"] else "constants",
+                }[self.role_at(address)]
 
         others = [address for address, kind in kinds.items() if kind != "constants"]
         for low, high in zip(others, others[1:]):
@@ -208,6 +230,21 @@ def tables_between_routines(seed):
     return text_of(lines)
 
 
+def described(seed):
+    """A layout with declared ranges of all sizes strewn over it. Some of them touch."""
+    rng = random.Random(seed)
+    trace = layout(seed)
+    address = max(int(trace.split()[2], 16) - 600, 0)  # a little before its windows
+    lines = []
+    for _ in range(30):
+        size = rng.choice([1, 2, 8, 17, 60, 200])
+        if address + size <= 0x10000:
+            lines.append(f"{rng.choice(['rom', 'io', 'stack'])} {address:X} {address + size - 1:X}")
+        address += size + rng.choice([0, 0, 1, 5, 40])
+    rng.shuffle(lines)
+    return text_of(lines) + trace
+
+
 def named_traces():
     traces = {"empty": "", "lone bytes": LONE_BYTES, "demo": run("demo")}
     traces.update({f"noise {seed}": noise(seed) for seed in range(5)})
@@ -215,6 +252,7 @@ def named_traces():
     traces.update({f"sparse {seed}": sparse(seed) for seed in range(1, 13)})
     traces.update({f"named {seed}": named(seed) for seed in range(4)})
     traces.update({f"tables {seed}": tables_between_routines(seed) for seed in range(4)})
+    traces.update({f"described {seed}": described(seed) for seed in range(12)})
     return traces
 
 

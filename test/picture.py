@@ -25,6 +25,10 @@ def overlap(one, other):
     return one[0] < other[2] and other[0] < one[2] and one[1] < other[3] and other[1] < one[3]
 
 
+def is_within(part, other):
+    return part.bank == other.bank and part.span[0] in other.span and part.span[-1] in other.span
+
+
 def grown(box, margin):
     return box[0] - margin, box[1] - margin, box[2] + margin, box[3] + margin
 
@@ -67,7 +71,7 @@ def read_legend(picture, model):
             assert element.text == TITLES[kind] and all(kind_of(color) == kind for color in row)
             assert all(lightness(a) < lightness(b) for a, b in zip(row, row[1:])), "busier is lighter"
             shades[kind], row = row, []
-    assert shades.keys() == TITLES.keys()
+    assert shades.keys() == TITLES.keys() - ({"registers"} - {region.kind for region in model.regions})
 
     totals = {place: sum(counts.values()) for place, counts in model.counts.items()}
     ratio = next(ratio for ratio in count(2) if ratio**8 > max(totals.values(), default=0))
@@ -135,9 +139,9 @@ def check_labels(panel, model, letters, parts, names_banks):
     by_text = {}
     for part in parts:
         bank, span, kind = part
-        if kind == "code" and any(mark[:2] == part[:2] for mark in model.marks):
+        if kind == "code" and part not in letters and any(is_within(part, mark) for mark in model.marks):
             continue  # The mark's label will do.
-        letter = "".join(f"{letter} " for inset, letter in letters.items() if inset[:2] == part[:2])
+        letter = "".join(f"{letter} " for inset, letter in letters.items() if inset == part)
         prefix = f"{bank} " if names_banks and span[0] in model.window_at else ""
         by_text[letter + SHORT_TITLES[kind], prefix + label(span)] = part
 
@@ -176,7 +180,7 @@ def check_labels(panel, model, letters, parts, names_banks):
     assert not missed or len(plates) + len(missed) > 3, "a label is missing where there's no crowd"
 
     def rank(part):
-        return part not in letters, part.kind != "marked", -sum(model.counts_in(*part[:2]))
+        return part not in letters, part.kind != "marked", part.kind != "registers", -sum(model.counts_in(*part[:2]))
 
     first = sorted(map(rank, callouts + missed))[:40]
     assert all(rank(part) in first for part in callouts), "a label went to the wrong region"
@@ -203,7 +207,7 @@ def expected_insets(model):
     everything = sum(model.totals())
     for part in ranked:
         is_busy = accesses[part] * len(model.counts) >= everything * len(part.span)
-        if is_busy and all(part[:2] != other[:2] for other in chosen):
+        if is_busy and not any(other.kind == "marked" and is_within(part, other) for other in chosen):
             chosen.append(part)
     return dict(zip(sorted(chosen[:6], key=lambda part: part.span[0]), "ABCDEF"))
 
