@@ -1,17 +1,28 @@
 // What's known about the machine's addresses before the trace starts. It holds in every bank.
 import ./curve { Address, Span }
 
-pub type Role = rom | io | stack
+pub type Role = rom | io | stack | mirror(target: Span)
 pub data Declaration { span: Span, role: Role }
+
+pub fn Declaration.is_mirror(self) -> Bool { @role is :mirror(_) }
+
+// Whether both are mirrors, and this one's target overlaps the other.
+pub fn Declaration.leads_into(self, other: Declaration) -> Bool {
+  @role is :mirror(target) and other.is_mirror() and target.overlaps(other.span)
+}
 
 pub table Clash | message: Str {
   overlap       | "this range overlaps another declared range"
+  chain         | "a mirror's target can't overlap a mirror"
 }
 
 // The ranges are in order, since every access looks its address up.
 pub type Declarations { pub readonly ranges: List<Declaration> = [] }
   claim every i in 0..@ranges.size {
     every j in 0..i { @ranges[j].span.last < @ranges[i].span.first }
+  }
+  claim every one in @ranges {
+    every other in @ranges { not one.leads_into(other) }
   }
 
 pub fn Declarations.new() -> Declarations {
@@ -21,7 +32,9 @@ pub fn Declarations.new() -> Declarations {
 }
 
 pub spec fn Declarations.has_room_for(self, new: Declaration) -> Bool {
-  every range in @ranges { not range.span.overlaps(new.span) }
+  not new.leads_into(new) and every range in @ranges {
+    not range.span.overlaps(new.span) and not range.leads_into(new) and not new.leads_into(range)
+  }
 }
 
 // Whether `after` has this one range more.
@@ -37,6 +50,10 @@ pub fn Declarations.add(edit self, new: Declaration) {
 
   at = @count_before(new.span.first)
   if @ranges.get(at) is some(next) and next.span.overlaps(new.span) { fail Clash.overlap }
+  if new.leads_into(new) or @ranges.any(range => range.leads_into(new) or new.leads_into(range)) {
+    fail Clash.chain
+  }
+
   @ranges.insert(at, new)
 }
 
@@ -59,6 +76,31 @@ pub fn Declarations.range_at(self, address: Address) -> Declaration? {
 }
 
 pub fn Declarations.role_at(self, address: Address) -> Role? { @range_at(address)?.role }
+
+pub fn Declarations.has_mirror_in(self, span: Span) -> Bool {
+  @ranges.any(range => range.is_mirror() and range.span.overlaps(span))
+}
+
+pub spec fn Declarations.is_mirrored(self, address: Address) -> Bool {
+  any range in @ranges { range.is_mirror() and range.span.has(address) }
+}
+
+// Returns the address that an access to this one really reaches.
+pub fn Declarations.resolve(self, address: Address) -> Address {
+  claim if not @is_mirrored(address) { result == address }
+  claim every range in @ranges {
+    if range.role is :mirror(target) and range.span.has(address) {
+      result == target.first + (address - range.span.first) % (target.last - target.first + 1)
+    }
+  }
+
+  // No access ends up in a mirror, where it would be apart from the others to its byte.
+  claim not @is_mirrored(result)
+
+  range = @range_at(address) else return address
+  :mirror(target) = range.role else return address
+  target.first + (address - range.span.first) % target.size()
+}
 
 // Whether a run from `low` to `high` would cross the edge of a declared range.
 pub spec fn Declarations.has_edge_between(self, low: Int, high: Int) -> Bool {

@@ -198,7 +198,17 @@ test "a last address is whole if it has four digits, or anything follows it" wit
 }
 
 test "a last line that has another mistake gets that one's message" with scenarios {
-  input = each("R", "R $", "R 0x", "R 1G", "R 10000", "R 1 2", "R\r0", "window w 0 FF\nR 8")
+  input = each(
+    "R",
+    "R $",
+    "R 0x",
+    "R 1G",
+    "R 10000",
+    "R 1 2",
+    "R\r0",
+    "window w 0 FF\nR 8",
+    "window w 10 1F\nmirror 0 F of 10 1F\nR 8",
+  )
   with_tool(() => {
     outcome = run_command("cells -", input: input)
     expect outcome.exit_code == 1 and outcome == run_command("cells -", input: input + "\n")

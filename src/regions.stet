@@ -27,6 +27,7 @@ pub spec fn Byte.has_fitting_kind(self, role: Role?) -> Bool {
       :rom => @kind == if counts.reads > 0 { Kind.constants } else { Kind.registers }
       :io => @kind == :registers
       :stack => @kind == :stack
+      :mirror(_) => false
     }
   }
 
@@ -58,6 +59,7 @@ pub fn kind_of(counts: Counts, is_stack_like: Bool, role: Role? = none) -> Kind 
     some(:rom) => if counts.reads > 0 { :constants } else { :registers }
     some(:io) => :registers
     some(:stack) => :stack
+    some(:mirror(_)) => panic("an access to a mirror is counted at its target")
     none if counts.writes == 0 => :constants
     none => if is_stack_like { :stack } else { :variables }
   }

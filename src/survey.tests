@@ -147,3 +147,23 @@ test "a record's fields don't cross a declared range, even an untouched one" {
   expect regions_of("io 2 2; W 0; R 1; W 3")
     == "0000 variables, 0001 constants, 0002 untouched, 0003 variables, 0004-FFFF untouched"
 }
+
+test "the areas are the same whether a trace uses a mirror's address or its target's" (
+  moves: List<(Move, Bool)>,
+) {
+  var direct = trace_of("window w 2 5; bank w 0; rom 5 6; mirror 100 1FF of 0 A")
+  var mirrored = copy direct
+  for (move, is_mirrored) in moves {
+    if move is :switch(number) {
+      direct.add(:bank("w", u64(number)))
+      mirrored.add(:bank("w", u64(number)))
+    }
+
+    for at, (action, address) in accesses_of(move) {
+      direct.add(:access(action, address))
+      mirrored.add(:access(action, if is_mirrored { 0x100 + 11 * at + address } else { address }))
+    }
+  }
+
+  expect areas_of(mirrored) == areas_of(direct)
+}

@@ -1,5 +1,5 @@
 // Reads a trace, a line at a time. README.md describes the format.
-import ./banks { Mapper, Window }
+import ./banks { Mapper, Place, Window }
 import ./curve { Address, Span }
 import ./declarations { Declaration, Declarations, Role }
 import ./stacks { StackFinder }
@@ -13,7 +13,7 @@ pub type Line =
   | access(Action, Address)
 
 pub table Mistake | message: Str {
-  unknown_line    | "expected R, W or X and an address, `window NAME FIRST LAST`, `bank NAME NUMBER`, or rom, io or stack and `FIRST LAST`"
+  unknown_line    | "expected R, W or X and an address, `window NAME FIRST LAST`, `bank NAME NUMBER`, rom, io or stack and `FIRST LAST`, or `mirror FIRST LAST of FIRST LAST`"
   bad_address     | "an address is hexadecimal, from 0000 to FFFF"
   bad_name        | "a window's name is made of ASCII letters, digits and underscores"
   bad_number      | "a bank's number is decimal, and fits in 64 bits"
@@ -21,6 +21,7 @@ pub table Mistake | message: Str {
   late_window     | "windows have to be declared before the first access"
   backward_range  | "this range ends before it starts"
   late_range      | "ranges have to be declared before the first access"
+  mirrored_window | "a mirror and a window can't overlap"
   lone_return     | "a line ends with LF or CR LF, and not with a carriage return alone"
   cut_off         | "the trace may be cut off in this address, so end the line or remove it"
 }
@@ -41,6 +42,11 @@ pub fn parse_line(line: [u8]) -> Line {
     ["rom", first, last] => parse_declaration(first, last, :rom)
     ["io", first, last] => parse_declaration(first, last, :io)
     ["stack", first, last] => parse_declaration(first, last, :stack)
+    ["mirror", first, last, "of", target_first, target_last] => parse_declaration(
+      first,
+      last,
+      :mirror(parse_span(target_first, target_last, :backward_range)),
+    )
     else => fail Mistake.unknown_line
   }
 }
@@ -88,6 +94,10 @@ pub type Trace {
   // No byte that has been counted is ever hidden by a window, or left outside its own.
   claim every place, _ in @tally.bytes { @mapper.has_place(place) }
 
+  // A mirror has no bytes and no banks of its own.
+  claim every place, _ in @tally.bytes { not @declared.is_mirrored(place.address) }
+  claim every window in @mapper.windows { not @declared.has_mirror_in(window.span) }
+
 pub fn Trace.new() -> Trace {
   claim result.mapper.windows.size == 0 and result.declared.ranges.size == 0
   claim result.tally.trace.size == 0
@@ -99,11 +109,17 @@ pub fn Trace.new() -> Trace {
 pub spec fn Trace.allows(self, line: Line) -> Bool {
   match line {
     :blank => true
-    :window(name, span) => @tally.trace.size == 0 and @mapper.has_room_for(name, span)
+    :window(name, span) => @tally.trace.size == 0
+      and @mapper.has_room_for(name, span)
+      and not @declared.has_mirror_in(span)
     :bank(name, _) => any window in @mapper.windows { window.name == name }
-    :declaration(new) => @tally.trace.size == 0 and @declared.has_room_for(new)
+    :declaration(new) => @tally.trace.size == 0
+      and @declared.has_room_for(new)
+      and every window in @mapper.windows {
+        not (new.is_mirror() and window.span.overlaps(new.span))
+      }
     :access(_, address) => every window in @mapper.windows {
-      if window.span.has(address) { window.selected is not none }
+      if window.span.has(@declared.resolve(address)) { window.selected is not none }
     }
   }
 }
@@ -125,15 +141,18 @@ pub spec fn is_declared(before: Declarations, after: Declarations, line: Line) -
   }
 }
 
-// An access is counted once, in the bank that's showing. No other line counts anything.
+// An access is counted once, at the address that it reaches and in the bank that's showing there.
+// No other line counts anything.
 pub spec fn is_counted(before: Trace, after: Tally, line: Line) -> Bool {
   if line is :access(action, address) {
-    before.mapper.place_of(address) returns place
+    before.mapper.place_of(before.declared.resolve(address)) returns place
       and after.trace == before.tally.trace + [Access { place, action }]
   } else {
     identical(after, before.tally)
   }
 }
+
+fn Trace.place_of(self, address: Address) -> Place { @mapper.place_of(@declared.resolve(address)) }
 
 pub fn Trace.add(edit self, line: Line) {
   // Every valid line is accepted. Any other is refused, and changes nothing.
@@ -150,15 +169,20 @@ pub fn Trace.add(edit self, line: Line) {
     :window(name, span) => {
       // Earlier accesses to these addresses would already have been counted as fixed memory.
       if not @tally.bytes.is_empty() { fail Mistake.late_window }
+      if @declared.has_mirror_in(span) { fail Mistake.mirrored_window }
       @mapper.add_window(name, span)
     }
     :bank(name, number) => @mapper.select(name, number)
     :declaration(new) => {
       if not @tally.bytes.is_empty() { fail Mistake.late_range }
+      if new.is_mirror() and @mapper.windows.any(window => window.span.overlaps(new.span)) {
+        fail Mistake.mirrored_window
+      }
+
       @declared.add(new)
     }
     :access(action, address) => {
-      access = Access { place: @mapper.place_of(address), action }
+      access = Access { place: @place_of(address), action }
       @tally.record(access)
       @stacks.record(access)
     }
@@ -184,7 +208,7 @@ pub fn Trace.read_line(edit self, number: Int, text: [u8], has_ending: Bool) {
   {
     line = parse_line(text)
     if not has_ending and line is :access(_, address) and stops_in_address(text) {
-      _ = @mapper.place_of(address)  // A window with no bank is reported first.
+      _ = @place_of(address)  // A window with no bank is reported first.
       fail Mistake.cut_off
     }
 

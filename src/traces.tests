@@ -1,4 +1,3 @@
-import ./banks { Place }
 import ./helpers { trace_of }
 import ./tally { Counts }
 
@@ -87,4 +86,51 @@ test "a range is refused if it's backward, late or over another, but not for a w
   }
 
   expect trace_of("{word} 0 10; window a 8 18; bank a 0; {word} 11 20") succeeds
+}
+
+test "a mirror is read, and refused if either of its ranges is backward" {
+  (span, target) = (Span { first: 0x800, last: 0x1FFF }, Span { first: 0, last: 0x7FF })
+  expect parse_line("mirror 0800 1FFF of 0000 07FF")
+    == :declaration(Declaration { span, role: :mirror(target) })
+  expect parse_line(each("mirror 2 1 of 4 5", "mirror 1 2 of 5 4")) fails :backward_range
+  expect parse_line(each("mirror 1 2", "mirror 1 2 4 5", "mirror 1 2 to 4 5")) fails :unknown_line
+}
+
+test "lines that clash with a mirror are refused at the later one" {
+  mirror = "mirror 10 1F of 40 4F"
+  (other, message) = each(
+    ("rom 1F 20", declarations.Clash.overlap.message),
+    ("mirror 0 10 of 80 80", declarations.Clash.overlap.message),
+    ("window w 1F 20", Mistake.mirrored_window.message),
+    ("mirror 4F 50 of 80 80", declarations.Clash.chain.message),
+    ("mirror 80 80 of 0 10", declarations.Clash.chain.message),
+  )
+  expect trace_of(each("{mirror}; {other}", "{other}; {mirror}")) fails BadLine {
+    number: 2,
+    message,
+  }
+}
+
+test "a mirror can't be late, or overlap its own target" {
+  expect trace_of("R 0; mirror 10 1F of 40 4F") fails BadLine { number: 2, .. }
+  expect trace_of("mirror 10 1F of 0 10") fails BadLine { number: 1, .. }
+}
+
+test "a target may overlap a window, a declared range and another target" {
+  expect trace_of(
+    "rom 40 41; window v 42 43; mirror 10 1F of 40 4F; mirror 20 20 of 40 FF; io 44 45; window w 46 47"
+  ) succeeds
+}
+
+test "a mirror repeats a target of any size, from the target's first byte" {
+  declared = trace_of("mirror 11 17 of 41 43; mirror 18 19 of 50 FFFF").declared
+  expect List.filled_by(11, i => Int(declared.resolve(0x10 + i)))
+    == [0x10, 0x41, 0x42, 0x43, 0x41, 0x42, 0x43, 0x41, 0x50, 0x51, 0x1A]
+}
+
+test "an access through a mirror needs a bank at its target" {
+  expect trace_of("window w 1 1; mirror 10 11 of 0 1; R 10; R 11") fails BadLine {
+    number: 4,
+    message: banks.Refusal.no_bank.message,
+  }
 }
