@@ -121,72 +121,105 @@ fn subjects_of(placement: Placement, areas: [Area], insets: [Inset]) -> List<Sub
   subjects
 }
 
+// The labels so far. `taken` has their boxes, and what they have to keep off.
+data Layout { space: Rect, labels: List<Label> = [], taken: List<Rect> }
+
+fn Layout.add(edit self, take label: Label) {
+  @taken.push(label.box.grown(3))
+  @labels.push(label)
+}
+
 // Returns the labels, and how many marks and used regions got none.
 fn arrange(subjects: [Subject], space: Rect) -> (List<Label>, Int) {
-  var labels = List<Label>(), small = List<Subject>()
-
   // No line could reach a small mark that's under its region's label.
-  var taken = subjects
+  small_marks = subjects
     .filter(subject => subject.ink == :marked and not subject.has_room())
     .sorted_by(subject => subject.rank())
     .first_items(max_callouts)
     .map(subject => subject.room.grown(clearance))
+  var layout = Layout { space, taken: small_marks }, small = List<Subject>()
   for subject in subjects {
     if subject.ink == :untouched { continue }
-    if subject.box_inside(taken) is some(box) {
-      labels.push(Label { subject, box })
-      taken.push(box.grown(3))
+    if subject.box_inside(layout.taken) is some(box) {
+      layout.add(Label { subject, box })
     } else {
       small.push(subject)
     }
   }
 
   small.sort_by(subject => subject.rank())
-  callouts = small.first_items(max_callouts)
-  var missed = small.size - callouts.size
-  for subject in callouts {
-    taken.push(subject.bounds.grown(if subject.ink == :marked { 12 } else { 4 }))
-  }
-
-  for subject in callouts {
-    if callout(subject, space, taken, labels) is some(label) {
-      taken.push(label.box.grown(3))
-      labels.push(label)
-    } else {
-      missed += 1
-    }
-  }
+  layout = layout.with_callouts(small.first_items(max_callouts))
+  missed = small.size - layout.labels.count(label => label.line is not none)
 
   // Untouched space speaks for itself, so it only gets what room is left.
   for subject in subjects {
-    if subject.ink == :untouched
-        and subject.has_room()
-        and is_free(subject.centered_box(), space, taken, labels) {
-      labels.push(Label { subject, box: subject.centered_box() })
+    if subject.ink == :untouched and subject.has_room() and layout.is_free(subject.centered_box()) {
+      layout.add(Label { subject, box: subject.centered_box() })
     }
   }
 
-  (labels, missed)
+  (layout.labels, missed)
 }
 
-// The nearest label that's free, and whose line crosses nothing.
-fn callout(subject: Subject, space: Rect, taken: [Rect], labels: [Label]) -> Label? {
+// Labels each subject in turn, and returns those that it couldn't. `distance` is extra space that's
+// kept free around them all.
+fn Layout.add_callouts(edit self, subjects: [Subject], distance: Int) -> List<Subject> {
+  for subject in subjects {
+    @taken.push(subject.bounds.grown(distance + if subject.ink == :marked { 12 } else { 4 }))
+  }
+
+  var missed = List<Subject>()
+  for subject in subjects {
+    if not @add_callout(subject) { missed.push(subject) }
+  }
+
+  missed
+}
+
+// The first labels can wall in later ones. So this tries again with those that were missed going
+// first, and with all the labels further out, and keeps the best.
+fn Layout.with_callouts(self, subjects: [Subject]) -> Layout {
+  var best = copy self, least = loss(subjects), order = copy subjects
+  for distance in [0, 0, 15, 15, 40, 40] {
+    var attempt = copy self
+    missed = attempt.add_callouts(order, distance)
+    if missed.is_empty() { return attempt }
+    if loss(missed) < least { (best, least) = (attempt, loss(missed)) }
+    order.sort_by(subject => not missed.has(subject))
+  }
+
+  best
+}
+
+// No number of other labels makes up for one that has an inset, or is a mark's or a register's.
+fn loss(missed: [Subject]) -> (Int, Int, Int, Int) {
+  (
+    missed.count(subject => subject.has_inset),
+    missed.count(subject => subject.ink == :marked),
+    missed.count(subject => subject.ink == :registers),
+    missed.size,
+  )
+}
+
+// Adds the nearest label that's free and whose line crosses nothing, or returns false.
+fn Layout.add_callout(edit self, subject: Subject) -> Bool {
+  boxes = offsets.map(offset => subject.box_at(offset)).filter(box => @is_free(box))
   for target in subject.targets {
-    for offset in offsets {
-      box = subject.box_at(offset)
-      if not is_free(box, space, taken, labels) { continue }
+    for box in boxes {
       line = leader(subject, target, box)
-      if not labels.any(label => label.blocks(line)) { return Label { subject, box, line } }
+      if @labels.any(label => label.blocks(line)) { continue }
+      @add(Label { subject, box, line })
+      return true
     }
   }
 
-  none
+  false
 }
 
-fn is_free(box: Rect, space: Rect, taken: [Rect], labels: [Label]) -> Bool {
-  space.contains(box.grown(3))
-    and not taken.any(other => other.overlaps(box))
-    and not labels.any(label => label.line is some(line) and is_near(line, box))
+fn Layout.is_free(self, box: Rect) -> Bool {
+  @space.contains(box.grown(3))
+    and not @taken.any(other => other.overlaps(box))
+    and not @labels.any(label => label.line is some(line) and is_near(line, box))
 }
 
 fn Label.blocks(self, line: Segment) -> Bool {

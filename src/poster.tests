@@ -55,6 +55,14 @@ test "an inset at a window's edge shows what the map has across it" {
   expect inset.contains("<title>fixed 7FFF variables") and inset.contains("<title>w:0 8000 code")
 }
 
+test "in a small panel, two labels don't wall in a third" {
+  busiest = "bank w 0;" + "R CB40;".repeat(6)
+  picture = picture_of(
+    "window w CB40 CB7B; rom CB5E CBA0; {busiest} bank w 1; R CB46; R CB6B; R CB6F; W CB73; W CB75"
+  )
+  expect picture.contains(">CB46<") and not picture.contains("without a label")
+}
+
 test "a window of any shape can be drawn, with a mark in each bank" (
   one: Address,
   other: Address,
