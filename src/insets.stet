@@ -43,7 +43,7 @@ fn tiny_spans(area: Area) -> List<Inset> {
   marks = area.marks.map(span => (span, Ink.marked))
   regions = area.regions.map(region => (region.span, palette.ink_for(region.kind)))
   (marks + regions)
-    .filter(((span, ink)) => span.size() <= max_tiny_size and ink != :untouched)
+    .filter(((span, ink)) => span.size() <= max_tiny_size and ink is not :untouched | :mirror)
     .map(((span, ink)) => Inset {
       bank: area.name,
       span,

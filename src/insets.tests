@@ -66,3 +66,7 @@ test "a caption with a long window name is squeezed to the inset's width" {
 test "a mark that crosses a declared edge gets one inset, and its regions get none" {
   expect chosen_from("stack 100 1FF; W 1FF; W 200; X 1FF; X 200") == ["A fixed 01FF-0200 marked"]
 }
+
+test "a tiny mirror gets no inset, even if nothing is busier" {
+  expect chosen_from("mirror 8 F of 0 7") == []
+}

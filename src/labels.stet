@@ -110,7 +110,8 @@ fn subjects_of(placement: Placement, areas: [Area], insets: [Inset]) -> List<Sub
     }
 
     for region in area.regions {
-      subject = Subject(placement, area, region.span, palette.ink_for(region.kind), insets)
+      var subject = Subject(placement, area, region.span, palette.ink_for(region.kind), insets)
+      subject.title = region.title(subject.title)
 
       // The mark's label will do, unless an inset's letter needs a place.
       if area.marked_in(region.span) == region.span.size() and not subject.has_inset { continue }
@@ -129,7 +130,7 @@ fn Layout.add(edit self, take label: Label) {
   @labels.push(label)
 }
 
-// Returns the labels, and how many marks and used regions got none.
+// Returns the labels, and how many marks, mirrors and used regions got none.
 fn arrange(subjects: [Subject], space: Rect) -> (List<Label>, Int) {
   // No line could reach a small mark that's under its region's label.
   small_marks = subjects

@@ -43,13 +43,24 @@ pub fn thread(view: View, span: Span, side: Int) -> Html {
   "<polyline class='thread' points='{points}'/>\n"
 }
 
+// A mirror has no cells of its own, so it's hatched. A picture that has one needs this once.
+pub fn hatching() -> Html {
+  """
+    <pattern id='mirror' width='8' height='8' patternUnits='userSpaceOnUse'><rect width='8' height='8' fill='{Ink.mirror.ground()}'/><path stroke='{Ink.mirror.shade(0)}' stroke-width='1.5' d='M-1 1L1 -1M-1 9L9 -1M7 9L9 7'/></pattern>
+
+    """
+}
+
 pub fn grounds(view: View, regions: [Region]) -> Html {
   var html: Html = ""
   for region in regions {
     if region.kind == :untouched { continue }
-    html.add(
-      "<path fill='{palette.ink_for(region.kind).ground()}' d='{view.path(region.span)}'/>\n"
-    )
+    path = view.path(region.span)
+    if region.kind == :mirror {
+      html.add("<path fill='url(#mirror)' d='{path}'/>\n")
+    } else {
+      html.add("<path fill='{palette.ink_for(region.kind).ground()}' d='{path}'/>\n")
+    }
   }
 
   html
@@ -89,7 +100,7 @@ pub fn outlines(view: View, area: Area, regions: [Region]) -> Html {
   for region in regions {
     ink = palette.ink_for(region.kind)
     path = view.path(region.span)
-    tip = tooltip(area, region.span, ink)
+    tip = tooltip(area, region.span, region.title(ink.title))
     edit layer = if region.kind == :untouched { untouched } else { used }
     layer.add("<path class='region' stroke='{ink.edge()}' d='{path}'><title>{tip}</title></path>\n")
   }
@@ -97,8 +108,8 @@ pub fn outlines(view: View, area: Area, regions: [Region]) -> Html {
   "{untouched}{used}"
 }
 
-fn tooltip(area: Area, span: Span, ink: Ink) -> Text {
-  "{area.name} {span.label()} {ink.title}: {describe(area.counts_in(span))}"
+fn tooltip(area: Area, span: Span, title: Str) -> Text {
+  "{area.name} {span.label()} {title}: {describe(area.counts_in(span))}"
 }
 
 pub fn describe(counts: tally.Counts) -> Text {
@@ -114,7 +125,7 @@ pub fn marks(view: View, area: Area, spans: [Span]) -> Html {
   var html: Html = ""
   color = Ink.marked.edge()
   for span in spans {
-    tip = tooltip(area, span, :marked)
+    tip = tooltip(area, span, Ink.marked.title)
     html.add(
       "<path class='mark' stroke='{color}' d='{view.path(span)}'><title>{tip}</title></path>\n"
     )

@@ -12,6 +12,7 @@ pub table Ink | title: Str               | short_title: Str | hue: F64 | chroma:
   variables   | "variables"              | "variables"      | 75.0     | 0.13
   stack       | "stack-like"             | "stack"          | 305.0    | 0.16
   registers   | "registers"              | "registers"      | 112.0    | 0.15
+  mirror      | "mirror"                 | "mirror"         | 198.0    | 0.07
   untouched   | "untouched"              | "untouched"      | 265.0    | 0.02
   marked      | "written, then executed" | "written+run"    | 20.0     | 0.24
 }
@@ -22,6 +23,7 @@ pub table ink_for(kind: Kind) -> Ink {
   :variables => :variables
   :stack     => :stack
   :registers => :registers
+  :mirror    => :mirror
   :untouched => :untouched
 }
 

@@ -86,10 +86,11 @@ fn heading(title: Str, areas: [Area]) -> Html {
     """
 }
 
-// Only a machine that's been described has registers, so they're left out unless they occur.
+// Only a machine that's been described has registers or mirrors, so each is left out unless it
+// occurs.
 fn legend_inks(areas: [Area]) -> List<Ink> {
   Ink.all.filter(
-    ink => ink != :registers
+    ink => ink is not :registers | :mirror
       or areas.any(area => area.regions.any(region => palette.ink_for(region.kind) == ink))
   )
 }
@@ -102,6 +103,11 @@ fn legend(inks: [Ink], scale: Scale) -> Html {
     if ink == :untouched {
       html.add(
         "<rect x='{x}' y='110' width='112' height='14' fill='#141927' stroke='{ink.edge()}'/>"
+      )
+    } else if ink == :mirror {
+      html.add(layers.hatching())
+      html.add(
+        "<rect x='{x}' y='110' width='112' height='14' fill='url(#mirror)' stroke='{ink.edge()}'/>"
       )
     } else {
       for level in 0..palette.level_count {

@@ -91,3 +91,13 @@ test "an inset's letter is on the map even if its code is part of a larger mark"
   picture = picture_of("stack 100 1FF; {program}")
   expect picture.count(">A code<") == 2  // in the inset's caption, and in a label
 }
+
+test "a mirror is hatched, names its target, and is in the legend only if there is one" {
+  picture = picture_of("mirror 0800 1FFF of 0000 07FF")
+  expect picture.contains(
+    "<title>fixed 0800-1FFF mirror of 0000-07FF: 0 reads, 0 writes, 0 fetches<"
+  )
+  expect picture.contains(">mirror of 0000-07FF<") and picture.contains("y='142'>mirror<")
+  expect picture.count("<pattern id='mirror'") == 1 and picture.count("url(#mirror)") == 2
+  expect not picture_of("rom 0 FF; W 0").contains("mirror")
+}

@@ -12,6 +12,7 @@ pub table Kind | max_gap: Int {
   variables    | 15
   stack        | 15
   registers    | 15
+  mirror       | 0
   untouched    | 0
 }
 
@@ -36,7 +37,7 @@ pub spec fn Byte.has_fitting_kind(self, role: Role?) -> Bool {
     :constants => counts.fetches == 0 and counts.writes == 0 and counts.reads > 0
     :variables => counts.fetches == 0 and counts.reads + counts.writes > 0
     :stack => counts.fetches == 0 and counts.writes > 0
-    :registers | :untouched => false
+    :registers | :mirror | :untouched => false
   }
 }
 
@@ -44,7 +45,13 @@ pub spec fn have_fitting_kinds(bytes: [Byte], declared: Declarations) -> Bool {
   every byte in bytes { byte.has_fitting_kind(declared.role_at(byte.address)) }
 }
 
-pub data Region { span: Span, kind: Kind }
+// Only a mirror has a target.
+pub data Region { span: Span, kind: Kind, target: Span? = none }
+
+// Adds a mirror's target to the name of its kind, as in "mirror of 0000-07FF".
+pub fn Region.title(self, kind_name: Str) -> Text {
+  if @target is some(target) { "{kind_name} of {target.label()}" } else { kind_name }
+}
 
 pub fn kind_of(counts: Counts, is_stack_like: Bool, role: Role? = none) -> Kind {
   claim (result == :code) == (counts.fetches > 0)
@@ -116,6 +123,11 @@ pub spec fn is_in_own_kind(regions: [Region], byte: Byte) -> Bool {
 
 pub spec fn Region.follows(self, declared: Declarations) -> Bool {
   not declared.has_edge_between(@span.first, @span.last)
+    and if declared.range_at(@span.first) is some(range) and range.role is :mirror(target) {
+      self == Region { span: range.span, kind: :mirror, target }
+    } else {
+      @kind != :mirror and @target is none
+    }
 }
 
 pub fn divide(span: Span, bytes: [Byte], declared: Declarations) -> List<Region> {
@@ -162,7 +174,14 @@ fn untouched(start: Int, end: Int, declared: Declarations) -> List<Region> {
   var regions = List<Region>(), first = start
   while first < end {
     last = min(declared.reach_from(first), end - 1)
-    regions.push(Region { span: Span { first, last }, kind: :untouched })
+    span = Span { first, last }
+    regions.push(
+      if declared.role_at(first) is some(:mirror(target)) {
+        Region { span, kind: :mirror, target }
+      } else {
+        Region { span, kind: :untouched }
+      }
+    )
     first = last + 1
   }
 

@@ -167,3 +167,8 @@ test "the areas are the same whether a trace uses a mirror's address or its targ
 
   expect areas_of(mirrored) == areas_of(direct)
 }
+
+test "each mirror is one region, and a target has no edges" {
+  expect regions_of("mirror 10 1F of 2 3; mirror 20 2F of 2 3; X 0; X 10; X F; X 30")
+    == "0000-000F code, 0010-001F mirror, 0020-002F mirror, 0030 code, 0031-FFFF untouched"
+}

@@ -12,23 +12,29 @@ TITLES = {
     "variables": "variables",
     "stack": "stack-like",
     "registers": "registers",
+    "mirror": "mirror",
     "untouched": "untouched",
     "marked": "written, then executed",
 }
 
-# README.md's blue, green, amber, violet, lime, dark gray and red, in degrees.
+# README.md's blue, green, amber, violet, lime, teal, dark gray and red, in degrees.
 HUES = {
     "code": range(190, 214),
     "constants": range(130, 170),
     "variables": range(25, 50),
     "stack": range(260, 300),
     "registers": range(55, 75),
+    "mirror": range(175, 190),
     "untouched": range(216, 230),
     "marked": range(340, 360),
 }
 
+HATCHED = "url(#mirror)"
+
 
 def kind_of(color):
+    if color == HATCHED:
+        return "mirror"
     hue = round(360 * colorsys.rgb_to_hsv(*bytes.fromhex(color[1:]))[0])
     return next((kind for kind, hues in HUES.items() if hue in hues), None)
 

@@ -3,7 +3,7 @@ import os
 import random
 import subprocess
 from collections import Counter, defaultdict, namedtuple
-from itertools import groupby
+from itertools import cycle, groupby
 
 # A span is a range of addresses, and a place is a bank's name and an address.
 Area = namedtuple("Area", "bank span")
@@ -54,6 +54,7 @@ class Model:
     def __init__(self, trace):
         self.window_at, self.counts, self.marked = {}, defaultdict(Counter), set()
         self.range_at = {}  # Each declared address has its line's word, and the range.
+        self.target_of = {}  # by the mirror's span
         self.read(trace)
         self.counts = dict(self.counts)
 
@@ -72,7 +73,7 @@ class Model:
             self.marks += [Run(bank, part, "marked") for is_marked, part in parts if is_marked]
 
     def read(self, trace):
-        selected = {}
+        selected, reached = {}, {}
         for line in trace.splitlines():
             word, *rest = line.split()
             if word == "window":
@@ -80,11 +81,15 @@ class Model:
                 self.window_at.update(dict.fromkeys(span, rest[0]))
             elif word == "bank":
                 selected[rest[0]] = ":".join(rest)
-            elif word in ("rom", "io", "stack"):
+            elif word in ("rom", "io", "stack", "mirror"):
                 span = range(int(rest[0], 16), int(rest[1], 16) + 1)
                 self.range_at.update(dict.fromkeys(span, (word, span)))
+                if word == "mirror":
+                    self.target_of[span] = range(int(rest[3], 16), int(rest[4], 16) + 1)
+                    reached.update(zip(span, cycle(self.target_of[span])))
             elif word != "#":
                 address = int(rest[0], 16)
+                address = reached.get(address, address)
                 window = self.window_at.get(address)
                 place = (selected[window] if window else "fixed", address)
                 self.counts[place][word] += 1
@@ -100,6 +105,9 @@ class Model:
 
     def regions_in(self, kinds, span):
         for piece in self.pieces_of(span):
+            if piece in self.target_of:
+                yield "mirror", piece
+                continue
             yield from regions_of({address: kinds[address] for address in piece if address in kinds}, piece)
 
     def find_areas(self):
@@ -245,6 +253,26 @@ def described(seed):
     return text_of(lines) + trace
 
 
+def mirrored(seed):
+    """Random accesses around mirrors, whose targets cross the edges of a window and of ROM."""
+    rng = random.Random(seed)
+    start = rng.randrange(0xE000)
+    lines = [f"window w {start + 40:X} {start + 99:X}", f"rom {start + 70:X} {start + 129:X}"]
+    lines += [f"io {start + 140:X} {start + 147:X}", f"stack {start:X} {start + 19:X}", "bank w 0"]
+    address, spots = start + 200, [start + 50, start + 150]
+    for size in rng.sample([1, 4, 30, 200, 1500, 4096], 4):
+        first = start + rng.randrange(200)
+        last = rng.randrange(first, start + 200)
+        lines.append(f"mirror {address:X} {address + size - 1:X} of {first:X} {last:X}")
+        spots += [address, address + size]
+        address += size + rng.choice([0, 0, 3, 100])
+    for _ in range(rng.choice([60, 600])):
+        if rng.random() < 0.02:
+            lines.append(f"bank w {rng.randrange(3)}")
+        lines.append(f"{rng.choice('RRWWX')} {rng.choice(spots) + rng.randrange(-50, 50):X}")
+    return text_of(lines)
+
+
 def named_traces():
     traces = {"empty": "", "lone bytes": LONE_BYTES, "demo": run("demo")}
     traces.update({f"noise {seed}": noise(seed) for seed in range(5)})
@@ -253,6 +281,7 @@ def named_traces():
     traces.update({f"named {seed}": named(seed) for seed in range(4)})
     traces.update({f"tables {seed}": tables_between_routines(seed) for seed in range(4)})
     traces.update({f"described {seed}": described(seed) for seed in range(12)})
+    traces.update({f"mirrored {seed}": mirrored(seed) for seed in range(8)})
     return traces
 
 

@@ -21,6 +21,10 @@ def described(counts):
     return ", ".join(map(counted, counts, ["read", "write", "fetch"], ["s", "s", "es"]))
 
 
+def of_target(model, part):
+    return f" of {label(model.target_of[part.span])}" if part.kind == "mirror" else ""
+
+
 def overlap(one, other):
     return one[0] < other[2] and other[0] < one[2] and one[1] < other[3] and other[1] < one[3]
 
@@ -71,7 +75,7 @@ def read_legend(picture, model):
             assert element.text == TITLES[kind] and all(kind_of(color) == kind for color in row)
             assert all(lightness(a) < lightness(b) for a, b in zip(row, row[1:])), "busier is lighter"
             shades[kind], row = row, []
-    assert shades.keys() == TITLES.keys() - ({"registers"} - {region.kind for region in model.regions})
+    assert shades.keys() == TITLES.keys() - ({"registers", "mirror"} - {region.kind for region in model.regions})
 
     totals = {place: sum(counts.values()) for place, counts in model.counts.items()}
     ratio = next(ratio for ratio in count(2) if ratio**8 > max(totals.values(), default=0))
@@ -97,7 +101,7 @@ def check_layers(view, model, colors, regions, marks, places):
         bank, span, kind = named_run(path)
         assert view.addresses(path) == list(span)
         counts = described(model.counts_in(bank, span))
-        assert tooltip(path) == f"{bank} {label(span)} {TITLES[kind]}: {counts}"
+        assert tooltip(path) == f"{bank} {label(span)} {TITLES[kind]}{of_target(model, named_run(path))}: {counts}"
 
     grounds = [(view.addresses(path), kind_of(path.get("fill"))) for path in view.paths(None)]
     used = [(list(span), kind) for _, span, kind in regions if kind != "untouched"]
@@ -143,7 +147,7 @@ def check_labels(panel, model, letters, parts, names_banks):
             continue  # The mark's label will do.
         letter = "".join(f"{letter} " for inset, letter in letters.items() if inset == part)
         prefix = f"{bank} " if names_banks and span[0] in model.window_at else ""
-        by_text[letter + SHORT_TITLES[kind], prefix + label(span)] = part
+        by_text[letter + SHORT_TITLES[kind] + of_target(model, part), prefix + label(span)] = part
 
     [group] = find(panel.group, "g", "labels")
     lines = [list(map(int, re.findall(r"\d+", path.get("d")))) for path in find(group, "path", "leader")]
@@ -200,7 +204,8 @@ def check_panel(panel, model, colors, letters, areas, is_main=False):
 def expected_insets(model):
     """Returns the letter of each region or mark that NOTES.md gives an inset."""
     tiny = [part for part in model.marks + model.regions if len(part.span) <= 128]
-    accesses = {part: sum(model.counts_in(part.bank, part.span)) for part in tiny if part.kind != "untouched"}
+    used = [part for part in tiny if part.kind not in ("untouched", "mirror")]
+    accesses = {part: sum(model.counts_in(part.bank, part.span)) for part in used}
     ranked = sorted(accesses, key=lambda part: (-accesses[part], model.areas.index(model.area_of(part))))
 
     chosen = [part for part in ranked if part.kind == "marked"][:3]

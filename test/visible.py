@@ -9,7 +9,7 @@ import math
 import re
 import xml.etree.ElementTree as ElementTree
 
-from drawing import SVG, View, find, kind_of, lightness, numbers, polygons
+from drawing import HATCHED, SVG, View, find, kind_of, lightness, numbers, polygons
 from model import CURVE, LONE_BYTES, named_traces, run
 from screen import SCALE, Screen
 
@@ -169,6 +169,13 @@ def check_outlines(sheet, view):
         cover_border(sheet, path, reach=1)
 
 
+def check_hatching(seen):
+    """A mirror has stripes, which untouched space hasn't. There has to be enough of it to tell."""
+    stripes = [color for color in seen if not is_dark(color)]
+    assert all(kind_of(color) == "mirror" for color in stripes), "a mirror has another kind's color"
+    assert len(seen) < 100 or len(seen) / 10 < len(stripes) < len(seen) * 0.9, "a mirror isn't hatched"
+
+
 def check_cells(sheet, view, is_veiled=lambda address: False):
     def points_in(address):
         column, row = CURVE[address]
@@ -181,6 +188,12 @@ def check_cells(sheet, view, is_veiled=lambda address: False):
             strength = 0.3 if is_veiled(address) else SOLID
             sheet.expect(f"cell {address:04X}", points_in(address), path.get("fill"), strength)
             untouched.remove(address)
+    for path in view.paths(None):
+        if path.get("fill") == HATCHED:
+            mirror = view.addresses(path)
+            untouched -= set(mirror)
+            if not is_veiled(mirror[0]):
+                check_hatching(sheet.colors_at(point for address in mirror for point in points_in(address)))
     for address in untouched:
         for seen in sheet.colors_at([points_in(address)[1]]):
             assert is_dark(seen), f"untouched cell {address:04X} is {seen}"
@@ -225,7 +238,10 @@ def check(trace):
         for text in group.findall(SVG + "text"):
             check_text(page, text, FONT_SIZES[text.get("class")], text.get("text-anchor"))
     for swatch in find(picture, "rect"):
-        if swatch.get("y") and swatch.get("fill") != DARK:
+        if swatch.get("fill") == HATCHED:
+            left, top, right, bottom = box_of(swatch)
+            check_hatching(page.colors_at(along((left + 2, top + 2), (right - 2, bottom - 2), step=0.5)))
+        elif swatch.get("y") and swatch.get("fill") != DARK:
             page.expect("the legend", along(box_of(swatch)[:2], box_of(swatch)[2:]), swatch.get("fill"))
 
 
@@ -256,6 +272,6 @@ check_lone_bytes()
 traces = named_traces()
 
 # Drawing is slow. Between them, these have every layer, crowded panels, and banks at several zooms.
-for name in ["lone bytes", "demo", "noise 0", "layout 0", "sparse 6"]:
+for name in ["lone bytes", "demo", "noise 0", "layout 0", "sparse 6", "mirrored 0"]:
     print(name, flush=True)
     check(traces[name])
