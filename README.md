@@ -12,12 +12,14 @@ neighbors stay together.
     out/memcurve cells game.trace          # each touched byte's cell and counts, as CSV
 
 A trace named `-` is read from standard input, and without `-o` the result is printed. The exit code
-is 1 for a mistake in the trace, and 2 for a wrong option or a file that can't be read or written.
+is 1 for a mistake in the trace or the machine's file, and 2 for a wrong option or a file that can't
+be read or written.
+
 A trace of 100 million lines takes 3 to 8 seconds, depending on the machine. Memory grows with the
 number of different bytes that it touches, and not with its length.
 
-`--out` refuses to be the trace's own file, but it doesn't look into the file that it replaces. So a
-trace that came through a pipe isn't protected: `cat t | memcurve regions - -o t` replaces t.
+`--out` refuses to be the trace or the machine's file, but it doesn't look into the file that it
+replaces. So what came through a pipe isn't protected: `cat t | memcurve regions - -o t` replaces t.
 
 ## The trace
 
@@ -39,6 +41,44 @@ even a space, may have any number of digits. One that's padded to more than four
 after the fourth can't be told from a whole one, so `R 0000` that was to be `R 00008000` counts at
 0000.
 
+## The machine
+
+Four more lines say what a trace can't show. Like `window`, they come before the first access. If
+your emulator doesn't log them, put them in a file, and give it to `map`, `regions` or `cells`:
+
+    out/memcurve map game.trace --machine console.txt -o game.svg
+
+The file is read before the trace, and may hold any line but an access. This is a whole 6502
+cartridge console:
+
+    stack 0100 01FF
+    mirror 0800 1FFF of 0000 07FF   # 2 KB of RAM, repeated three more times
+    io 2000 2007                    # video
+    mirror 2008 3FFF of 2000 2007
+    io 4000 4017                    # sound and pads
+    rom 8000 FFFF                   # a write here switches banks, and changes no byte
+    window prg 8000 BFFF
+    bank prg 0                      # the bank that shows when the trace starts
+
+Ranges include both ends. `rom`, `io` and `stack` may overlap windows, and apply in every bank. A
+byte that was fetched is always code. Otherwise:
+
+| In | A touched byte is |
+|-|-|
+| `rom` | a constant table if it was read, and a register if it was only written |
+| `io` | a register |
+| `stack` | stack-like. Stacks are still guessed outside declared ranges |
+
+A write to ROM is counted, but never leads to a mark.
+
+A mirror repeats its target, the range after `of`, as often as it takes to fill the mirror. An
+access to it is treated as one to the target, in the bank that's showing there. The mirror itself is
+one region with counts of 0, and has no rows in `cells`.
+
+No region crosses the edge of a declared range, though a mark may. A target isn't a declared range.
+Two declared ranges can't overlap, a mirror can't overlap a window, and a target can't overlap any
+mirror. The later of the two lines is refused.
+
 ## The picture
 
 The curve runs from 0000 at the top left to FFFF at the top right. A lighter cell was busier.
@@ -49,13 +89,17 @@ The curve runs from 0000 at the top left to FFFF at the top right. A lighter cel
 | green | constant table | only read |
 | amber | variables | written |
 | violet | stack-like | written and read back, last in and first out, at least four deep |
+| lime | registers | in `io`, or in `rom` and only written |
+| hatched | mirror | reached at the target, which the label and the tooltip give |
 | dark | untouched | never accessed |
 | red | a mark on code | written and later fetched. A small mark also gets a ring |
 
 Finding stacks makes no allowance for a processor's dummy reads. A 6502 reads its stack an extra
-time on each call and return, and if those reads are logged, its stack counts as variables.
+time on each call and return, and if those reads are logged, its stack counts as variables unless
+you declare it.
 
 Regions and marks are outlined and labeled, and a browser shows their counts when you point at them.
+No label's line crosses another line or label, and a note counts the labels that were left out.
 Up to six tiny busy ones are enlarged at the right. The main map shows the busiest bank of each
 window, inside a dashed line, and every other bank that was touched has its own panel below.
 

@@ -15,13 +15,18 @@ data Options {
 }
 
 type Command =
-  | map(trace: cli.FileOrDash, Picture)  // draw the map, as SVG
-  | regions(trace: cli.FileOrDash)       // list the regions
-  | cells(trace: cli.FileOrDash)         // list each touched byte's cell and counts, as CSV
-  | demo(Demo)                           // write the trace of an invented game
+  | map(trace: cli.FileOrDash, Picture)      // draw the map, as SVG
+  | regions(trace: cli.FileOrDash, Listing)  // list the regions
+  | cells(trace: cli.FileOrDash, Listing)    // list each touched byte's cell and counts, as CSV
+  | demo(Demo)                               // write the trace of an invented game
 
 data Picture {
   title: Text = "Memory use on a curve",  // the heading
+  machine: cli.File?,  // read the machine's windows and ranges from this file first
+}
+
+data Listing {
+  machine: cli.File?,  // read the machine's windows and ranges from this file first
 }
 
 data Demo {
@@ -30,13 +35,16 @@ data Demo {
 
 Options is cli.Cli { out as "-o --out FILE", command as "COMMAND" }
 
-type OutputIsInput {}
+type OutputIsInput = trace | machine
+type BadMachine { file: Text, line: BadLine }
 
 // With no `input`, the trace is standard input, which `< FILE` may have opened on the same file.
 fn is_trace(out: Path, input: Path?) -> Bool {
   if input is some(from) { return io.is_same_file(from, out) }
   io.stat(out) is some(stat) and stat.kind == :file and io.is_same_file("/dev/stdin", out)
 }
+
+fn is_machine(out: Path, machine: cli.File) -> Bool { io.is_same_file(machine.path(), out) }
 
 const byte_order_mark = "\u{FEFF}"
 
@@ -61,14 +69,35 @@ fn each_line<E>(take reader: io.Reader, handle: fn([u8], Bool) fails E) {
   if searched > 0 { handle(reader.buffered(), false) }
 }
 
-// Reads the whole trace before any output is opened, so that a bad line leaves nothing behind.
-fn read_areas(input: Path?, out: Path?) -> List<Area> {
-  claim if succeeds { Trace.read_line never failed }
-  claim if succeeds and out is not none { is_trace returned false }
-
-  if out is some(to) and is_trace(to, input) { fail OutputIsInput {} }
+// Returns a trace that has the machine's lines, and no access yet.
+fn read_machine(file: cli.File) -> Trace {
+  claim if succeeds { Trace.read_machine_line never failed }
 
   var trace = Trace(), number = 0
+  each_line(io.reader(file.path()), (line, _) => {
+    number += 1
+    trace.read_machine_line(number, line)
+  }) catch BadLine(line) {
+    fail BadMachine { file: file.text(), line }
+  }
+
+  trace
+}
+
+// Reads the whole trace before any output is opened, so that a bad line leaves nothing behind.
+fn read_areas(input: Path?, machine: cli.File?, out: Path?) -> List<Area> {
+  claim if succeeds { Trace.read_line never failed }
+  claim if succeeds and out is not none { is_trace returned false }
+  claim if succeeds and machine is not none { read_machine returned _ }
+  claim if succeeds and machine is not none and out is not none { is_machine returned false }
+
+  if out is some(to) {
+    if is_trace(to, input) { fail OutputIsInput.trace }
+    if machine is some(file) and is_machine(to, file) { fail OutputIsInput.machine }
+  }
+
+  var trace = if machine is some(file) { read_machine(file) } else { Trace() }
+  var number = 0
   each_line(io.reader_or_stdin(input), (line, has_ending) => {
     number += 1
     trace.read_line(number, line, has_ending)
@@ -79,32 +108,35 @@ fn read_areas(input: Path?, out: Path?) -> List<Area> {
 
 fn run(command: Command, out: Path?) {
   // A refused trace gives no output.
-  claim before io.save_or_print(_, _) { command is :demo(_) or read_areas(_, out) returned _ }
+  claim before io.save_or_print(_, _) { command is :demo(_) or read_areas(_, _, out) returned _ }
 
   match command {
     :map(trace, picture) => {
-      svg = poster.draw(picture.title, read_areas(trace.path(), out))
+      svg = poster.draw(picture.title, read_areas(trace.path(), picture.machine, out))
       io.save_or_print(out, add => add(svg))
     }
-    :regions(trace) => {
-      areas = read_areas(trace.path(), out)
+    :regions(trace, listing) => {
+      areas = read_areas(trace.path(), listing.machine, out)
       io.save_or_print(out, add => add(reports.region_table(areas)))
     }
-    :cells(trace) => {
-      areas = read_areas(trace.path(), out)
+    :cells(trace, listing) => {
+      areas = read_areas(trace.path(), listing.machine, out)
       io.save_or_print(out, add => reports.write_cells(areas, add))
     }
     :demo(options) => io.save_or_print(out, add => demo.write_trace(options.seed, add))
   }
 }
 
+fn describe(bad: BadLine) -> LogLine { "line {bad.number}: {system.unquoted_line(bad.message)}" }
+
 fn main() -> u8 {
   options = cli.read<Options>("memcurve") catch e { return cli.report(e) }
   run(options.command, options.out?.path()) catch e {
     return match e {
-      BadLine(bad) =>
-        io.report(1, "memcurve: line {bad.number}: {system.unquoted_line(bad.message)}")
-      OutputIsInput(_) => io.report(2, "memcurve: --out would overwrite the trace")
+      BadLine(bad) => io.report(1, "memcurve: {describe(bad)}")
+      BadMachine(bad) => io.report(1, "memcurve: {bad.file}: {describe(bad.line)}")
+      OutputIsInput(:trace) => io.report(2, "memcurve: --out would overwrite the trace")
+      OutputIsInput(:machine) => io.report(2, "memcurve: --out would overwrite the machine's file")
       io.Error(reason) => io.report(2, "memcurve: {reason}")
     }
   }

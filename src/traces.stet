@@ -22,6 +22,7 @@ pub table Mistake | message: Str {
   backward_range  | "this range ends before it starts"
   late_range      | "ranges have to be declared before the first access"
   mirrored_window | "a mirror and a window can't overlap"
+  machine_access  | "a machine's file can't hold an access"
   lone_return     | "a line ends with LF or CR LF, and not with a carriage return alone"
   cut_off         | "the trace may be cut off in this address, so end the line or remove it"
 }
@@ -222,4 +223,23 @@ pub fn Trace.read_line(edit self, number: Int, text: [u8], has_ending: Bool) {
 
     fail BadLine { number, message }
   }
+}
+
+// The same for a line of the machine's file.
+pub fn Trace.read_machine_line(edit self, number: Int, text: [u8]) {
+  claim succeeds
+    == (parse_line(text) returns line and line is not :access(_, _) and (old self).allows(line))
+  claim if fails bad { bad.number == number and identical(self, old self) }
+  claim if succeeds and parse_line(text) returns line {
+    is_mapped(old @mapper, @mapper, line) and is_declared(old @declared, @declared, line)
+  }
+
+  claim identical(@tally, old @tally)
+
+  line = parse_line(text) catch mistake { fail BadLine { number, message: mistake.message } }
+  if line is :access(_, _) {
+    fail BadLine { number, message: Mistake.machine_access.message }
+  }
+
+  @read_line(number, text, has_ending: true)
 }
