@@ -32,11 +32,15 @@ pub fn parse_line(line: [u8]) -> Line {
   if line.trim().has('\r') { fail Mistake.lone_return }
 
   (content, _) = line.cut('#')
+
+  // Nearly every line is an access, so its words aren't put in a list, which would be allocated.
+  var words = content.words()
+  letter = words.next() else return :blank
+  if action_of(letter) is some(action) and words.next() is some(address) and words.next() is none {
+    return :access(action, parse_address(address))
+  }
+
   match content.words().list() {
-    [] => :blank
-    ["R", address] => :access(:read, parse_address(address))
-    ["W", address] => :access(:write, parse_address(address))
-    ["X", address] => :access(:fetch, parse_address(address))
     ["window", name, first, last] =>
       :window(parse_name(name), parse_span(first, last, :backward_window))
     ["bank", name, number] => :bank(parse_name(name), number.to_u64() else fail Mistake.bad_number)
@@ -49,6 +53,15 @@ pub fn parse_line(line: [u8]) -> Line {
       :mirror(parse_span(target_first, target_last, :backward_range)),
     )
     else => fail Mistake.unknown_line
+  }
+}
+
+fn action_of(letter: [u8]) -> Action? {
+  match letter {
+    "R" => :read
+    "W" => :write
+    "X" => :fetch
+    else => none
   }
 }
 
