@@ -34,6 +34,8 @@ data Demo {
 }
 
 Options is cli.Cli { out as "-o --out FILE", command as "COMMAND" }
+Picture is cli.Cli { machine as "--machine FILE" }
+Listing is cli.Cli { machine as "--machine FILE" }
 
 type OutputIsInput = trace | machine
 type BadMachine { file: Text, line: BadLine }
