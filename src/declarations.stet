@@ -11,6 +11,23 @@ pub fn Declaration.leads_into(self, other: Declaration) -> Bool {
   @role is :mirror(target) and other.is_mirror() and target.overlaps(other.span)
 }
 
+// The code and the claims about refusals share these three tests, so this pins them down.
+pub proof fn clashes_mean_a_shared_address(
+  declared: Declarations,
+  one: Declaration,
+  other: Declaration,
+) {
+  claim one.is_mirror() == (one.role is not :rom | :io | :stack)
+  claim one.leads_into(other)
+    == (one.role is :mirror(target)
+      and other.role is :mirror(_)
+      and max(target.first, other.span.first) <= min(target.last, other.span.last))
+  claim declared.has_mirror_in(one.span) == any range in declared.ranges {
+    range.role is :mirror(_)
+      and max(range.span.first, one.span.first) <= min(range.span.last, one.span.last)
+  }
+}
+
 pub table Clash | message: Str {
   overlap       | "this range overlaps another declared range"
   chain         | "a mirror's target can't overlap a mirror"
@@ -75,7 +92,14 @@ pub fn Declarations.range_at(self, address: Address) -> Declaration? {
   if range.span.has(address) { range } else { none }
 }
 
-pub fn Declarations.role_at(self, address: Address) -> Role? { @range_at(address)?.role }
+pub fn Declarations.role_at(self, address: Address) -> Role? {
+  claim (result is none) == @ranges.all(range => not range.span.has(address))
+  claim every range in @ranges {
+    if range.span.has(address) { result == range.role }
+  }
+
+  @range_at(address)?.role
+}
 
 pub fn Declarations.has_mirror_in(self, span: Span) -> Bool {
   @ranges.any(range => range.is_mirror() and range.span.overlaps(span))
@@ -83,6 +107,17 @@ pub fn Declarations.has_mirror_in(self, span: Span) -> Bool {
 
 pub spec fn Declarations.is_mirrored(self, address: Address) -> Bool {
   any range in @ranges { range.is_mirror() and range.span.has(address) }
+}
+
+// Whether the address and the one before it are in one mirror.
+pub spec fn Declarations.splits_mirror(self, address: Int) -> Bool {
+  any range in @ranges {
+    range.is_mirror() and range.span.first < address <= range.span.last
+  }
+}
+
+pub spec fn Declarations.has_mirrors_whole(self, span: Span) -> Bool {
+  not @splits_mirror(span.first) and not @splits_mirror(span.last + 1)
 }
 
 // Returns the address that an access to this one really reaches.

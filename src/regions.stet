@@ -23,21 +23,14 @@ pub data Byte { address: Address, usage: Usage, kind: Kind }
 // the `role` that was declared for it.
 pub spec fn Byte.has_fitting_kind(self, role: Role?) -> Bool {
   counts = @usage.counts
-  if counts.fetches == 0 and role is some(declared) {
-    return counts.reads + counts.writes > 0 and match declared {
-      :rom => @kind == if counts.reads > 0 { Kind.constants } else { Kind.registers }
-      :io => @kind == :registers
-      :stack => @kind == :stack
-      :mirror(_) => false
-    }
-  }
-
+  if counts.total() == 0 or role is some(:mirror(_)) { return false }
+  if counts.fetches > 0 { return @kind == :code }
   match @kind {
-    :code => counts.fetches > 0
-    :constants => counts.fetches == 0 and counts.writes == 0 and counts.reads > 0
-    :variables => counts.fetches == 0 and counts.reads + counts.writes > 0
-    :stack => counts.fetches == 0 and counts.writes > 0
-    :registers | :mirror | :untouched => false
+    :constants => (role is none and counts.writes == 0) or (role == :rom and counts.reads > 0)
+    :variables => role is none
+    :stack => (role is none and counts.writes > 0) or role == :stack
+    :registers => role == :io or (role == :rom and counts.reads == 0)
+    :code | :mirror | :untouched => false
   }
 }
 
@@ -133,6 +126,7 @@ pub spec fn Region.follows(self, declared: Declarations) -> Bool {
 pub fn divide(span: Span, bytes: [Byte], declared: Declarations) -> List<Region> {
   proved require every i in 1..bytes.size { bytes[i - 1].address < bytes[i].address }
   proved require every byte in bytes { span.has(byte.address) }
+  proved require declared.has_mirrors_whole(span) and have_fitting_kinds(bytes, declared)
   claim tiles(result, span.first, span.last + 1)
   claim every byte in bytes { is_in_own_kind(result, byte) }
   claim every region in result { region.follows(declared) }
@@ -168,6 +162,7 @@ pub fn divide(span: Span, bytes: [Byte], declared: Declarations) -> List<Region>
 // The regions for the addresses from `start` up to `end`, of which none was touched.
 fn untouched(start: Int, end: Int, declared: Declarations) -> List<Region> {
   proved require 0 <= start <= end <= curve.last_address + 1
+  proved require not declared.splits_mirror(start) and not declared.splits_mirror(end)
   claim tiles(result, start, end)
   claim every region in result { region.follows(declared) }
 

@@ -39,7 +39,7 @@ fn Area.new(
 ) -> Area {
   proved require bytes.all_distinct(byte => byte.address)
   proved require every byte in bytes { span.has(byte.address) }
-  proved require regions.have_fitting_kinds(bytes, declared)
+  proved require regions.have_fitting_kinds(bytes, declared) and declared.has_mirrors_whole(span)
 
   claim result.name == name and result.bank == bank and result.span == span
   claim result.follows(declared)
@@ -285,6 +285,7 @@ fn fixed_areas(trace: Trace, bytes: [Byte]) -> List<Area> {
       == accesses_below(bytes, end_of(spans[..at]))
 
     proof span_adds_its_bytes(bytes, end_of(spans[..at]), span)
+    prove trace.declared.has_mirrors_whole(span)
     own = bytes.filter(byte => span.has(byte.address))
     areas.push(Area(trace.mapper.name_of(:fixed), :fixed, span, own, trace.declared))
   }
@@ -293,12 +294,19 @@ fn fixed_areas(trace: Trace, bytes: [Byte]) -> List<Area> {
   areas
 }
 
+// Whether the span goes on, each way, as far as a window or the end of memory.
+spec fn is_between_windows(mapper: Mapper, span: Span) -> Bool {
+  (span.first == 0 or any window in mapper.windows { window.span.last + 1 == span.first })
+    and (span.last == curve.last_address
+      or any window in mapper.windows { window.span.first == span.last + 1 })
+}
+
 fn fixed_spans(mapper: Mapper) -> List<Span> {
   claim every i in 0..result.size {
     every j in 0..i { result[j].last < result[i].first }
   }
 
-  claim every span in result { is_fixed(mapper, span) }
+  claim every span in result { is_fixed(mapper, span) and is_between_windows(mapper, span) }
   claim every address: Address {
     if mapper.has_place(Place { bank: :fixed, address }) {
       any span in result { span.has(address) }
@@ -310,6 +318,7 @@ fn fixed_spans(mapper: Mapper) -> List<Span> {
   for at, window in windows {
     invariant next == if at == 0 { 0 } else { windows[at - 1].span.last + 1 }
 
+    invariant every span in spans { is_between_windows(mapper, span) }
     invariant every span in spans {
       span.last < next and every other in windows { not other.span.overlaps(span) }
     }
