@@ -318,7 +318,6 @@ fn fixed_spans(mapper: Mapper) -> List<Span> {
   for at, window in windows {
     invariant next == if at == 0 { 0 } else { windows[at - 1].span.last + 1 }
 
-    invariant every span in spans { is_between_windows(mapper, span) }
     invariant every span in spans {
       span.last < next and every other in windows { not other.span.overlaps(span) }
     }
