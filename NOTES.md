@@ -57,9 +57,10 @@
   gets no inset, and nor does code that's all in a mark that has one.
 - A region or a mark is labeled inside if there's room. Up to 40 more labels in a panel are placed
   beside theirs: first those with insets, then marks, then registers, then the busiest. One whose
-  line would cross another line or a label is left out. A note below the panel counts the marks,
-  mirrors and used regions that got no label. Untouched space is labeled only where there's room. A
-  mark is drawn whether or not it has a label.
+  line would cross another line or a label is left out, after a few other arrangements have been
+  tried. A note below the panel counts the marks, mirrors and used regions that got no label.
+  Untouched space is labeled only where there's room. A region's label keeps off the small marks in
+  it that are to be labeled. A mark is drawn whether or not it has a label.
 - A label's line ends in a pin. On a region or a mark of up to four bytes it has none, and ends at
   the edge, so that the cells show.
 - The legend has registers, or mirrors, only if some region is of that kind.

@@ -15,7 +15,7 @@ A trace named `-` is read from standard input, and without `-o` the result is pr
 is 1 for a mistake in the trace or the machine's file, and 2 for a wrong option or a file that can't
 be read or written.
 
-A trace of 100 million lines takes 3 to 8 seconds, depending on the machine. Memory grows with the
+A trace of 100 million lines takes 3 to 8 seconds, depending on the computer. Memory grows with the
 number of different bytes that it touches, and not with its length.
 
 `--out` refuses to be the trace or the machine's file, but it doesn't look into the file that it
@@ -107,38 +107,48 @@ window, inside a dashed line, and every other bank that was touched has its own 
 
 Proved, for every input on which the program doesn't panic or run out of memory:
 - Each address has one cell, each cell has one address, and consecutive addresses touch.
-- Once a line has been parsed, it's accepted exactly when it's valid: a window has a new name,
-  overlaps no other and comes before any access, a `bank` line names a window, and an access isn't
-  in a window that has no bank yet, and wasn't found to be cut off. A refused line changes nothing,
-  and no output is opened after one.
-- A `bank` line switches its own window and no other. An access is counted once, at its address, in
-  the bank that its window was showing, and switches nothing.
+- Once a line has been parsed, it's accepted exactly when it's valid. A window or a declared range
+  comes before any access, and has none of the overlaps that are refused above. A window has a new
+  name and overlaps no other, and a `bank` line names a window. An access doesn't reach a window
+  that has no bank yet, wasn't found to be cut off, and isn't in the machine's file. A refused line
+  changes nothing, and no output is opened after one.
+- A `bank` line switches its own window and no other. An access is counted once, and switches
+  nothing. It's counted at its address, or for a mirror's at the byte of the target that it repeats,
+  in the bank that was showing there. Nothing is counted in a mirror.
 - The listings and the picture are made from *areas*. Each is a bank of a window, a stretch of fixed
   memory, or a window in which nothing was touched. Every address is in an area, and two areas share
   addresses only if they're different banks of one window.
 - Each access is in exactly one area, which is its own bank's. A byte there has just the reads,
   writes and fetches that were made to it in that bank, and the areas' counts add up to the trace.
   The counts of a region or a mark are the sums of its bytes'.
-- An area's marks cover exactly the bytes that were written and later fetched in its bank.
+- An area's marks cover exactly the bytes that were written and later fetched in its bank, through
+  whichever addresses, and aren't declared ROM.
 - An area's regions cover it with no gap or overlap, and each touched byte is in a region of its own
-  kind. That's code exactly if it was fetched, never a table if it was written, and never untouched.
+  kind. That's code exactly if it was fetched, and never untouched. In a declared range it's the
+  kind that's given above. Elsewhere it's never a register, and never a table if it was written.
+- No region crosses the edge of a declared range. Each mirror is one region, with its own target,
+  and no other region is a mirror.
 
 The proofs start at a parsed line, and stop at the areas. The rest is only tested:
 - Splitting the file into lines, numbering them and parsing each, and how a bank's name is spelled.
 - Finding that the last line has no ending, and is cut off. The tests cut generated accesses at
   every byte, and test/cuts.sh cuts the demo's trace.
-- That `--out` isn't the trace, by its name, a link or a redirection (test/overwrite.sh).
-- Finding stacks, which is a guess from the order of accesses, and that another bank can't sway it.
-  Also which read-only bytes count as variables, and where one region ends.
+- That `--out` isn't the trace or the machine's file, by its name, a link or a redirection
+  (test/overwrite.sh), and that what the machine's file says is applied to the trace.
+- Finding stacks, which is a guess from the order of accesses, and that neither another bank nor the
+  use of a mirror can sway it. Also which read-only bytes count as variables, and where else a
+  region ends.
 - The two listings. test/listings.py compares every field with a separate reading of the trace, in
   test/model.py. That takes the program's word for which written bytes are stack-like.
 - The picture. test/picture.py reads the SVG back and compares it with the same reading: each cell's
   color and shade, the outlines, marks, tooltips, legend and captions, the insets, and what each
-  label says and points at. It only estimates how wide text is.
-- That the picture can be seen. test/visible.py has Chromium draw five pictures at twice their size,
+  label says and points at. It checks that no label's line crosses another line or label. It only
+  estimates how wide text is.
+- That the picture can be seen. test/visible.py has Chromium draw six pictures at twice their size,
   and reads the pixels. Each mark and ring has to show all the way around. Each cell, outline, label
-  and caption has to show wherever nothing is meant to lie on top of it. It doesn't check that the
-  faint line of the curve can be seen, and no other browser is tried.
+  and caption has to show wherever nothing is meant to lie on top of it, and a mirror has to be
+  hatched. It doesn't check that the faint line of the curve can be seen, and no other browser is
+  tried.
 
 Checked on every call: no two areas in one panel of the picture share an address.
 
