@@ -1,22 +1,25 @@
 # Notes
 
 ## Open questions
-- **May the bytes of a declared range be evidence for a stack outside it?** The ticket says that
-  stacks are still guessed outside declared ranges, and that regions and a record's fields stop at
-  their edges. It doesn't say that the guess stops there, so it doesn't. If four nested pushes go to
-  01FE-0201 and `stack 0100 01FF` is declared, 0200-0201 is stack-like, as it is without that line.
+- **Should `--from` hide code that was both written and run before LINE?** SPEC.md and rule 4 say
+  that such a byte is always marked, and the ticket doesn't list marks among what goes by the counted
+  accesses. So it stays marked, even if nothing touches it from LINE on. It then has a row in `cells`
+  with counts of 0, and its bank is listed and drawn.
 
 ## Rules that must always hold
 1. Every address has exactly one cell, and no two addresses share one. Addresses that are next to
    each other get cells that touch.
-2. The cells' counts add up to the trace. An access counts once, at the byte that it really reaches.
-   Every output is the same whether the trace uses a mirror's address or its target's.
+2. The cells' counts add up to the trace's accesses, or with `--from LINE` to those from LINE on. An
+   access counts once, at the byte that it really reaches. Every output is the same whether the
+   trace uses a mirror's address or its target's.
 3. Banks that share addresses are never mixed. What happens in one never shows up in another.
 4. A byte of declared ROM is never marked. Every other byte that was written and later executed is,
-   through whichever addresses and even if it's the only one. No other byte is marked.
-5. Every byte is in exactly one region, and a byte that the game used is in a region of its own
+   through whichever addresses, whatever `--from` says and even if it's the only one. No other byte
+   is marked.
+5. Every byte is in exactly one region, and a byte with a counted access is in a region of its own
    kind, however small that makes the region. No region crosses the edge of a declared range.
 6. A trace that can't be understood is refused, with the number of the line. Nothing is guessed.
+   `--from` changes no refusal.
 7. Wherever a trace is cut, if its addresses have at most four digits, it's either refused or counts
    only accesses that the whole trace has. A trace that ends with a line ending is never cut off.
 8. A mark can be seen in the picture: nothing covers its outline or its ring. A touched cell shows
@@ -24,6 +27,8 @@
 9. No label's line crosses another label or another label's line.
 10. Without `rom`, `io`, `stack` and `mirror` lines, the listings are the same, and as fast, as if
     the program didn't have them.
+11. Without `--from`, or with `--from 1`, every output is the same, and as fast, as if the program
+    didn't have the option.
 
 ## Other rules
 - The console has 16-bit addresses and a bus that's one byte wide, so a cell is one byte. A trace is
@@ -37,8 +42,12 @@
 - Only LF ends a line. A form feed, U+0085 or U+2028 in a comment is part of the comment.
 - A window may be named `fixed`. If nothing in it was touched, it's listed under the same name as
   fixed memory, but no counts are mixed.
-- A byte that was ever fetched is code. Otherwise, outside declared ranges, one write is enough to
-  make it a variable or part of a stack, so RAM that the game clears at the start isn't untouched.
+- Kinds, regions, the guess at stacks, shades and insets go by the accesses that are counted, and a
+  byte is touched only if it has one. So with `--from`, a marked byte may be of any kind but a mirror.
+- LINE may have a plus sign, leading zeros and any number of digits.
+- One fetch makes a byte code. Otherwise, outside declared ranges, one write is enough to make it a
+  variable or part of a stack, so RAM that the game clears at the start is untouched only if `--from`
+  leaves that out.
 - Up to 15 read-only or untouched bytes between two variables belong to the variables, as fields of
   a record, unless the edge of a declared range is between the two.
 - A region carries on over up to 127 untouched bytes in code or a table, and up to 15 in variables,
@@ -48,13 +57,17 @@
   and read in either order, and then it takes eight bytes to be sure of a stack. Bytes that were
   pushed and never popped count as variables, and so do those that are often read again, such as
   locals in a stack frame.
+- Accesses inside a declared range may be evidence for a stack outside it. If four nested pushes go
+  to 01FE-0201 and `stack 0100 01FF` is declared, 0200-0201 is stack-like, as it is without that line.
 - Each window has its own banks. Bank 3 of one window isn't bank 3 of another.
 - There are eight shades. Each takes a whole number of times the accesses of the one below, and all
   banks share the scale.
 - Tiny means at most 128 bytes, and busy means at least the accesses of the average touched byte.
   The three busiest tiny marks get an inset even if they aren't busy. Around its region, an inset
   shows the same bank, and past the edge of that bank's window whatever the main map shows. A mirror
-  gets no inset, and nor does code that's all in a mark that has one.
+  gets no inset. Nor does a mark with no touched byte, or a region that's all in a mark that has one.
+- A marked byte that's untouched stays dark inside the mark's outline. The line under the title counts
+  such bytes apart from the touched ones.
 - A region or a mark is labeled inside if there's room. Up to 40 more labels in a panel are placed
   beside theirs: first those with insets, then marks, then registers, then the busiest. One whose
   line would cross another line or a label is left out, after a few other arrangements have been
