@@ -125,6 +125,12 @@ test "a stack is still guessed outside a declared range" {
   expect area.bytes.map(byte => byte.kind.name) == ["stack", "stack", "stack", "stack"]
 }
 
+test "accesses inside a declared range are evidence for a stack outside it" {
+  nest = "W 201; W 200; W 1FF; W 1FE; R 1FE; R 1FF; R 200; R 201"
+  area = areas_of(trace_of("{each("stack", "io", "rom")} 100 1FF; {nest}"))[0]
+  expect area.bytes[2..].map(byte => byte.kind.name) == ["stack", "stack"]
+}
+
 fn regions_of(lines: Str) -> Text {
   areas_of(trace_of(lines))[0].regions
     .map(region => "{region.span.label()} {region.kind.name}")
