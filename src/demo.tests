@@ -6,7 +6,7 @@ test "the analysis finds the layout that the game was given" {
   var trace = Trace()
   write_trace(1, chunk => {
     for line in chunk.split('\n') {
-      trace.read_line(0, line, has_ending: true) catch e { panic("{e.message}") }
+      trace.read_line(1, line, has_ending: true) catch e { panic("{e.message}") }
     }
   })
 

@@ -16,14 +16,15 @@ pub table Kind | max_gap: Int {
   untouched    | 0
 }
 
-// A byte that the trace touched.
+// A byte that's touched or marked.
 pub data Byte { address: Address, usage: Usage, kind: Kind }
 
 // Whatever is guessed about stacks and records, a byte's kind never contradicts its counts, or
 // the `role` that was declared for it.
 pub spec fn Byte.has_fitting_kind(self, role: Role?) -> Bool {
   counts = @usage.counts
-  if counts.total() == 0 or role is some(:mirror(_)) { return false }
+  if role is some(:mirror(_)) { return false }
+  if counts.total() == 0 { return @kind == :untouched }
   if counts.fetches > 0 { return @kind == :code }
   match @kind {
     :constants => (role is none and counts.writes == 0) or (role == :rom and counts.reads > 0)

@@ -12,9 +12,10 @@ import ./traces { Trace }
 // same span, and are then banks of one window, or have no address in common.
 pub type Area {
   pub readonly name: Text,
-  pub readonly bank: Bank?,  // This is none for a window in which no bank was touched.
+  pub readonly bank: Bank?,  // This is none for a window with no touched or marked byte.
   pub readonly span: Span,
-  pub readonly bytes: List<Byte>,  // Those that were touched.
+  pub readonly bytes: List<Byte>,  // Those that were touched, by an access that's counted.
+  pub readonly idle: List<Byte>,   // Those that are marked, and weren't touched.
   pub readonly regions: List<Region>,
   pub readonly marks: List<Span>,
 }
@@ -22,12 +23,15 @@ pub type Area {
     every j in 0..i { @bytes[j].address < @bytes[i].address }
   }
   claim every byte in @bytes {
-    @span.has(byte.address) and regions.is_in_own_kind(@regions, byte)
+    @span.has(byte.address) and byte.usage.is_touched() and regions.is_in_own_kind(@regions, byte)
+  }
+  claim every byte in @idle {
+    @span.has(byte.address) and byte.usage.is_marked and not byte.usage.is_touched()
   }
   claim regions.tiles(@regions, @span.first, @span.last + 1)
   claim every address: Address {
     @marks.any(span => span.has(address))
-      == @bytes.any(byte => byte.address == address and byte.usage.is_marked)
+      == (@bytes + @idle).any(byte => byte.address == address and byte.usage.is_marked)
   }
 
 fn Area.new(
@@ -38,24 +42,24 @@ fn Area.new(
   declared: Declarations,
 ) -> Area {
   proved require bytes.all_distinct(byte => byte.address)
-  proved require every byte in bytes { span.has(byte.address) }
+  proved require every byte in bytes {
+    span.has(byte.address) and (byte.usage.is_touched() or byte.usage.is_marked)
+  }
+
   proved require regions.have_fitting_kinds(bytes, declared) and declared.has_mirrors_whole(span)
 
   claim result.name == name and result.bank == bank and result.span == span
   claim result.follows(declared)
-  claim has_usages_of(result.bytes, old bytes) and has_usages_of(old bytes, result.bytes)
+  claim has_usages_of(result.bytes + result.idle, old bytes)
+  claim has_usages_of(old bytes, result.bytes + result.idle)
   claim accesses_to(result.bytes) == accesses_to(old bytes)
 
   bytes.sort_by_int(byte => byte.address)
+  marks = regions.marked_spans(bytes)
+  idle = bytes.filter(byte => not byte.usage.is_touched())
+  bytes.retain(byte => byte.usage.is_touched())
   regions.absorb_read_only_fields(edit bytes, declared)
-  Area {
-    name,
-    bank,
-    span,
-    regions: regions.divide(span, bytes, declared),
-    marks: regions.marked_spans(bytes),
-    bytes,
-  }
+  Area { name, bank, span, regions: regions.divide(span, bytes, declared), marks, bytes, idle }
 }
 
 // Whether each of `others` is among `bytes`, though perhaps as another kind.
@@ -72,24 +76,31 @@ pub spec fn Area.has_place(self, place: Place) -> Bool {
 }
 
 pub spec fn Area.follows(self, declared: Declarations) -> Bool {
-  regions.have_fitting_kinds(@bytes, declared)
+  regions.have_fitting_kinds(@bytes + @idle, declared)
     and every region in @regions { region.follows(declared) }
 }
 
-// Whether the area has all that was counted at its own addresses in its own bank, and nothing else.
+// Whether the area has all that's counted or marked at its own addresses in its own bank, and
+// nothing else.
 pub spec fn Area.agrees_with(self, trace: Trace) -> Bool {
   @follows(trace.declared)
-    and (every byte in @bytes { @bank is some(bank) and is_counted(trace, bank, byte) })
-    and every place, _ in trace.tally.bytes {
-      if @has_place(place) {
-        any byte in @bytes { byte.address == place.address }
+    and (every byte in @bytes + @idle { @bank is some(bank) and is_recorded(trace, bank, byte) })
+    and every place, usage in trace.tally.bytes {
+      if @has_place(place) and is_shown(trace, place, usage) {
+        any byte in @bytes + @idle { byte.address == place.address }
       }
     }
 }
 
-pub spec fn is_counted(trace: Trace, bank: Bank, byte: Byte) -> Bool {
+// A byte with no counted access and no mark is like one that the trace never reached.
+pub spec fn is_shown(trace: Trace, place: Place, usage: Usage) -> Bool {
+  usage.counts.total() > 0 or (usage.is_marked and trace.declared.role_at(place.address) != :rom)
+}
+
+pub spec fn is_recorded(trace: Trace, bank: Bank, byte: Byte) -> Bool {
   trace.tally.bytes.get(Place { bank, address: byte.address }) is some(usage)
     and byte.usage.counts == usage.counts
+    and (byte.usage.counts.total() > 0 or byte.usage.is_marked)
     and byte.usage.is_marked == (usage.is_marked and trace.declared.role_at(byte.address) != :rom)
 }
 
@@ -155,13 +166,15 @@ pub fn Area.marked_in(self, span: Span) -> Int {
   @bytes_in(span).count(byte => byte.usage.is_marked)
 }
 
-// Returns the areas by address, and a window's banks by number. A bank that was never touched is
-// left out, but a window with no touched bank gets one empty area, so that no address is missing.
+// Returns the areas by address, and a window's banks by number. A bank with no touched or marked
+// byte is left out, but a window with no other bank gets an empty area, so no address is missing.
 pub fn areas_of(trace: Trace) -> List<Area> {
-  // Each counted byte is in one area, which is its own bank's.
+  // Each touched or marked byte is in one area, which is its own bank's.
   claim every area in result { area.fits(trace.mapper) and area.agrees_with(trace) }
-  claim every place, _ in trace.tally.bytes {
-    any area in result { area.has_place(place) }
+  claim every place, usage in trace.tally.bytes {
+    if is_shown(trace, place, usage) {
+      any area in result { area.has_place(place) }
+    }
   }
 
   // The poster relies on these to fill the main map, with one area at each address.
@@ -171,8 +184,8 @@ pub fn areas_of(trace: Trace) -> List<Area> {
     any area in result { area.span.has(address) }
   }
 
-  // The cells' counts add up to the trace.
-  claim result.sum(area => accesses_to(area.bytes)) == trace.tally.trace.size
+  // The cells' counts add up to the accesses that are counted.
+  claim result.sum(area => accesses_to(area.bytes)) == trace.tally.counted.size
 
   var by_bank = bytes_by_bank(trace)
   fixed_bytes = by_bank.swap_remove(:fixed) else []
@@ -189,16 +202,16 @@ pub proof fn an_area_shows_its_own_accesses(area: Area, trace: Trace, place: Pla
   spec byte = area.bytes.first_where(byte => byte.address == place.address)
   spec is_rom =
     trace.declared.ranges.any(range => range.role == :rom and range.span.has(place.address))
-  claim tally.are_counts_in(trace.tally.trace, place, byte?.usage.counts else Counts {})
+  claim tally.are_counts_in(trace.tally.counted, place, byte?.usage.counts else Counts {})
   claim area.marks.any(span => span.has(place.address))
     == (tally.is_written_then_executed(trace.tally.trace, place) and not is_rom)
 }
 
-pub proof fn every_access_is_in_one_area(trace: Trace, access: Access) {
-  require trace.tally.trace.has(access)
+pub proof fn every_counted_access_is_in_one_area(trace: Trace, access: Access) {
+  require trace.tally.counted.has(access)
   claim if areas_of(trace) returns areas { areas.count(area => area.has_place(access.place)) == 1 }
 
-  accessed_places_are_counted(trace.tally, access)
+  counted_places_are_touched(trace.tally, access)
   if areas_of(trace) returns areas { no_place_is_in_two_areas(areas, access.place) }
 }
 
@@ -206,14 +219,14 @@ fn Area.bank_number(self) -> u64 {
   if @bank is some(:switched(_, number)) { number } else { 0 }
 }
 
-// Whether these are the bytes that were counted in the bank, once each.
+// Whether these are the bytes that are touched or marked in the bank, once each.
 spec fn is_bank(trace: Trace, bank: Bank, bytes: [Byte]) -> Bool {
   bytes.all_distinct(byte => byte.address)
     and (every byte in bytes {
-      is_counted(trace, bank, byte) and byte.has_fitting_kind(trace.declared.role_at(byte.address))
+      is_recorded(trace, bank, byte) and byte.has_fitting_kind(trace.declared.role_at(byte.address))
     })
-    and every place, _ in trace.tally.bytes {
-      if place.bank == bank {
+    and every place, usage in trace.tally.bytes {
+      if place.bank == bank and is_shown(trace, place, usage) {
         any byte in bytes { byte.address == place.address }
       }
     }
@@ -221,34 +234,41 @@ spec fn is_bank(trace: Trace, bank: Bank, bytes: [Byte]) -> Bool {
 
 fn bytes_by_bank(trace: Trace) -> Map<Bank, List<Byte>> {
   claim every bank, bytes in result { bytes.size > 0 and is_bank(trace, bank, bytes) }
-  claim every place, _ in trace.tally.bytes { result.has(place.bank) }
-  claim result.values().sum(bytes => accesses_to(bytes)) == trace.tally.trace.size
+  claim every place, usage in trace.tally.bytes {
+    if is_shown(trace, place, usage) { result.has(place.bank) }
+  }
+
+  claim result.values().sum(bytes => accesses_to(bytes)) == trace.tally.counted.size
 
   stack_bytes = trace.stacks.stack_bytes()
   var by_bank = Map<Bank, List<Byte>>()
   for place, usage in trace.tally.bytes {
     invariant by_bank.values().sum(bytes => accesses_to(bytes))
         + _rest.entry_list().sum(left => left.value.counts.total())
-      == trace.tally.trace.size
+      == trace.tally.counted.size
     invariant every bank, bytes in by_bank {
       bytes.size > 0 and bytes.all_distinct(byte => byte.address) and every byte in bytes {
-        is_counted(trace, bank, byte)
+        is_recorded(trace, bank, byte)
           and byte.has_fitting_kind(trace.declared.role_at(byte.address))
           and not _rest.has(Place { bank, address: byte.address })
       }
     }
 
-    invariant every done, _ in trace.tally.bytes {
+    invariant every done, done_usage in trace.tally.bytes {
       _rest.has(done)
+        or not is_shown(trace, done, done_usage)
         or (by_bank.get(done.bank) is some(bytes)
           and any byte in bytes { byte.address == done.address })
     }
 
     role = trace.declared.role_at(place.address)
+
+    // A write to ROM changes no byte, so what ran there wasn't what was written.
+    is_marked = usage.is_marked and role != :rom
+    if not usage.is_touched() and not is_marked { continue }
     by_bank.get_or_insert(place.bank, []).push(Byte {
       address: place.address,
-      // A write to ROM changes no byte, so what ran there wasn't what was written.
-      usage: Usage { ..usage, is_marked: usage.is_marked and role != :rom },
+      usage: Usage { ..usage, is_marked },
       kind: regions.kind_of(usage.counts, stack_bytes.has(place), role),
     })
   }

@@ -131,8 +131,8 @@ test "accesses inside a declared range are evidence for a stack outside it" {
   expect area.bytes[2..].map(byte => byte.kind.name) == ["stack", "stack"]
 }
 
-fn regions_of(lines: Str) -> Text {
-  areas_of(trace_of(lines))[0].regions
+fn regions_of(lines: Str, from: Int = 1) -> Text {
+  areas_of(trace_of(lines, from))[0].regions
     .map(region => "{region.span.label()} {region.kind.name}")
     .join(", ")
 }
@@ -177,4 +177,57 @@ test "the areas are the same whether a trace uses a mirror's address or its targ
 test "each mirror is one region, and a target has no edges" {
   expect regions_of("mirror 10 1F of 2 3; mirror 20 2F of 2 3; X 0; X 10; X F; X 30")
     == "0000-000F code, 0010-001F mirror, 0020-002F mirror, 0030 code, 0031-FFFF untouched"
+}
+
+test "earlier accesses leave the marks as they are, and change nothing else" (
+  start_up: List<Move>,
+  later: List<Move>,
+) {
+  var whole = trace_of("window w 2 9; bank w 0; rom 5 6"), late = copy whole, cut = copy whole
+  for at, move in start_up + later {
+    if move is :switch(number) {
+      line = traces.Line.bank("w", u64(number))
+      whole.add(line)
+      late.add(line, is_counted: at >= start_up.size)
+      cut.add(line)
+    }
+
+    for (action, address) in accesses_of(move) {
+      whole.add(:access(action, address))
+      late.add(:access(action, address), is_counted: at >= start_up.size)
+      if at >= start_up.size { cut.add(:access(action, address)) }
+    }
+  }
+
+  expect marks_of(late) == marks_of(whole)
+  expect use_of(late) == use_of(cut)
+  expect areas_of(late)
+    .all(area => area.bank is not some(:switched(_, _)) or area.bytes.size + area.marks.size > 0)
+}
+
+fn marks_of(trace: Trace) -> List<(Text, Span)> {
+  areas_of(trace).flat_map(area => area.marks.map(span => (area.name, span)))
+}
+
+fn use_of(trace: Trace) -> List<(Text, List<Region>, List<(Address, regions.Kind, Counts)>)> {
+  areas_of(trace)
+    .filter(area => area.bytes.size > 0)
+    .map(
+      area => (
+        area.name,
+        area.regions,
+        area.bytes.map(byte => (byte.address, byte.kind, byte.usage.counts)),
+      )
+    )
+}
+
+test "a byte that's only marked splits no region, and is no record's field" {
+  expect regions_of("W 1; X 1; X 0; X 2", from: 3) == "0000-0002 code, 0003-FFFF untouched"
+  expect regions_of("W 1; X 1; W 0; R 2; W 3", from: 3)
+    == "0000-0003 variables, 0004-FFFF untouched"
+}
+
+test "a bank with no counted access is kept only for a mark" {
+  lines = "window w 0 FF; rom 80 FF; bank w 0; W 80; X 80; bank w 1; W 0; X 0; bank w 2; X 0; W 0"
+  expect areas_of(trace_of(lines, from: 99)).map(area => area.name) == ["w:1", "fixed"]
 }

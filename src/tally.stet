@@ -1,5 +1,6 @@
 // Counts what a trace does to each byte, and marks the bytes that it writes and later executes.
-// It doesn't know which are ROM, so survey.stet drops the marks on those.
+// It doesn't know which are ROM, so survey.stet drops the marks on those. An access may be left out
+// of the counts, but never out of the marks.
 import ./banks { Place }
 
 pub type Action = read | write | fetch
@@ -15,24 +16,35 @@ pub fn Counts.add(edit self, more: Counts) {
   @fetches += more.fetches
 }
 
-pub data Usage { counts: Counts = Counts {}, is_marked: Bool = false }
+// The two flags go by every access, whether or not it was counted.
+pub data Usage { counts: Counts = Counts {}, is_written: Bool = false, is_marked: Bool = false }
 
-// Only the bytes that were touched are kept, so memory doesn't grow with the number of banks or
-// with the length of the trace. `trace` is every access so far, which exists only in the proofs.
+pub fn Usage.is_touched(self) -> Bool { @counts.total() > 0 }
+
+// Only the bytes that were accessed are kept, so memory doesn't grow with the number of banks or
+// with the length of the trace. `trace` is every access so far, and `counted` those that count.
+// Both exist only in the proofs.
 pub type Tally {
   pub readonly bytes: Map<Place, Usage> = Map(),
   pub readonly trace: ProofOnly<List<Access>> = proof_only([]),
+  pub readonly counted: ProofOnly<List<Access>> = proof_only([]),
 }
-  // The cells' counts add up to the trace.
-  claim @bytes.values().sum(usage => usage.counts.total()) == @trace.size
+  // The cells' counts add up to the accesses that are counted.
+  claim @bytes.values().sum(usage => usage.counts.total()) == @counted.size
 
   // A byte's counts and its mark come from the accesses to that byte, in that bank, and no others.
-  claim every place: Place { is_usage_in(@trace, place, @bytes.get(place) else Usage {}) }
+  claim every place: Place {
+    is_usage_in(@trace, @counted, place, @bytes.get(place) else Usage {})
+  }
 
-  claim every _, usage in @bytes { usage.counts.total() > 0 }
+  claim every place: Place {
+    @bytes.has(place) == @trace.any(access => access.place == place)
+  }
+  claim @bytes.is_empty() == (@trace.size == 0)
 
-pub spec fn is_usage_in(trace: [Access], place: Place, usage: Usage) -> Bool {
-  are_counts_in(trace, place, usage.counts)
+pub spec fn is_usage_in(trace: [Access], counted: [Access], place: Place, usage: Usage) -> Bool {
+  are_counts_in(counted, place, usage.counts)
+    and usage.is_written == trace.has(Access { place, action: :write })
     and usage.is_marked == is_written_then_executed(trace, place)
 }
 
@@ -50,23 +62,29 @@ pub spec fn is_written_then_executed(trace: [Access], place: Place) -> Bool {
 }
 
 pub fn Tally.new() -> Tally {
-  claim result.trace.size == 0
+  claim result.trace.size == 0 and result.counted.size == 0
 
   Tally {}
 }
 
-pub fn Tally.record(edit self, access: Access) {
+pub fn Tally.record(edit self, access: Access, is_counted: Bool = true) {
   claim @trace == old @trace + [access]
+  claim @counted == if is_counted { old @counted + [access] } else { old @counted }
 
   edit usage = @bytes.get_or_insert(access.place, Usage {})
+  step = Int(is_counted)
   match access.action {
-    :read => usage.counts.reads += 1
-    :write => usage.counts.writes += 1
+    :read => usage.counts.reads += step
+    :write => {
+      usage.counts.writes += step
+      usage.is_written = true
+    }
     :fetch => {
-      usage.counts.fetches += 1
-      if usage.counts.writes > 0 { usage.is_marked = true }
+      usage.counts.fetches += step
+      if usage.is_written { usage.is_marked = true }
     }
   }
 
   @trace = proof_only(@trace + [access])
+  if is_counted { @counted = proof_only(@counted + [access]) }
 }

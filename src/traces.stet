@@ -105,7 +105,7 @@ pub type Trace {
   pub readonly tally: Tally = Tally(),
   pub readonly stacks: StackFinder = StackFinder(),
 }
-  // No byte that has been counted is ever hidden by a window, or left outside its own.
+  // No byte that has been accessed is ever hidden by a window, or left outside its own.
   claim every place, _ in @tally.bytes { @mapper.has_place(place) }
 
   // A mirror has no bytes and no banks of its own.
@@ -114,7 +114,7 @@ pub type Trace {
 
 pub fn Trace.new() -> Trace {
   claim result.mapper.windows.size == 0 and result.declared.ranges.size == 0
-  claim result.tally.trace.size == 0
+  claim result.tally.trace.size == 0 and result.tally.counted.size == 0
 
   Trace {}
 }
@@ -155,12 +155,18 @@ pub spec fn is_declared(before: Declarations, after: Declarations, line: Line) -
   }
 }
 
-// An access is counted once, at the address that it reaches and in the bank that's showing there.
-// No other line counts anything.
-pub spec fn is_counted(before: Trace, after: Tally, line: Line) -> Bool {
+// An access is recorded once, at the address that it reaches and in the bank that's showing there,
+// and it's counted only if `is_counted`. No other line records or counts anything.
+pub spec fn is_recorded(before: Trace, after: Tally, line: Line, is_counted: Bool) -> Bool {
   if line is :access(action, address) {
     before.mapper.place_of(before.declared.resolve(address)) returns place
       and after.trace == before.tally.trace + [Access { place, action }]
+      and after.counted
+        == if is_counted {
+          before.tally.counted + [Access { place, action }]
+        } else {
+          before.tally.counted
+        }
   } else {
     identical(after, before.tally)
   }
@@ -168,20 +174,22 @@ pub spec fn is_counted(before: Trace, after: Tally, line: Line) -> Bool {
 
 fn Trace.place_of(self, address: Address) -> Place { @mapper.place_of(@declared.resolve(address)) }
 
-pub fn Trace.add(edit self, line: Line) {
+pub fn Trace.add(edit self, line: Line, is_counted: Bool = true) {
   // Every valid line is accepted. Any other is refused, and changes nothing.
   claim succeeds == (old self).allows(line)
   claim if fails { identical(self, old self) }
   claim if succeeds {
     is_mapped(old @mapper, @mapper, line)
       and is_declared(old @declared, @declared, line)
-      and is_counted(old self, @tally, line)
+      and is_recorded(old self, @tally, line, is_counted)
   }
+
+  claim is_counted or identical(@stacks, old @stacks)
 
   match line {
     :blank => {}
     :window(name, span) => {
-      // Earlier accesses to these addresses would already have been counted as fixed memory.
+      // Earlier accesses to these addresses would already have been recorded as fixed memory.
       if not @tally.bytes.is_empty() { fail Mistake.late_window }
       if @declared.has_mirror_in(span) { fail Mistake.mirrored_window }
       @mapper.add_window(name, span)
@@ -197,16 +205,16 @@ pub fn Trace.add(edit self, line: Line) {
     }
     :access(action, address) => {
       access = Access { place: @place_of(address), action }
-      @tally.record(access)
-      @stacks.record(access)
+      @tally.record(access, is_counted)
+      if is_counted { @stacks.record(access) }
     }
   }
 }
 
 pub type BadLine { pub number: Int, pub message: Text }
 
-// `number` is the line's position in the file, for the message.
-pub fn Trace.read_line(edit self, number: Int, text: [u8], has_ending: Bool) {
+// `number` is the line's position in the file. An access isn't counted if it's before line `from`.
+pub fn Trace.read_line(edit self, number: Int, text: [u8], has_ending: Bool, from: Int = 1) {
   // A line is never skipped. It's refused by its number, or else it does what `add` does.
   claim succeeds
     == (parse_line(text) returns line
@@ -216,8 +224,10 @@ pub fn Trace.read_line(edit self, number: Int, text: [u8], has_ending: Bool) {
   claim if succeeds and parse_line(text) returns line {
     is_mapped(old @mapper, @mapper, line)
       and is_declared(old @declared, @declared, line)
-      and is_counted(old self, @tally, line)
+      and is_recorded(old self, @tally, line, number >= from)
   }
+
+  claim number >= from or identical(@stacks, old @stacks)
 
   {
     line = parse_line(text)
@@ -226,7 +236,7 @@ pub fn Trace.read_line(edit self, number: Int, text: [u8], has_ending: Bool) {
       fail Mistake.cut_off
     }
 
-    @add(line)
+    @add(line, is_counted: number >= from)
   } catch e {
     message = match e {
       Mistake(mistake) => mistake.message

@@ -134,3 +134,23 @@ test "an access through a mirror needs a bank at its target" {
     message: banks.Refusal.no_bank.message,
   }
 }
+
+test "a line is refused in the same way whether or not the accesses are counted" {
+  lines = each(
+    "R 0; window a 0 1",
+    "X 0; rom 8 9",
+    "W 0; mirror 10 1F of 40 4F",
+    "window a 0 1; R 1",
+    "R 0; R 10000",
+  )
+  _ = trace_of(lines) catch expected {
+    expect trace_of(lines, from: each(2, 3, 99)) fails BadLine {
+      number: 2,
+      message: expected.message,
+    }
+
+    return
+  }
+
+  panic("each of these is refused")
+}

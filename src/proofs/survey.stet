@@ -30,9 +30,9 @@ proof fn no_place_is_in_two_areas(areas: [Area], place: Place) {
   claim areas.count(area => area.has_place(place)) <= 1
 }
 
-proof fn accessed_places_are_counted(counted: Tally, access: Access) {
-  require counted.trace.has(access)
-  claim counted.bytes.has(access.place)
+proof fn counted_places_are_touched(recorded: Tally, access: Access) {
+  require recorded.counted.has(access)
+  claim recorded.bytes.get(access.place) is some(usage) and usage.counts.total() > 0
 
-  prove counted.trace.count_of(access) > 0
+  prove recorded.counted.count_of(access) > 0
 }
