@@ -3,6 +3,7 @@ import cli
 import io
 import system
 import ./demo
+import ./line_numbers { LineNumber }
 import ./poster
 import ./reports
 import ./survey { Area }
@@ -23,10 +24,12 @@ type Command =
 data Picture {
   title: Text = "Memory use on a curve",  // the heading
   machine: cli.File?,  // read the machine's windows and ranges from this file first
+  from: LineNumber = LineNumber.first(),  // don't count the accesses before this line of the trace
 }
 
 data Listing {
   machine: cli.File?,  // read the machine's windows and ranges from this file first
+  from: LineNumber = LineNumber.first(),  // don't count the accesses before this line of the trace
 }
 
 data Demo {
@@ -34,8 +37,8 @@ data Demo {
 }
 
 Options is cli.Cli { out as "-o --out FILE", command as "COMMAND" }
-Picture is cli.Cli { machine as "--machine FILE" }
-Listing is cli.Cli { machine as "--machine FILE" }
+Picture is cli.Cli { machine as "--machine FILE", from as "--from LINE" }
+Listing is cli.Cli { machine as "--machine FILE", from as "--from LINE" }
 
 type OutputIsInput = trace | machine
 type BadMachine { file: Text, line: BadLine }
@@ -87,7 +90,7 @@ fn read_machine(file: cli.File) -> Trace {
 }
 
 // Reads the whole trace before any output is opened, so that a bad line leaves nothing behind.
-fn read_areas(input: Path?, machine: cli.File?, out: Path?) -> List<Area> {
+fn read_areas(input: Path?, machine: cli.File?, from: LineNumber, out: Path?) -> List<Area> {
   claim if succeeds { Trace.read_line never failed }
   claim if succeeds and out is not none { is_trace returned false }
   claim if succeeds and machine is not none { read_machine returned _ }
@@ -100,9 +103,10 @@ fn read_areas(input: Path?, machine: cli.File?, out: Path?) -> List<Area> {
 
   var trace = if machine is some(file) { read_machine(file) } else { Trace() }
   var number = 0
+  first_counted = from.position()
   each_line(io.reader_or_stdin(input), (line, has_ending) => {
     number += 1
-    trace.read_line(number, line, has_ending)
+    trace.read_line(number, line, has_ending, first_counted)
   })
 
   survey.areas_of(trace)
@@ -110,19 +114,20 @@ fn read_areas(input: Path?, machine: cli.File?, out: Path?) -> List<Area> {
 
 fn run(command: Command, out: Path?) {
   // A refused trace gives no output.
-  claim before io.save_or_print(_, _) { command is :demo(_) or read_areas(_, _, out) returned _ }
+  claim before io.save_or_print(_, _) { command is :demo(_) or read_areas(_, _, _, out) returned _ }
 
   match command {
     :map(trace, picture) => {
-      svg = poster.draw(picture.title, read_areas(trace.path(), picture.machine, out))
+      areas = read_areas(trace.path(), picture.machine, picture.from, out)
+      svg = poster.draw(picture.title, areas)
       io.save_or_print(out, add => add(svg))
     }
     :regions(trace, listing) => {
-      areas = read_areas(trace.path(), listing.machine, out)
+      areas = read_areas(trace.path(), listing.machine, listing.from, out)
       io.save_or_print(out, add => add(reports.region_table(areas)))
     }
     :cells(trace, listing) => {
-      areas = read_areas(trace.path(), listing.machine, out)
+      areas = read_areas(trace.path(), listing.machine, listing.from, out)
       io.save_or_print(out, add => reports.write_cells(areas, add))
     }
     :demo(options) => io.save_or_print(out, add => demo.write_trace(options.seed, add))

@@ -27,11 +27,11 @@ pub fn region_table(areas: [Area]) -> Text {
   unicode.format_table(rows, [:left, :left, :left, :right, :right, :right, :right]) + marks
 }
 
-// CSV with a row for each byte that was touched.
+// CSV with a row for each byte that was touched or is marked.
 pub fn write_cells(areas: [Area], add: fn([u8]) fails io.Error) {
   add("bank,address,x,y,kind,reads,writes,fetches,written_then_executed\n")
   for area in areas {
-    for byte in area.bytes {
+    for byte in (area.bytes + area.idle).sorted_by(byte => byte.address) {
       cell = curve.cell_of(byte.address)
       counts = byte.usage.counts
       add("{area.name},{curve.hex(byte.address)},{cell.x},{cell.y},{byte.kind.name},")
