@@ -11,12 +11,15 @@ pub table Font | size: Int {
   note         | 11
 }
 
+// A monospace letter is about 0.6 of the font's size wide.
+pub fn fits(font: Font, text: Str, room: Int) -> Bool {
+  unicode.display_width(text) * font.size * 6 <= room * 10
+}
+
 // The text starts at `start`, and is squeezed if it would be more than `room` pixels wide.
 pub fn line(font: Font, text: Str, start: Point, room: Int) -> Html {
   Point { x, y } = start
-
-  // A monospace letter is about 0.6 of the font's size wide.
-  if unicode.display_width(text) * font.size * 6 <= room * 10 {
+  if fits(font, text, room) {
     return "<text class='{font.name}' x='{x}' y='{y}'>{text}</text>\n"
   }
 

@@ -17,8 +17,8 @@ const widths = [5, 10, 13, 20, 26]  // in cells. Each divides `side`.
 // `bank` is the name of the area that has the span.
 pub data Inset { letter: Text = "", bank: Text, span: Span, ink: Ink, accesses: Int }
 
-// Marks get up to half of the insets, however quiet they are. The others go to the busiest tiny
-// regions whose bytes were used at least as much as the average touched byte.
+// Marks with a counted access get up to half of the insets, however quiet they are. The others go
+// to the busiest tiny regions whose bytes were used at least as much as the average touched byte.
 pub fn choose(areas: [Area]) -> List<Inset> {
   accesses = survey.total_counts(areas).total()
   touched = areas.sum(area => area.bytes.size)
@@ -50,6 +50,7 @@ fn tiny_spans(area: Area) -> List<Inset> {
       ink,
       accesses: area.counts_in(span).total(),
     })
+    .filter(inset => inset.accesses > 0)
 }
 
 // A square of cells around the span, which stays on the map.

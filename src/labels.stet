@@ -113,8 +113,9 @@ fn subjects_of(placement: Placement, areas: [Area], insets: [Inset]) -> List<Sub
       var subject = Subject(placement, area, region.span, palette.ink_for(region.kind), insets)
       subject.title = region.title(subject.title)
 
-      // The mark's label will do, unless an inset's letter needs a place.
-      if area.marked_in(region.span) == region.span.size() and not subject.has_inset { continue }
+      // For code, the mark's label will do, unless an inset's letter needs a place.
+      is_marked_code = region.kind == :code and area.marked_in(region.span) == region.span.size()
+      if is_marked_code and not subject.has_inset { continue }
       subjects.push(subject)
     }
   }

@@ -119,7 +119,7 @@ fn run(command: Command, out: Path?) {
   match command {
     :map(trace, picture) => {
       areas = read_areas(trace.path(), picture.machine, picture.from, out)
-      svg = poster.draw(picture.title, areas)
+      svg = poster.draw(picture.title, picture.from, areas)
       io.save_or_print(out, add => add(svg))
     }
     :regions(trace, listing) => {

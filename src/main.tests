@@ -627,3 +627,12 @@ test "code that's written before --from is marked, whenever it runs" with scenar
     expect run_command("regions - --from 7", input: input) == CommandResult { stdout: regions }
   })
 }
+
+test "map says which line it counts from" with scenarios {
+  clearing = List.filled_by(2048, address => "W {address.hex(4)}\n").join("")
+  with_tool(() => {
+    write_file("game.trace", "# start-up\n{clearing}# play\nR 0010\n")
+    expect run_command("map game.trace --from 2051").stdout
+      .contains(">From line 2,051: 1 access (1 read, 0 writes, 0 fetches) to 1 byte, ")
+  })
+}

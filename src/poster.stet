@@ -6,6 +6,7 @@ import ./curve
 import ./insets { Inset }
 import ./labels { Placement }
 import ./layers { View }
+import ./line_numbers { LineNumber }
 import ./palette { Ink, Scale }
 import ./panels
 import ./shapes { Point, Rect }
@@ -28,9 +29,9 @@ const main_view = View {
   zoom: 4,
 }
 
-pub fn draw(title: Str, take areas: List<Area>) -> Text {
+pub fn draw(title: Str, from: LineNumber, take areas: List<Area>) -> Text {
   scale = Scale.up_to(areas.map(area => busiest_count(area)).max() else 0)
-  top = heading(title, areas)
+  top = heading(title, from, areas)
   key = legend(legend_inks(areas), scale)
   chosen = insets.choose(areas)
   (shown, others) = split_banks(areas)
@@ -74,16 +75,31 @@ fn split_banks(take areas: List<Area>) -> (List<Area>, List<Area>) {
   (shown, others)
 }
 
-fn heading(title: Str, areas: [Area]) -> Html {
+fn heading(title: Str, from: LineNumber, areas: [Area]) -> Html {
+  top = captions.line(:title, title, Point { x: margin, y: 62 }, content_width)
+  text = summary(from, areas)
+  if captions.fits(:plain, text, content_width) {
+    return "{top}\n<text x='{margin}' y='88'>{text}</text>\n"
+  }
+
+  "{top}\n{captions.line(:plain, text, Point { x: margin, y: 88 }, content_width)}"
+}
+
+fn summary(from: LineNumber, areas: [Area]) -> Text {
   counts = survey.total_counts(areas)
   accesses = counts.total().with_noun("access", "accesses")
   touched = areas.sum(area => area.bytes.size).with_noun("byte")
   marked = areas.sum(area => area.marked_in(area.span)).with_commas()
-  """
-    {captions.line(:title, title, Point { x: margin, y: 62 }, content_width)}
-    <text x='{margin}' y='88'>{accesses} ({layers.describe(counts)}) to {touched}, of which {marked} ran after being written</text>
+  idle = areas.sum(area => area.idle.size)
 
-    """
+  var text: Text = if from.position() > 1 { "From line {from.text().with_commas()}: " } else { "" }
+  text.add("{accesses} ({layers.describe(counts)}) to {touched}")
+  text.add(", of which {marked} ran after being written")
+  if idle > 0 {
+    text.add("; {idle.with_noun("other byte")} did so before that line")
+  }
+
+  text
 }
 
 // Only a machine that's been described has registers or mirrors, so each is left out unless it

@@ -1,8 +1,9 @@
 import ./curve { Address }
 import ./helpers { trace_of }
 
-fn picture_of(lines: Str, title: Str = "A game") -> Text {
-  draw(title, survey.areas_of(trace_of(lines)))
+fn picture_of(lines: Str, title: Str = "A game", from: Str = "1") -> Text {
+  line = LineNumber.read(from) else panic("that's no line")
+  draw(title, line, survey.areas_of(trace_of(lines, line.position())))
 }
 
 const two_banks =
@@ -100,4 +101,33 @@ test "a mirror is hatched, names its target, and is in the legend only if there 
   expect picture.contains(">mirror of 0000-07FF<") and picture.contains("y='142'>mirror<")
   expect picture.count("<pattern id='mirror'") == 1 and picture.count("url(#mirror)") == 2
   expect not picture_of("rom 0 FF; W 0").contains("mirror")
+}
+
+test "the heading begins with the first line that's counted, unless that's 1" {
+  expect picture_of("R 0").contains("y='88'>1 access (")
+  expect picture_of("W 0; R 0", from: "2").contains(
+    "y='88'>From line 2: 1 access (1 read, 0 writes, 0 fetches) to 1 byte, of which 0 ran after being written<"
+  )
+  expect picture_of("R 0", from: "02051").contains("y='88'>From line 2,051: 0 accesses (")
+}
+
+test "a line's number that's too long for the heading is squeezed" {
+  expect picture_of("", from: "9".repeat(300)).contains(
+    "y='88' textLength='1608' lengthAdjust='spacingAndGlyphs'>From line {"999,".repeat(99)}999: 0 "
+  )
+}
+
+test "a mark with no counted access is drawn and labeled, with no shade and no inset" {
+  picture = picture_of("W 10; X 10", from: "3")
+  expect picture.contains("<title>fixed 0010 written, then executed: 0 reads, 0 writes, 0 fetches<")
+  expect picture.contains("class='ring'") and picture.contains(">written+run<")
+  expect picture.contains(
+    "of which 0 ran after being written; 1 other byte did so before that line<"
+  )
+  expect not picture.contains("class='cells'") and not picture.contains("class='inset'")
+}
+
+test "variables where code once ran have a label beside the mark's" {
+  picture = picture_of("W 10; X 10; W 10", from: "3")
+  expect picture.contains(">A written+run<") and picture.contains(">variables<")
 }

@@ -160,6 +160,7 @@ pub fn Area.counts_in(self, span: Span) -> Counts {
   counts
 }
 
+// How many of the span's touched bytes are marked.
 pub fn Area.marked_in(self, span: Span) -> Int {
   claim result == @bytes.count(byte => span.has(byte.address) and byte.usage.is_marked)
 
