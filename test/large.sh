@@ -12,6 +12,10 @@ grep -v '^window' game.trace > body
 counted=$(awk '$1 == "total" { print $2 + $3 + $4 }' table)
 test "$counted" -eq $((10 * $(grep -c '^[RWX] ' game.trace)))
 
+"$PROGRAM" regions game.trace --from 1000001 > table
+counted=$(awk '$1 == "total" { print $2 + $3 + $4 }' table)
+test "$counted" -eq "$(tail -n +1000001 game.trace | grep -c '^[RWX] ')"
+
 awk 'BEGIN {
   print "window rom 8000 BFFF"
   for (bank = 0; bank < 256; bank++) {

@@ -7,7 +7,10 @@ from model import CURVE, label, run, samples
 
 def expected_cells(model):
     yield "bank,address,x,y,kind,reads,writes,fetches,written_then_executed".split(",")
-    for (bank, address), kind in model.kinds.items():
+    for bank, address in [(bank, address) for bank, span in model.areas for address in span]:
+        if (bank, address) not in model.counts and (bank, address) not in model.marked:
+            continue
+        kind = model.kinds.get((bank, address), "untouched")
         is_marked = "true" if (bank, address) in model.marked else "false"
         counts = model.counts_in(bank, [address])
         yield [bank, f"{address:04X}", *CURVE[address], kind, *counts, is_marked]
@@ -27,7 +30,12 @@ def compare(listing, separator, rows):
         assert line.split(separator) == list(map(str, row)), f"{line!r} should be {row}"
 
 
-for trace, model in samples():
+def check(trace, model):
     assert model.kinds.keys() == model.counts.keys(), "the model's areas have every touched byte"
-    compare(run("cells", "-", trace=trace), ",", expected_cells(model))
-    compare(run("regions", "-", trace=trace), None, expected_regions(model))
+    compare(run("cells", "-", *model.options, trace=trace), ",", expected_cells(model))
+    compare(run("regions", "-", *model.options, trace=trace), None, expected_regions(model))
+
+
+if __name__ == "__main__":
+    for trace, model in samples():
+        check(trace, model)

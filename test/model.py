@@ -51,7 +51,9 @@ def runs_of(span, key):
 
 
 class Model:
-    def __init__(self, trace):
+    def __init__(self, trace, first_line=None):
+        self.first_line = first_line or 1
+        self.options = ["--from", str(first_line)] if first_line else []
         self.window_at, self.counts, self.marked = {}, defaultdict(Counter), set()
         self.range_at = {}  # Each declared address has its line's word, and the range.
         self.target_of = {}  # by the mirror's span
@@ -59,7 +61,7 @@ class Model:
         self.counts = dict(self.counts)
 
         # Finding stacks is a guess, which src/ tests. Here it only has to fit the counts.
-        rows = [row.split(",") for row in run("cells", "-", trace=trace).splitlines()[1:]]
+        rows = [row.split(",") for row in run("cells", "-", *self.options, trace=trace).splitlines()[1:]]
         self.stacks = {(row[0], int(row[1], 16)) for row in rows if row[4] == "stack"}
 
         self.areas, self.kinds, self.regions, self.marks = list(self.find_areas()), {}, [], []
@@ -73,8 +75,8 @@ class Model:
             self.marks += [Run(bank, part, "marked") for is_marked, part in parts if is_marked]
 
     def read(self, trace):
-        selected, reached = {}, {}
-        for line in trace.splitlines():
+        selected, reached, written = {}, {}, set()
+        for number, line in enumerate(trace.splitlines(), 1):
             word, *rest = line.split()
             if word == "window":
                 span = range(int(rest[1], 16), int(rest[2], 16) + 1)
@@ -92,8 +94,11 @@ class Model:
                 address = reached.get(address, address)
                 window = self.window_at.get(address)
                 place = (selected[window] if window else "fixed", address)
-                self.counts[place][word] += 1
-                if word == "X" and self.counts[place]["W"] and self.role_at(address) != "rom":
+                if number >= self.first_line:
+                    self.counts[place][word] += 1
+                if word == "W":
+                    written.add(place)
+                if word == "X" and place in written and self.role_at(address) != "rom":
                     self.marked.add(place)
 
     def role_at(self, address):
@@ -111,7 +116,7 @@ class Model:
             yield from regions_of({address: kinds[address] for address in piece if address in kinds}, piece)
 
     def find_areas(self):
-        banks = {bank for bank, _ in self.counts}
+        banks = {bank for bank, _ in self.counts.keys() | self.marked}
         for window, span in runs_of(range(0x10000), self.window_at.get):
             own = [bank for bank in banks if window and bank.startswith(window + ":")]
             for bank in sorted(own, key=lambda bank: int(bank.split(":")[1])) or [window or "fixed"]:

@@ -206,6 +206,7 @@ def expected_insets(model):
     tiny = [part for part in model.marks + model.regions if len(part.span) <= 128]
     used = [part for part in tiny if part.kind not in ("untouched", "mirror")]
     accesses = {part: sum(model.counts_in(part.bank, part.span)) for part in used}
+    accesses = {part: number for part, number in accesses.items() if number}
     ranked = sorted(accesses, key=lambda part: (-accesses[part], model.areas.index(model.area_of(part))))
 
     chosen = [part for part in ranked if part.kind == "marked"][:3]
@@ -256,14 +257,16 @@ def check_inset(group, model, colors, main, subject, letter):
 
 def check(trace, model):
     title = "A game " * (len(trace) % 30)
-    picture = ElementTree.fromstring(run("map", "-", "--title", title, trace=trace))
+    picture = ElementTree.fromstring(run("map", "-", "--title", title, *model.options, trace=trace))
     assert (find(picture, "text", "title")[0].text or "") == title
     colors, letters = read_legend(picture, model), expected_insets(model)
-    totals = model.totals()
+    totals, idle = model.totals(), len(model.marked - model.counts.keys())
+    start = f"From line {model.first_line:,}: " if model.first_line > 1 else ""
+    end = f"; {counted(idle, 'other byte')} did so before that line" if idle else ""
     assert find(picture, "text")[0].text == (
-        f"{counted(sum(totals), 'access', 'es')} ({described(totals)})"
+        f"{start}{counted(sum(totals), 'access', 'es')} ({described(totals)})"
         f" to {counted(len(model.counts), 'byte')},"
-        f" of which {len(model.marked):,} ran after being written"
+        f" of which {len(model.marked) - idle:,} ran after being written{end}"
     )
 
     # The main map has each window's busiest bank, and the lowest if there's a tie.
@@ -297,5 +300,6 @@ def check(trace, model):
     assert not any(overlap(one, other) for one, other in combinations(boxes, 2))
 
 
-for trace, model in samples():
-    check(trace, model)
+if __name__ == "__main__":
+    for trace, model in samples():
+        check(trace, model)

@@ -220,8 +220,8 @@ def check_inset(screen, group):
     check_cells(sheet, view, is_veiled=lambda address: address not in subject)
 
 
-def check(trace):
-    svg = run("map", "-", trace=trace)
+def check(trace, *options):
+    svg = run("map", "-", *options, trace=trace)
     picture, screen = ElementTree.fromstring(svg), Screen(svg)
     page = Sheet(screen, (0, 0, *numbers(picture, "width", "height")))
     panels, insets = [View(group) for group in find(picture, "g", "panel")], find(picture, "g", "inset")
@@ -275,3 +275,6 @@ traces = named_traces()
 for name in ["lone bytes", "demo", "noise 0", "layout 0", "sparse 6", "mirrored 0"]:
     print(name, flush=True)
     check(traces[name])
+
+print("marks with no counted access", flush=True)
+check(traces["noise 0"], "--from", "4800")

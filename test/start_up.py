@@ -1,0 +1,19 @@
+#!/usr/bin/env python3
+"""Checks the listings and the picture as listings.py and picture.py do, but with --from."""
+import random
+
+import listings
+import picture
+from model import Model, named_traces
+
+for name, trace in named_traces().items():
+    # Half of the generated traces are enough, and keep this well under a minute.
+    if name[-1] in "13579":
+        continue
+    size = trace.count("\n")
+    rng = random.Random(name)
+    first_line = size + 1 if rng.random() < 0.15 else rng.randint(2, size + 2)
+    print(name, "from line", first_line, flush=True)
+    model = Model(trace, first_line)
+    listings.check(trace, model)
+    picture.check(trace, model)
