@@ -114,8 +114,10 @@ fn subjects_of(placement: Placement, areas: [Area], insets: [Inset]) -> List<Sub
       subject.title = region.title(subject.title)
 
       // For code, the mark's label will do, unless an inset's letter needs a place.
-      is_marked_code = region.kind == :code and area.marked_in(region.span) == region.span.size()
-      if is_marked_code and not subject.has_inset { continue }
+      if region.kind == :code and area.is_in_mark(region.span) and not subject.has_inset {
+        continue
+      }
+
       subjects.push(subject)
     }
   }

@@ -131,3 +131,9 @@ test "variables where code once ran have a label beside the mark's" {
   picture = picture_of("W 10; X 10; W 10", from: "3")
   expect picture.contains(">A written+run<") and picture.contains(">variables<")
 }
+
+test "a mark's label does for its code, even if some of that isn't run again" {
+  picture = picture_of("W 810; W 811; W 812; X 811; X 810; X 812", from: "5")
+  expect picture.contains(">A written+run<") and picture.count("class='plate'") == 1
+  expect not picture.contains("without a label")
+}

@@ -167,6 +167,12 @@ pub fn Area.marked_in(self, span: Span) -> Int {
   @bytes_in(span).count(byte => byte.usage.is_marked)
 }
 
+// Whether one mark has the whole span. The marks are in order.
+pub fn Area.is_in_mark(self, span: Span) -> Bool {
+  at = @marks.partition_point(mark => mark.last < span.first)
+  @marks.get(at) is some(mark) and mark.contains(span)
+}
+
 // Returns the areas by address, and a window's banks by number. A bank with no touched or marked
 // byte is left out, but a window with no other bank gets an empty area, so no address is missing.
 pub fn areas_of(trace: Trace) -> List<Area> {
