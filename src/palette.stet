@@ -28,9 +28,9 @@ pub table ink_for(kind: Kind) -> Ink {
 }
 
 pub fn ink_of(byte: Byte) -> Ink {
-  claim (result == :marked) == byte.usage.is_marked
+  claim (result == :marked) == byte.usage.is_marked()
 
-  if byte.usage.is_marked { :marked } else { ink_for(byte.kind) }
+  if byte.usage.is_marked() { :marked } else { ink_for(byte.kind) }
 }
 
 fn Ink.color(self, lightness: F64, saturation: F64) -> Color {

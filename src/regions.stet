@@ -189,12 +189,12 @@ fn untouched(start: Int, end: Int, declared: Declarations) -> List<Region> {
 pub fn marked_spans(bytes: [Byte]) -> List<Span> {
   claim every address: Address {
     result.any(span => span.has(address))
-      == bytes.any(byte => byte.address == address and byte.usage.is_marked)
+      == bytes.any(byte => byte.address == address and byte.usage.is_marked())
   }
 
   var spans = List<Span>()
   for byte in bytes {
-    if not byte.usage.is_marked { continue }
+    if not byte.usage.is_marked() { continue }
     if edit spans.last() is some(open) and open.last + 1 == byte.address {
       open = Span { ..open, last: byte.address }
     } else {

@@ -12,7 +12,11 @@ fn bytes_of(letters: Str) -> List<Byte> {
       else => :code
     }
 
-    bytes.push(Byte { address, usage: Usage { is_marked: letter == 'm' }, kind })
+    bytes.push(Byte {
+      address,
+      usage: Usage { history: if letter == 'm' { :marked } else { :unwritten } },
+      kind,
+    })
   }
 
   bytes

@@ -2,6 +2,7 @@
 import io
 import unicode
 import ./curve
+import ./regions { Byte }
 import ./survey { Area }
 
 // A row for each region, and then each run of bytes that were written and later executed.
@@ -31,11 +32,19 @@ pub fn region_table(areas: [Area]) -> Text {
 pub fn write_cells(areas: [Area], add: fn([u8]) fails io.Error) {
   add("bank,address,x,y,kind,reads,writes,fetches,written_then_executed\n")
   for area in areas {
-    for byte in (area.bytes + area.idle).sorted_by(byte => byte.address) {
-      cell = curve.cell_of(byte.address)
-      counts = byte.usage.counts
-      add("{area.name},{curve.hex(byte.address)},{cell.x},{cell.y},{byte.kind.name},")
-      add("{counts.reads},{counts.writes},{counts.fetches},{byte.usage.is_marked}\n")
+    if area.idle.is_empty() {
+      write_rows(area.name, area.bytes, add)
+    } else {
+      write_rows(area.name, (area.bytes + area.idle).sorted_by(byte => byte.address), add)
     }
+  }
+}
+
+fn write_rows(bank: Str, bytes: [Byte], add: fn([u8]) fails io.Error) {
+  for byte in bytes {
+    cell = curve.cell_of(byte.address)
+    counts = byte.usage.counts
+    add("{bank},{curve.hex(byte.address)},{cell.x},{cell.y},{byte.kind.name},")
+    add("{counts.reads},{counts.writes},{counts.fetches},{byte.usage.is_marked()}\n")
   }
 }

@@ -26,12 +26,12 @@ pub type Area {
     @span.has(byte.address) and byte.usage.is_touched() and regions.is_in_own_kind(@regions, byte)
   }
   claim every byte in @idle {
-    @span.has(byte.address) and byte.usage.is_marked and not byte.usage.is_touched()
+    @span.has(byte.address) and byte.usage.is_marked() and not byte.usage.is_touched()
   }
   claim regions.tiles(@regions, @span.first, @span.last + 1)
   claim every address: Address {
     @marks.any(span => span.has(address))
-      == (@bytes + @idle).any(byte => byte.address == address and byte.usage.is_marked)
+      == (@bytes + @idle).any(byte => byte.address == address and byte.usage.is_marked())
   }
 
 fn Area.new(
@@ -43,7 +43,7 @@ fn Area.new(
 ) -> Area {
   proved require bytes.all_distinct(byte => byte.address)
   proved require every byte in bytes {
-    span.has(byte.address) and (byte.usage.is_touched() or byte.usage.is_marked)
+    span.has(byte.address) and (byte.usage.is_touched() or byte.usage.is_marked())
   }
 
   proved require regions.have_fitting_kinds(bytes, declared) and declared.has_mirrors_whole(span)
@@ -57,7 +57,7 @@ fn Area.new(
   bytes.sort_by_int(byte => byte.address)
   marks = regions.marked_spans(bytes)
   idle = bytes.filter(byte => not byte.usage.is_touched())
-  bytes.retain(byte => byte.usage.is_touched())
+  if not idle.is_empty() { bytes.retain(byte => byte.usage.is_touched()) }
   regions.absorb_read_only_fields(edit bytes, declared)
   Area { name, bank, span, regions: regions.divide(span, bytes, declared), marks, bytes, idle }
 }
@@ -94,14 +94,15 @@ pub spec fn Area.agrees_with(self, trace: Trace) -> Bool {
 
 // A byte with no counted access and no mark is like one that the trace never reached.
 pub spec fn is_shown(trace: Trace, place: Place, usage: Usage) -> Bool {
-  usage.counts.total() > 0 or (usage.is_marked and trace.declared.role_at(place.address) != :rom)
+  usage.counts.total() > 0 or (usage.is_marked() and trace.declared.role_at(place.address) != :rom)
 }
 
 pub spec fn is_recorded(trace: Trace, bank: Bank, byte: Byte) -> Bool {
   trace.tally.bytes.get(Place { bank, address: byte.address }) is some(usage)
     and byte.usage.counts == usage.counts
-    and (byte.usage.counts.total() > 0 or byte.usage.is_marked)
-    and byte.usage.is_marked == (usage.is_marked and trace.declared.role_at(byte.address) != :rom)
+    and (byte.usage.counts.total() > 0 or byte.usage.is_marked())
+    and byte.usage.is_marked()
+      == (usage.is_marked() and trace.declared.role_at(byte.address) != :rom)
 }
 
 pub spec fn is_fixed(mapper: Mapper, span: Span) -> Bool {
@@ -162,9 +163,9 @@ pub fn Area.counts_in(self, span: Span) -> Counts {
 
 // How many of the span's touched bytes are marked.
 pub fn Area.marked_in(self, span: Span) -> Int {
-  claim result == @bytes.count(byte => span.has(byte.address) and byte.usage.is_marked)
+  claim result == @bytes.count(byte => span.has(byte.address) and byte.usage.is_marked())
 
-  @bytes_in(span).count(byte => byte.usage.is_marked)
+  @bytes_in(span).count(byte => byte.usage.is_marked())
 }
 
 // Whether one mark has the whole span. The marks are in order.
@@ -271,11 +272,11 @@ fn bytes_by_bank(trace: Trace) -> Map<Bank, List<Byte>> {
     role = trace.declared.role_at(place.address)
 
     // A write to ROM changes no byte, so what ran there wasn't what was written.
-    is_marked = usage.is_marked and role != :rom
-    if not usage.is_touched() and not is_marked { continue }
+    shown = if role == :rom { Usage { ..usage, history: :unwritten } } else { usage }
+    if not shown.is_touched() and not shown.is_marked() { continue }
     by_bank.get_or_insert(place.bank, []).push(Byte {
       address: place.address,
-      usage: Usage { ..usage, is_marked },
+      usage: shown,
       kind: regions.kind_of(usage.counts, stack_bytes.has(place), role),
     })
   }

@@ -16,8 +16,12 @@ pub fn Counts.add(edit self, more: Counts) {
   @fetches += more.fetches
 }
 
-// The two flags go by every access, whether or not it was counted.
-pub data Usage { counts: Counts = Counts {}, is_written: Bool = false, is_marked: Bool = false }
+// How far a byte has come toward a mark. This goes by every access, whether or not it was counted.
+pub type History = unwritten | written | marked
+
+pub data Usage { counts: Counts = Counts {}, history: History = :unwritten }
+
+pub fn Usage.is_marked(self) -> Bool { @history == :marked }
 
 pub fn Usage.is_touched(self) -> Bool { @counts.total() > 0 }
 
@@ -44,8 +48,8 @@ pub type Tally {
 
 pub spec fn is_usage_in(trace: [Access], counted: [Access], place: Place, usage: Usage) -> Bool {
   are_counts_in(counted, place, usage.counts)
-    and usage.is_written == trace.has(Access { place, action: :write })
-    and usage.is_marked == is_written_then_executed(trace, place)
+    and (usage.history != :unwritten) == trace.has(Access { place, action: :write })
+    and usage.is_marked() == is_written_then_executed(trace, place)
 }
 
 pub spec fn are_counts_in(trace: [Access], place: Place, counts: Counts) -> Bool {
@@ -77,11 +81,11 @@ pub fn Tally.record(edit self, access: Access, is_counted: Bool = true) {
     :read => usage.counts.reads += step
     :write => {
       usage.counts.writes += step
-      usage.is_written = true
+      if usage.history == :unwritten { usage.history = :written }
     }
     :fetch => {
       usage.counts.fetches += step
-      if usage.is_written { usage.is_marked = true }
+      if usage.history == :written { usage.history = :marked }
     }
   }
 

@@ -7,7 +7,7 @@ fn after(steps: [(u64, Action)]) -> Tally {
 }
 
 fn is_marked_after(actions: [Action]) -> Bool {
-  after(actions.map(action => (u64(0), action))).bytes[in_bank(0)].is_marked
+  after(actions.map(action => (u64(0), action))).bytes[in_bank(0)].is_marked()
 }
 
 test "a byte is marked only if the write came before the fetch" {
@@ -20,7 +20,7 @@ test "a byte is marked only if the write came before the fetch" {
 
 test "a write in one bank and a fetch in another mark nothing" {
   tally = after([(0, :write), (1, :fetch), (1, :read), (1, :read)])
-  expect tally.bytes[in_bank(0)] == Usage { counts: Counts { writes: 1 }, is_written: true }
+  expect tally.bytes[in_bank(0)] == Usage { counts: Counts { writes: 1 }, history: :written }
   expect tally.bytes[in_bank(1)] == Usage { counts: Counts { reads: 2, fetches: 1 } }
 }
 
@@ -30,6 +30,6 @@ test "an access that isn't counted still leads to a mark" {
   tally.record(Access { place: in_bank(0), action: :write }, counts_write)
   tally.record(Access { place: in_bank(0), action: :fetch }, counts_fetch)
   usage = tally.bytes[in_bank(0)]
-  expect usage.is_marked
+  expect usage.is_marked()
   expect usage.counts == Counts { writes: Int(counts_write), fetches: Int(counts_fetch) }
 }
