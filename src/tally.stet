@@ -76,15 +76,14 @@ pub fn Tally.record(edit self, access: Access, is_counted: Bool = true) {
   claim @counted == if is_counted { old @counted + [access] } else { old @counted }
 
   edit usage = @bytes.get_or_insert(access.place, Usage {})
-  step = Int(is_counted)
   match access.action {
-    :read => usage.counts.reads += step
+    :read => if is_counted { usage.counts.reads += 1 }
     :write => {
-      usage.counts.writes += step
+      if is_counted { usage.counts.writes += 1 }
       if usage.history == :unwritten { usage.history = :written }
     }
     :fetch => {
-      usage.counts.fetches += step
+      if is_counted { usage.counts.fetches += 1 }
       if usage.history == :written { usage.history = :marked }
     }
   }
