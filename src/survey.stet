@@ -203,7 +203,7 @@ pub fn areas_of(trace: Trace) -> List<Area> {
   areas
 }
 
-// These two say what the claims of `areas_of` come to, in terms of the trace's own accesses.
+// These three say what the claims of `areas_of` come to, in terms of the trace's own accesses.
 pub proof fn an_area_shows_its_own_accesses(area: Area, trace: Trace, place: Place) {
   require area.agrees_with(trace) and area.has_place(place)
 
@@ -221,6 +221,27 @@ pub proof fn every_counted_access_is_in_one_area(trace: Trace, access: Access) {
 
   counted_places_are_touched(trace.tally, access)
   if areas_of(trace) returns areas { no_place_is_in_two_areas(areas, access.place) }
+}
+
+// Whichever accesses are counted, no code that was written and then run goes unseen.
+pub proof fn no_mark_is_lost(trace: Trace, place: Place) {
+  require tally.is_written_then_executed(trace.tally.trace, place)
+  require every range in trace.declared.ranges {
+    not (range.role == :rom and range.span.has(place.address))
+  }
+
+  claim if areas_of(trace) returns areas {
+    any area in areas {
+      area.has_place(place) and area.marks.any(span => span.has(place.address))
+    }
+  }
+
+  prove trace.tally.bytes.get(place) is some(usage) and is_shown(trace, place, usage)
+
+  if areas_of(trace) returns areas
+      and areas.first_where(area => area.has_place(place)) is some(own) {
+    an_area_shows_its_own_accesses(own, trace, place)
+  }
 }
 
 fn Area.bank_number(self) -> u64 {
