@@ -2,9 +2,9 @@
 
 ## Open questions
 - **Should `--from` hide code that was both written and run before LINE?** SPEC.md and rule 4 say
-  that such a byte is always marked, and the ticket doesn't list marks among what goes by the counted
-  accesses. So it stays marked, even if nothing touches it from LINE on. It then has a row in `cells`
-  with counts of 0, and its bank is listed and drawn.
+  that such a byte is always marked, and the ticket doesn't list marks among what goes by the
+  counted accesses. So it stays marked, even if nothing touches it from LINE on. It then has a row
+  in `cells` with counts of 0, and its bank is listed and drawn.
 
 ## Rules that must always hold
 1. Every address has exactly one cell, and no two addresses share one. Addresses that are next to
@@ -43,11 +43,12 @@
 - A window may be named `fixed`. If nothing in it was touched, it's listed under the same name as
   fixed memory, but no counts are mixed.
 - Kinds, regions, the guess at stacks, shades and insets go by the accesses that are counted, and a
-  byte is touched only if it has one. So with `--from`, a marked byte may be of any kind but a mirror.
+  byte is touched only if it has one. So with `--from`, a marked byte may be of any kind but a
+  mirror.
 - LINE may have a plus sign, leading zeros and any number of digits.
 - One fetch makes a byte code. Otherwise, outside declared ranges, one write is enough to make it a
-  variable or part of a stack, so RAM that the game clears at the start is untouched only if `--from`
-  leaves that out.
+  variable or part of a stack, so RAM that the game clears at the start is untouched only if
+  `--from` leaves that out.
 - Up to 15 read-only or untouched bytes between two variables belong to the variables, as fields of
   a record, unless the edge of a declared range is between the two.
 - A region carries on over up to 127 untouched bytes in code or a table, and up to 15 in variables,
@@ -58,16 +59,18 @@
   pushed and never popped count as variables, and so do those that are often read again, such as
   locals in a stack frame.
 - Accesses inside a declared range may be evidence for a stack outside it. If four nested pushes go
-  to 01FE-0201 and `stack 0100 01FF` is declared, 0200-0201 is stack-like, as it is without that line.
+  to 01FE-0201 and `stack 0100 01FF` is declared, 0200-0201 is stack-like, as it is without that
+  line.
 - Each window has its own banks. Bank 3 of one window isn't bank 3 of another.
 - There are eight shades. Each takes a whole number of times the accesses of the one below, and all
   banks share the scale.
 - Tiny means at most 128 bytes, and busy means at least the accesses of the average touched byte.
   The three busiest tiny marks get an inset even if they aren't busy. Around its region, an inset
   shows the same bank, and past the edge of that bank's window whatever the main map shows. A mirror
-  gets no inset. Nor does a mark with no touched byte, or a region that's all in a mark that has one.
-- A marked byte that's untouched stays dark inside the mark's outline. The line under the title counts
-  such bytes apart from the touched ones.
+  gets no inset. Nor does a mark with no touched byte, or a region that's all in a mark that has
+  one.
+- A marked byte that's untouched stays dark inside the mark's outline. The line under the title
+  counts such bytes apart from the touched ones.
 - A region or a mark is labeled inside if there's room. Up to 40 more labels in a panel are placed
   beside theirs: first those with insets, then marks, then registers, then the busiest. One whose
   line would cross another line or a label is left out, after a few other arrangements have been
