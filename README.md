@@ -123,33 +123,32 @@ window, inside a dashed line, and every other bank that's touched or marked has 
 ## What's proved, and what's tested
 
 Proved, for every input on which the program doesn't panic or run out of memory:
-- Each address has one cell, each cell has one address, and consecutive addresses touch.
-- Once a line has been parsed, it's accepted exactly when it's valid. A window or a declared range
-  comes before any access, and has none of the overlaps that are refused above. A window has a new
-  name and overlaps no other, and a `bank` line names a window. An access doesn't reach a window
-  that has no bank yet, wasn't found to be cut off, and isn't in the machine's file. A refused line
-  changes nothing, and no output is opened after one. The first line to count has no part in this.
-- A `bank` line switches its own window and no other. An access switches nothing. It's counted once
-  if its line is the first to count or a later one. Otherwise it's neither counted nor used in the
-  guess at stacks. It's counted at its address, or for a mirror's at the byte of the target that it
-  repeats, in the bank that was showing there. Nothing is counted in a mirror.
-- The listings and the picture are made from *areas*. Each is a bank of a window, a stretch of fixed
-  memory, or a window in which nothing is touched or marked. Every address is in an area, and two
-  areas share addresses only if they're different banks of one window.
-- Each counted access is in exactly one area, which is its own bank's. A byte there has just the
-  counted reads, writes and fetches that were made to it in that bank, and the areas' counts add up
-  to the counted accesses. The counts of a region or a mark are the sums of its bytes'.
-- An area's marks cover exactly the bytes that were written and later fetched in its bank, through
-  whichever addresses, and aren't declared ROM. Every such byte has an area, whether or not any of
-  its accesses is counted.
-- An area's regions cover it with no gap or overlap, and each touched byte is in a region of its own
-  kind. Going by the counted accesses, that's code exactly if it was fetched, and never untouched.
-  In a declared range it's the kind that's given above. Elsewhere it's never a register, and never a
-  table if it was written.
-- No region crosses the edge of a declared range. Each mirror is one region, with its own target,
-  and no other region is a mirror.
+- **The curve.** Each address has one cell, each cell has one address, and consecutive addresses
+  touch.
+- **Refusals.** A well-formed line is refused if it breaks one of these rules, and only then.
+  `--from` makes no difference, and nothing is printed or saved after a refusal.
+  - Windows and declared ranges come before any access, and have none of the overlaps that are
+    refused above. No two windows overlap or share a name.
+  - A `bank` line names a window, and a window has a bank before it's accessed.
+  - An access isn't in the machine's file, or on a last line that was found to be cut off.
+- **Banks.** A `bank` line switches its own window, and nothing else switches one. Every address is
+  accounted for, and none twice, except in different banks of one window.
+- **Counts.** Each access is counted once, at its own byte, in the bank that was showing there. An
+  access to a mirror is counted at the target. One before the `--from` line isn't counted, or used
+  in the guess at stacks. The bytes' counts add up to the counted accesses, and a region's or a
+  mark's counts are the sums of its bytes'.
+- **Marks.** A byte is marked exactly if it was written and later fetched in one bank, and isn't
+  declared ROM. That's so through any mirror, and whatever `--from` says.
+- **Regions.** They cover each bank and the fixed memory with no gap or overlap, and none crosses
+  the edge of a declared range. Each mirror is one region, with its own target, and no other region
+  is a mirror.
+- **Kinds.** Going by the counted accesses, a touched byte is in a region of its own kind, and never
+  in an untouched one. It's code exactly if it was fetched. Otherwise, in a declared range, it has
+  the kind that's given above. Outside them it's never a register, and never a table if it was
+  written.
 
-The proofs start at a parsed line, and stop at the areas. The rest is only tested:
+The proofs cover what happens after a line is parsed, and before the listings or the picture are
+made. The rest is only tested:
 - Splitting the file into lines, numbering them and parsing each, and how a bank's name is spelled.
 - Finding that the last line has no ending, and is cut off. The tests cut generated accesses at
   every byte, and test/cuts.sh cuts the demo's trace.
@@ -158,9 +157,13 @@ The proofs start at a parsed line, and stop at the areas. The rest is only teste
 - Reading `--from` and passing it on, that a refusal's message is the same with it, and that a bank
   with no counted access and no mark is left out. test/start_up.py checks the listings and the
   picture with it, in the ways that are given below.
+- That unused memory is listed as untouched, and where a region ends. A region takes in gaps of up
+  to 127 untouched bytes in code or a table, and up to 15 in the other kinds. So to find every free
+  byte, use `cells`.
+- That a byte that was only read is a constant table, outside declared ranges. If it's in a gap of
+  up to 15 bytes between two variables, it counts as a variable.
 - Finding stacks, which is a guess from the order of accesses, and that neither another bank nor the
-  use of a mirror can sway it. Also which read-only bytes count as variables, and where else a
-  region ends.
+  use of a mirror can sway it.
 - The two listings. test/listings.py compares every field with a separate reading of the trace, in
   test/model.py. That takes the program's word for which written bytes are stack-like.
 - The picture. test/picture.py reads the SVG back and compares it with the same reading: each cell's
