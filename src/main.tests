@@ -636,3 +636,42 @@ test "map says which line it counts from" with scenarios {
       .contains(">From line 2,051: 1 access (1 read, 0 writes, 0 fetches) to 1 byte, ")
   })
 }
+
+test "a second --machine is refused, and one file may hold the whole machine" with scenarios {
+  input = "W 8000\nX 8000\nW 2000\n"
+  stdout = """
+    bank,address,x,y,kind,reads,writes,fetches,written_then_executed
+    fixed,2000,64,64,registers,0,1,0,false
+    fixed,8000,128,128,code,0,1,1,false
+
+    """
+  with_tool(() => {
+    write_file("cartridge.txt", "rom 8000 FFFF\n")
+    write_file("console.txt", "io 2000 2007\n")
+    write_file("both.txt", "rom 8000 FFFF\nio 2000 2007\n")
+    expect run_command("cells - --machine both.txt", input: input) == CommandResult { stdout }
+    outcome = run_command("cells - --machine cartridge.txt --machine console.txt", input: input)
+    expect outcome.exit_code == 2 and outcome.stdout == "" and outcome.stderr.contains("--machine")
+  })
+}
+
+test "any option that's given twice is refused, however it's spelled" with scenarios {
+  (command, option) = each(
+    ("regions - --from 2 --from 2", "--from"),
+    ("map in --from=1 -o out --from 2", "--from"),
+    ("cells --machine empty in --machine empty -o out", "--machine"),
+    ("map in --machine=empty --machine empty", "--machine"),
+    ("map in --title a --title a -o out", "--title"),
+    ("demo --seed 1 --seed 1 -o out", "--seed"),
+    ("cells in --out out --out other", "--out"),
+    ("cells in -o out --out out", "--out"),
+    ("--out out cells in -oother", "--out"),
+  )
+  with_tool(() => {
+    write_file("empty", "")
+    outcome = run_command(command, input: "W 8000\nX 8000\nW 2000\n")
+    expect outcome.exit_code == 2 and outcome.stdout == ""
+    expect outcome.stderr.contains("{option} was given twice")
+    expect read_file("out") is none and read_file("other") is none
+  })
+}
