@@ -13,7 +13,7 @@ neighbors stay together.
 
 A trace named `-` is read from standard input, and without `-o` the result is printed. The exit code
 is 1 for a mistake in the trace or the machine's file, and 2 for a wrong option or a file that can't
-be read or written.
+be read or written. An option that's given twice is refused, even with the same value.
 
 A trace of 100 million lines takes 3 to 8 seconds, depending on the computer. Memory grows with the
 number of different bytes that it touches, and not with its length.
@@ -48,8 +48,8 @@ your emulator doesn't log them, put them in a file, and give it to `map`, `regio
 
     out/memcurve map game.trace --machine console.txt -o game.svg
 
-The file is read before the trace, and may hold any line but an access. This is a whole 6502
-cartridge console:
+A machine goes in one file, since `--machine` can be given only once. The file is read before the
+trace, and may hold any line but an access. This is a whole 6502 cartridge console:
 
     stack 0100 01FF
     mirror 0800 1FFF of 0000 07FF   # 2 KB of RAM, repeated three more times

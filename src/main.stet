@@ -137,7 +137,7 @@ fn run(command: Command, out: Path?) {
 fn describe(bad: BadLine) -> LogLine { "line {bad.number}: {system.unquoted_line(bad.message)}" }
 
 fn main() -> u8 {
-  options = cli.read<Options>("memcurve") catch e { return cli.report(e) }
+  options = cli.read<Options>("memcurve", reject_repeats: true) catch e { return cli.report(e) }
   run(options.command, options.out?.path()) catch e {
     return match e {
       BadLine(bad) => io.report(1, "memcurve: {describe(bad)}")
