@@ -1,10 +1,7 @@
 # Notes
 
 ## Open questions
-- **Should `--from` hide code that was both written and run before LINE?** SPEC.md and rule 4 say
-  that such a byte is always marked, and the ticket doesn't list marks among what goes by the
-  counted accesses. So it stays marked, even if nothing touches it from LINE on. It then has a row
-  in `cells` with counts of 0, and its bank is listed and drawn.
+None.
 
 ## Rules that must always hold
 1. Every address has exactly one cell, and no two addresses share one. Addresses that are next to
@@ -14,8 +11,8 @@
    trace uses a mirror's address or its target's.
 3. Banks that share addresses are never mixed. What happens in one never shows up in another.
 4. A byte of declared ROM is never marked. Every other byte that was written and later executed is,
-   through whichever addresses, whatever `--from` says and even if it's the only one. No other byte
-   is marked.
+   through whichever addresses and even if it's the only one. `--from` never hides a mark, even on
+   code that was both written and run before LINE. No other byte is marked.
 5. Every byte is in exactly one region, and a byte with a counted access is in a region of its own
    kind, however small that makes the region. No region crosses the edge of a declared range.
 6. A trace that can't be understood is refused, with the number of the line. Nothing is guessed.

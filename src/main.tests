@@ -628,6 +628,19 @@ test "code that's written before --from is marked, whenever it runs" with scenar
   })
 }
 
+test "--from doesn't hide code that was both written and run before it" with scenarios {
+  stdout = """
+    bank,address,x,y,kind,reads,writes,fetches,written_then_executed
+    fixed,0500,0,48,untouched,0,0,0,true
+    fixed,8000,128,128,code,0,0,1,false
+
+    """
+  with_tool(() => {
+    expect run_command("cells - --from 3", input: "W 0500\nX 0500\nX 8000\n")
+      == CommandResult { stdout }
+  })
+}
+
 test "map says which line it counts from" with scenarios {
   clearing = List.filled_by(2048, address => "W {address.hex(4)}\n").join("")
   with_tool(() => {
