@@ -70,3 +70,14 @@ test "a mark that crosses a declared edge gets one inset, and its regions get no
 test "a tiny mirror gets no inset, even if nothing is busier" {
   expect chosen_from("mirror 8 F of 0 7") == []
 }
+
+test "a busy region gets an inset even if it has gaps" {
+  expect chosen_from("W 10; W 12;".repeat(1000)) == ["A fixed 0010-0012 variables"]
+  expect chosen_from("W 10; W 1F;".repeat(10) + "W 300;".repeat(3) + reads(0x8000, 8))
+    == ["A fixed 0010-001F variables", "B fixed 0300 variables"]
+}
+
+test "untouched bytes count toward a region's size" {
+  expect chosen_from("R 1000; R 107F") == ["A fixed 1000-107F constants"]
+  expect chosen_from("R 1000; R 1080") == []
+}
