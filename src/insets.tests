@@ -81,3 +81,43 @@ test "untouched bytes count toward a region's size" {
   expect chosen_from("R 1000; R 107F") == ["A fixed 1000-107F constants"]
   expect chosen_from("R 1000; R 1080") == []
 }
+
+// A touched byte, and the untouched ones after it.
+data Touch { accesses: Few, gap: Few }
+type Few = Int where 0 <= it <= 7
+
+test "a tiny table or mark gets an inset by its touched bytes, wherever they lie in it" (
+  drawn: List<(Touch, List<Touch>)>,
+  is_marked: Bool,
+) {
+  // There are insets enough for all. A mark is made at the start, which isn't counted.
+  blocks = drawn.first_items(3).map(((first, more)) => [first] + more.first_items(15))
+  var start_up = "", play = "", spans = List<Span>()
+  for index, block in blocks {
+    first = 0x1000 * (index + 1)
+    var next = first, last = first
+    for touch in block {
+      play.add(reads(next, 1).repeat(touch.accesses + 1))
+      (last, next) = (next, next + 1 + touch.gap)
+    }
+
+    spans.push(Span { first, last })
+    if is_marked {
+      for address in first..=last { start_up.add("W {address.hex(4)}; X {address.hex(4)};") }
+    }
+  }
+
+  // These are the three busiest marks, so the others have to earn their insets.
+  for first in [0x8000, 0x9000, 0xA000] {
+    play.add(reads(first, 128).replace("R", "W") + reads(first, 128).replace("R", "X"))
+  }
+
+  chosen = choose(survey.areas_of(trace_of(start_up + play, from: start_up.count(";") + 1)))
+  touched = 3 * 128 + blocks.sum(block => block.size)
+  for index, block in blocks {
+    is_busy = block.sum(touch => touch.accesses + 1) * touched >= play.count(";") * block.size
+    inks = chosen.filter(inset => inset.span == spans[index]).map(inset => inset.ink.name)
+    expect inks.join(" ")
+      == if not is_busy { "" } else if is_marked { "marked" } else { "constants" }
+  }
+}

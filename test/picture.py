@@ -212,7 +212,8 @@ def expected_insets(model):
     chosen = [part for part in ranked if part.kind == "marked"][:3]
     everything = sum(model.totals())
     for part in ranked:
-        is_busy = accesses[part] * len(model.counts) >= everything * len(part.span)
+        touched = sum((part.bank, address) in model.counts for address in part.span)
+        is_busy = Fraction(accesses[part], touched) >= Fraction(everything, len(model.counts))
         if is_busy and not any(other.kind == "marked" and is_within(part, other) for other in chosen):
             chosen.append(part)
     return dict(zip(sorted(chosen[:6], key=lambda part: part.span[0]), "ABCDEF"))
