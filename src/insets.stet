@@ -14,11 +14,12 @@ const letters: List<Text> = ["A", "B", "C", "D", "E", "F"]
 const max_tiny_size = 128
 const widths = [5, 10, 13, 20, 26]  // in cells. Each divides `side`.
 
-// `bank` is the name of the area that has the span.
-pub data Inset { letter: Text = "", bank: Text, span: Span, ink: Ink, accesses: Int }
+// `bank` is the name of the area that has the span, and `touched` counts the span's touched bytes.
+pub data Inset { letter: Text = "", bank: Text, span: Span, ink: Ink, accesses: Int, touched: Int }
 
 // Marks with a counted access get up to half of the insets, however quiet they are. The others go
-// to the busiest tiny regions whose bytes were used at least as much as the average touched byte.
+// to the busiest tiny regions whose touched bytes were used, on average, at least as much as the
+// trace's.
 pub fn choose(areas: [Area]) -> List<Inset> {
   accesses = survey.total_counts(areas).total()
   touched = areas.sum(area => area.bytes.size)
@@ -27,7 +28,7 @@ pub fn choose(areas: [Area]) -> List<Inset> {
   var chosen = copy candidates.filter(inset => inset.ink == :marked).first_items(letters.size / 2)
   for inset in candidates {
     if chosen.size == letters.size { break }
-    is_busy = i128(inset.accesses) * touched >= i128(accesses) * inset.span.size()
+    is_busy = i128(inset.accesses) * touched >= i128(accesses) * inset.touched
     is_shown = chosen.any(
       other => other.ink == :marked and other.bank == inset.bank and other.span.contains(inset.span)
     )
@@ -49,6 +50,7 @@ fn tiny_spans(area: Area) -> List<Inset> {
       span,
       ink,
       accesses: area.counts_in(span).total(),
+      touched: area.bytes_in(span).size,
     })
     .filter(inset => inset.accesses > 0)
 }
