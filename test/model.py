@@ -278,6 +278,12 @@ def mirrored(seed):
     return text_of(lines)
 
 
+def patches(count, start=0x4000, step=5):
+    """An unrolled loop that patches one operand in every few bytes."""
+    code = range(start, start + count * step)
+    return text_of([f"W {address:X}" for address in code[1::step]] + [f"X {address:X}" for address in code])
+
+
 def named_traces():
     traces = {"empty": "", "lone bytes": LONE_BYTES, "demo": run("demo")}
     traces.update({f"noise {seed}": noise(seed) for seed in range(5)})

@@ -1,5 +1,6 @@
-"""Has Chromium draw an SVG, and reads back its pixels."""
+"""Has Chromium draw an SVG, and reads back its pixels, or what the pointer finds in it."""
 import base64
+import json
 import re
 import shutil
 import subprocess
@@ -29,6 +30,23 @@ image.onload = () => {
 image.src = "data:image/svg+xml;base64,%(svg)s"
 </script>"""
 
+# For each point, the page prints the number of the <title> that's shown there, from 1, or else 0.
+POINTER_PAGE = """<body>%(svg)s<script>
+const picture = document.querySelector("svg")
+const numbers = new Map([...picture.querySelectorAll("title")].map((title, at) => [title.parentNode, at + 1]))
+picture.style.position = "fixed"
+let corner
+document.body.textContent = %(points)s.map(([x, y]) => {
+  // Only what's in the window can be pointed at, so this moves the right part of the picture there.
+  const [left, top] = [x - x %% 256, y - y %% 256]
+  if (corner != `${left} ${top}`) {
+    corner = `${left} ${top}`
+    Object.assign(picture.style, { left: `${-left}px`, top: `${-top}px` })
+  }
+  return numbers.get(document.elementFromPoint(x - left, y - top)) ?? 0
+}).join(" ")
+</script>"""
+
 
 def load(page):
     """Returns the text of the page's body, after its script has run."""
@@ -45,6 +63,11 @@ def load(page):
     body = re.search(r"<body>([\d ]+)</body>", outcome.stdout)
     assert body, f"Chromium didn't draw the picture: {outcome.stderr}"
     return body[1]
+
+
+def tooltips_at(svg, points):
+    titles = [None, *re.findall(r"<title>(.*?)</title>", svg)]
+    return [titles[int(number)] for number in load(POINTER_PAGE % {"svg": svg, "points": json.dumps(points)}).split()]
 
 
 class Screen:
