@@ -284,6 +284,25 @@ def patches(count, start=0x4000, step=5):
     return text_of([f"W {address:X}" for address in code[1::step]] + [f"X {address:X}" for address in code])
 
 
+def crowd(seed):
+    """Marks of all sizes, close together and among regions, in three banks of a window of any zoom."""
+    rng = random.Random(seed)
+    size = [0x10000, 0x4000, 0x1000, 0x8000, 0x300][seed % 5]
+    start = rng.choice([0, rng.randint(0, 0x10000 - size), 0x10000 - size])
+    lines = [f"window w {start:X} {start + size - 1:X}"]
+    for number in range(3):
+        lines.append(f"bank w {number}")
+        for _ in range(4):
+            block = range(start, start + size)[rng.randrange(size) :][: rng.choice([200, 600, 3000])]
+            length = rng.choice([1, 1, 2, 7, 30, 400])
+            step = length + rng.choice([1, 2, 4, 40, 300])
+            marked = [address for at, address in enumerate(block) if at % step < length]
+            lines += [f"{letter} {address:X}" for letter in "WX" for address in marked]
+            letter = rng.choice("XXRW")
+            lines += [f"{letter} {address:X}" for address in rng.choice([block, block, []])]
+    return text_of(lines)
+
+
 def named_traces():
     traces = {"empty": "", "lone bytes": LONE_BYTES, "demo": run("demo")}
     traces.update({f"noise {seed}": noise(seed) for seed in range(5)})
