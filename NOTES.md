@@ -26,6 +26,8 @@ None.
     the program didn't have them.
 11. Without `--from`, or with `--from 1`, every output is the same, and as fast, as if the program
     didn't have the option.
+12. Pointing at the middle of a cell shows the tooltip of its mark, or else of its region, in every
+    panel and inset, however many marks there are.
 
 ## Other rules
 - The console has 16-bit addresses and a bus that's one byte wide, so a cell is one byte. A trace is

@@ -7,9 +7,9 @@ svg { font-family: "DejaVu Sans Mono", Menlo, Consolas, monospace; font-size: 13
 .cells { shape-rendering: crispEdges }
 .thread { fill: none; stroke: #1b2133; stroke-width: 6; stroke-linejoin: round }
 .region { fill: none; stroke-width: 1.2; pointer-events: all }
-.mark { fill: none; stroke-width: 2; pointer-events: all }
-.ring { fill: none; stroke-width: 2.5 }
-.window { fill: none; stroke: #f2f5ff; stroke-width: 2.5; stroke-dasharray: 9 6 }
+.mark { fill: none; stroke-width: 2; pointer-events: fill }
+.ring { fill: none; stroke-width: 2.5; pointer-events: none }
+.window { fill: none; stroke: #f2f5ff; stroke-width: 2.5; stroke-dasharray: 9 6; pointer-events: none }
 .labels { pointer-events: none }
 .labels g text { font-size: 11px; text-anchor: middle }
 .kind { font-weight: bold }
