@@ -106,3 +106,20 @@ test "quiet registers are labeled after marks, and before busier regions" {
   (labels, _) = arranged("io 8000 8007; {busy} R 8000; W F000; X F000")
   expect labels[..3].map(label => label.subject.title) == ["written+run", "registers", "variables"]
 }
+
+// An unrolled loop that patches one operand in every five bytes.
+fn patches(count: Int) -> Text {
+  List.filled_by(count, i => "W {(0x4001 + 5 * i).hex(4)};").join("")
+    + sweep("X", 0x4000, 5 * count)
+}
+
+test "with a hundred patches, no label is under a ring" {
+  (labels, missed) = arranged(patches(100))
+  for i in 0..100 {
+    middle = view.pixels(shapes.square_at(0x4001 + 5 * i, 1)).center()
+    expect labels.all(label => label.box.nearest_to(middle).squared_distance(middle) > 12 * 12)
+  }
+
+  drawn = labels.count(label => label.subject.ink != :untouched)
+  expect drawn > 0 and drawn + missed == 101
+}
