@@ -5,6 +5,7 @@ import xml.etree.ElementTree as ElementTree
 from collections import Counter
 from fractions import Fraction
 from itertools import combinations, count, groupby
+from math import hypot
 
 from drawing import SVG, TITLES, View, find, kind_of, lightness, named_run, numbers, polygons
 from drawing import text_box, tooltip
@@ -138,6 +139,22 @@ def check_line_end(panel, span, line, pins):
     assert not any(meets(line, grown(cell, Fraction(-1, 100))) for cell in cells), "the line hides a cell"
 
 
+def check_clear_of_marks(panel, texts):
+    """Checks that no mark's outline or ring crosses a label's text. They're 2 and 2.5 pixels thick."""
+    outlines = [next(polygons(path)) for path in panel.paths("mark")]
+    sides = [sorted(ends) for corners in outlines for ends in zip(corners, corners[1:] + corners[:1])]
+    strokes = [grown(start + end, 1) for start, end in sides]
+    rings = [numbers(ring, "cx", "cy", "r") for ring in find(panel.group, "circle", "ring")]
+    for text in texts:
+        middle, baseline = numbers(text, "x", "y")
+        reach = 3.4 * len(text.text)
+        left, top, right, bottom = box = middle - reach, baseline - 9, middle + reach, baseline + 3
+        assert not any(overlap(stroke, box) for stroke in strokes), f"a mark's outline crosses {text.text!r}"
+        for x, y, radius in rings:
+            distance = hypot(max(left - x, 0, x - right), max(top - y, 0, y - bottom))
+            assert distance >= radius + 1.25, f"a ring crosses {text.text!r}"
+
+
 def check_labels(panel, model, letters, parts, names_banks):
     """Checks that each label is true, and that it's on its own region or mark, or points at it."""
     by_text = {}
@@ -177,6 +194,7 @@ def check_labels(panel, model, letters, parts, names_banks):
     assert not any(overlap(one, other) for one, other in combinations(plates, 2))
     assert not any(cross(one, other) for one, other in combinations(lines, 2)), "two lines cross"
     assert not any(meets(line, box) for line in lines for box, own in boxes if own is not line), "a line crosses a label"
+    check_clear_of_marks(panel, group.findall(f"{SVG}g/{SVG}text"))
 
     missed = [part for part in by_text.values() if part.kind != "untouched"]
     note = [f"{len(missed):,} without a label (see the tooltips)"] if missed else []

@@ -10,7 +10,7 @@ import re
 import xml.etree.ElementTree as ElementTree
 
 from drawing import HATCHED, SVG, View, find, kind_of, lightness, numbers, polygons
-from model import CURVE, LONE_BYTES, named_traces, run
+from model import CURVE, LONE_BYTES, named_traces, patches, run
 from screen import SCALE, Screen
 
 DARK, WHITE = "#141927", "#f2f5ff"
@@ -128,7 +128,7 @@ def check_leaders(sheet, labels):
 
 
 def check_text(sheet, text, size, anchor, color=None):
-    """Each letter needs contrast. With a `color`, it has to be that color on something dark."""
+    """Each letter needs contrast. A label's has to be `color` on something dark, with nothing over it."""
     letters = "".join(text.itertext())
     width = float(text.get("textLength", 0.602 * size * len(letters)))
     x, y = numbers(text, "x", "y")
@@ -137,23 +137,25 @@ def check_text(sheet, text, size, anchor, color=None):
         start, end = (left + width * edge / len(letters) for edge in (at, at + 1))
         xs, ys = range(int(start * SCALE), int(end * SCALE)), range(int(top * SCALE), int(bottom * SCALE))
         seen = sheet.colors_at((column / SCALE, row / SCALE) for column in xs for row in ys)
-        if letter != " " and len(seen) == len(xs) * len(ys):
+        is_whole = len(seen) == len(xs) * len(ys)
+        assert is_whole or not color, f"something is over {letters!r} at {letter!r}"
+        if letter != " " and is_whole:
             shades = list(map(lightness, set(seen)))
             assert max(shades) - min(shades) >= 60, f"{letters!r} can't be read at {letter!r}"
             if color:
                 assert any(resembles(pixel, color, 0.7) for pixel in seen), f"{letters!r} is faint"
                 assert any(map(is_dark, seen)), f"{letters!r} has nothing dark behind it"
-    sheet.cover(left, top, left + width, bottom, reach=0.5)
+    return left, top, left + width, bottom
 
 
 def check_labels(sheet, panel):
     [labels] = find(panel.group, "g", "labels")
     check_leaders(sheet, labels)
     for label in find(labels, "g"):
-        for text in label.findall(SVG + "text"):
-            check_text(sheet, text, LABEL_FONT_SIZE, "middle", label.get("fill"))
-        for plate in find(label, "rect", "plate"):
-            sheet.cover(*box_of(plate), reach=0.5)
+        texts = label.findall(SVG + "text")
+        boxes = [check_text(sheet, text, LABEL_FONT_SIZE, "middle", label.get("fill")) for text in texts]
+        for box in boxes + [box_of(plate) for plate in find(label, "rect", "plate")]:
+            sheet.cover(*box, reach=0.5)
 
 
 def check_outlines(sheet, view):
@@ -209,7 +211,7 @@ def check_inset(screen, group):
     check_marks(sheet, [view])
     check_outlines(sheet, view)
     for text in view.group.findall(SVG + "text"):
-        check_text(sheet, text, int(text.get("font-size")), "middle")
+        sheet.cover(*check_text(sheet, text, int(text.get("font-size")), "middle"), reach=0.5)
     [thread] = find(view.group, "polyline", "thread")
     bends = [list(map(int, point.split(","))) for point in thread.get("points").split()]
     for start, end in zip(bends, bends[1:]):
@@ -236,7 +238,7 @@ def check(trace, *options):
 
     for group in [picture, *insets, *picture.findall(".//*[@class='labels']")]:
         for text in group.findall(SVG + "text"):
-            check_text(page, text, FONT_SIZES[text.get("class")], text.get("text-anchor"))
+            page.cover(*check_text(page, text, FONT_SIZES[text.get("class")], text.get("text-anchor")), reach=0.5)
     for swatch in find(picture, "rect"):
         if swatch.get("fill") == HATCHED:
             left, top, right, bottom = box_of(swatch)
@@ -278,3 +280,6 @@ for name in ["lone bytes", "demo", "noise 0", "layout 0", "sparse 6", "mirrored 
 
 print("marks with no counted access", flush=True)
 check(traces["noise 0"], "--from", "4800")
+
+print("a hundred patches", flush=True)
+check(patches(100))

@@ -1,0 +1,16 @@
+#!/usr/bin/env python3
+"""Checks pictures that are crowded with marks, as picture.py checks the others."""
+import picture
+from model import Model, crowd, patches
+
+for count in [40, 100]:
+    print(count, "patches", flush=True)
+    picture.check(patches(count), Model(patches(count)))
+
+for seed in range(15):
+    trace = crowd(seed)
+
+    # With --from, the earlier marks lie in untouched space, which has labels of its own.
+    first_line = trace.count("\n") // 2 if seed % 3 == 0 else None
+    print("crowd", seed, "from line", first_line, flush=True)
+    picture.check(trace, Model(trace, first_line))
