@@ -21,7 +21,8 @@ None.
    only accesses that the whole trace has. A trace that ends with a line ending is never cut off.
 8. A mark can be seen in the picture: nothing covers its outline or its ring. A touched cell shows
    its shade, except under an outline, a ring, a label with its line and pin, or an inset's digits.
-9. No label's line crosses another label or another label's line.
+9. Every label that's drawn can be read, however many marks there are. No mark's outline or ring
+   crosses a label's text, and no label's line crosses another label or another label's line.
 10. Without `rom`, `io`, `stack` and `mirror` lines, the listings are the same, and as fast, as if
     the program didn't have them.
 11. Without `--from`, or with `--from 1`, every output is the same, and as fast, as if the program
@@ -72,10 +73,10 @@ None.
   counts such bytes apart from the touched ones.
 - A region or a mark is labeled inside if there's room. Up to 40 more labels in a panel are placed
   beside theirs: first those with insets, then marks, then registers, then the busiest. One whose
-  line would cross another line or a label is left out, after a few other arrangements have been
-  tried. A note below the panel counts the marks, mirrors and used regions that got no label.
-  Untouched space is labeled only where there's room. A region's label keeps off the small marks in
-  it that are to be labeled. A mark is drawn whether or not it has a label.
+  line would cross another line or a label, or that can't keep clear of the marks, is left out,
+  after a few other arrangements have been tried. A note below the panel counts the marks, mirrors
+  and used regions that got no label. Untouched space is labeled only where there's room. A mark is
+  drawn whether or not it has a label.
 - A label's line ends in a pin. On a region or a mark of up to four bytes it has none, and ends at
   the edge, so that the cells show.
 - The legend has registers, or mirrors, only if some region is of that kind.

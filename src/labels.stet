@@ -5,6 +5,7 @@ import ./insets { Inset }
 import ./layers { View }
 import ./palette { Ink }
 import ./shapes { Point, Rect, Segment }
+import ./stencils { Stencil }
 import ./survey { Area }
 
 const char_width = 7  // Slightly more than an 11 pixel monospace font needs.
@@ -34,6 +35,7 @@ data Subject {
   bounds: Rect,
   room: Rect,
   targets: List<Target>,  // The best is first.
+  strokes: List<Rect>,    // A mark's outline and ring, which are drawn over the labels.
 }
 
 // A label's line ends in a pin, or at the edge of these squares.
@@ -58,6 +60,7 @@ fn Subject.new(placement: Placement, area: Area, span: Span, ink: Ink, insets: [
     bounds: placement.view.pixels(shapes.bounds(span)),
     room,
     targets: targets_in(placement.view, span, room),
+    strokes: if ink == :marked { layers.mark_strokes(placement.view, span) } else { [] },
   }
 }
 
@@ -92,11 +95,11 @@ fn Subject.rank(self) -> (Bool, Bool, Bool, Int) {
 }
 
 // A region shares its room with its marks, so its label may have to move off the middle.
-fn Subject.box_inside(self, taken: [Rect]) -> Rect? {
+fn Subject.box_inside(self, taken: Stencil) -> Rect? {
   if not @has_room() { return none }
   offset = try offsets.first_where(each_offset => {
     box = @box_at(each_offset)
-    @room.contains(box.grown(2)) and not taken.any(other => other.overlaps(box))
+    @room.contains(box.grown(2)) and not taken.overlaps(box)
   })
 
   @box_at(offset)
@@ -126,22 +129,31 @@ fn subjects_of(placement: Placement, areas: [Area], insets: [Inset]) -> List<Sub
 }
 
 // The labels so far. `taken` has their boxes, and what they have to keep off.
-data Layout { space: Rect, labels: List<Label> = [], taken: List<Rect> }
+data Layout { space: Rect, labels: List<Label> = [], taken: Stencil }
+
+// Starts with no labels, and with what the marks need.
+fn Layout.new(space: Rect, subjects: [Subject]) -> Layout {
+  var taken = Stencil(space)
+  for subject in subjects {
+    for stroke in subject.strokes { taken.add(stroke) }
+
+    // No line could reach a small mark that's under its region's label.
+    if subject.ink == :marked and not subject.has_room() {
+      taken.add(subject.room.grown(clearance))
+    }
+  }
+
+  Layout { space, taken }
+}
 
 fn Layout.add(edit self, take label: Label) {
-  @taken.push(label.box.grown(3))
+  @taken.add(label.box.grown(3))
   @labels.push(label)
 }
 
 // Returns the labels, and how many marks, mirrors and used regions got none.
 fn arrange(subjects: [Subject], space: Rect) -> (List<Label>, Int) {
-  // No line could reach a small mark that's under its region's label.
-  small_marks = subjects
-    .filter(subject => subject.ink == :marked and not subject.has_room())
-    .sorted_by(subject => subject.rank())
-    .first_items(max_callouts)
-    .map(subject => subject.room.grown(clearance))
-  var layout = Layout { space, taken: small_marks }, small = List<Subject>()
+  var layout = Layout(space, subjects), small = List<Subject>()
   for subject in subjects {
     if subject.ink == :untouched { continue }
     if subject.box_inside(layout.taken) is some(box) {
@@ -169,7 +181,7 @@ fn arrange(subjects: [Subject], space: Rect) -> (List<Label>, Int) {
 // kept free around them all.
 fn Layout.add_callouts(edit self, subjects: [Subject], distance: Int) -> List<Subject> {
   for subject in subjects {
-    @taken.push(subject.bounds.grown(distance + if subject.ink == :marked { 12 } else { 4 }))
+    @taken.add(subject.bounds.grown(distance + if subject.ink == :marked { 12 } else { 4 }))
   }
 
   var missed = List<Subject>()
@@ -222,7 +234,7 @@ fn Layout.add_callout(edit self, subject: Subject) -> Bool {
 
 fn Layout.is_free(self, box: Rect) -> Bool {
   @space.contains(box.grown(3))
-    and not @taken.any(other => other.overlaps(box))
+    and not @taken.overlaps(box)
     and not @labels.any(label => label.line is some(line) and is_near(line, box))
 }
 

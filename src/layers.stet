@@ -3,7 +3,7 @@ import markup
 import ./curve { Span }
 import ./palette { Ink, Level, Scale }
 import ./regions { Byte, Region }
-import ./shapes { Point, Rect }
+import ./shapes { Point, Rect, Segment }
 import ./survey { Area }
 import ./tally
 
@@ -120,7 +120,28 @@ pub fn describe(counts: tally.Counts) -> Text {
 
 const ring_radius = 11
 
+// How far style.html's lines reach to each side, in whole pixels.
+const ring_reach = 2
+const outline_reach = 1
+
 // A run that would be easy to miss also gets a ring, whose size doesn't depend on the zoom.
+fn ring_center(view: View, span: Span) -> Point? {
+  box = view.pixels(shapes.bounds(span))
+  if max(box.width, box.height) <= ring_radius + 5 { box.center() } else { none }
+}
+
+// Rectangles that hold the whole of a mark's outline and ring.
+pub fn mark_strokes(view: View, span: Span) -> List<Rect> {
+  if ring_center(view, span) is some(center) {
+    return [center.box().grown(ring_radius + ring_reach)]  // The outline is inside this too.
+  }
+
+  corners = shapes.outline(span).map(corner => view.point(corner.x, corner.y))
+  List.filled_by(corners.size, i => {
+    Segment { from: corners[i], to: corners[(i + 1) % corners.size] }.box().grown(outline_reach)
+  })
+}
+
 pub fn marks(view: View, area: Area, spans: [Span]) -> Html {
   var html: Html = ""
   color = Ink.marked.edge()
@@ -129,9 +150,7 @@ pub fn marks(view: View, area: Area, spans: [Span]) -> Html {
     html.add(
       "<path class='mark' stroke='{color}' d='{view.path(span)}'><title>{tip}</title></path>\n"
     )
-    box = view.pixels(shapes.bounds(span))
-    if max(box.width, box.height) <= ring_radius + 5 {
-      Point { x, y } = box.center()
+    if ring_center(view, span) is some(Point { x, y }) {
       html.add("<circle class='ring' stroke='{color}' cx='{x}' cy='{y}' r='{ring_radius}'/>\n")
     }
   }

@@ -47,7 +47,7 @@ fn Rect.joined(self, other: Rect) -> Rect {
 
 pub fn Point.box(self) -> Rect { Rect { x: @x, y: @y, width: 0, height: 0 } }
 
-fn Segment.box(self) -> Rect { @from.box().joined(@to.box()) }
+pub fn Segment.box(self) -> Rect { @from.box().joined(@to.box()) }
 
 // Whether the points are all on one side of the segment's line, with none on it.
 fn Segment.passes_by(self, points: [Point]) -> Bool {
