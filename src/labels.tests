@@ -123,3 +123,9 @@ test "with a hundred patches, no label is under a ring" {
   drawn = labels.count(label => label.subject.ink != :untouched)
   expect drawn > 0 and drawn + missed == 101
 }
+
+test "forty patches leave labels for the rest of the map" {
+  (labels, _) = arranged(patches(40) + "W 0010;" + sweep("X", 0xC000, 0x31) + "R F000")
+  ranges = labels.filter(label => label.line is not none).map(label => label.subject.range)
+  expect ranges.has("0010") and ranges.has("C000-C030") and ranges.has("F000")
+}
