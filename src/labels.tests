@@ -129,3 +129,24 @@ test "forty patches leave labels for the rest of the map" {
   ranges = labels.filter(label => label.line is not none).map(label => label.subject.range)
   expect ranges.has("0010") and ranges.has("C000-C030") and ranges.has("F000")
 }
+
+test "whatever crowd there is, regions with room get the labels that are left, busiest first" (
+  count: u8,
+  has_marks: Bool,
+  lone: u8,
+) {
+  // The crowd is busier, and in another quarter of the map. Each lone byte has 128 pixels around
+  // it.
+  size = 2 * Int(count)
+  pairs = List.filled_by(size, i => "R {(0x4000 + 2 * i).hex(4)}; X {(0x4001 + 2 * i).hex(4)};")
+  crowd = if has_marks { patches(size) } else { pairs.join("") }
+  addresses = List.filled_by(Int(lone) % 33, i => 0x80AA + 0x400 * i)
+  writes = List.filled_by(addresses.size, i => "W {addresses[i].hex(4)};".repeat(1 + i / 8))
+  (labels, _) = arranged(crowd.repeat(5) + writes.join(""))
+
+  callouts = labels.filter(label => label.line is not none).map(label => label.subject)
+  variables = callouts.filter(subject => subject.ink == :variables)
+  left = max_callouts - (callouts.size - variables.size)
+  busiest = writes.map(lines => lines.count(";")).sorted().last_items(left)
+  expect variables.map(subject => subject.accesses).sorted() == busiest
+}

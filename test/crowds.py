@@ -1,11 +1,14 @@
 #!/usr/bin/env python3
 """Checks pictures that are crowded with marks, as picture.py checks the others."""
 import picture
-from model import Model, crowd, patches
+from model import Model, crowd, patches, text_of
+
+LONE_REGIONS = text_of(["W 0010", *(f"X {address:X}" for address in range(0xC000, 0xC031)), "R F000"])
 
 for count in [40, 100]:
-    print(count, "patches", flush=True)
-    picture.check(patches(count), Model(patches(count)))
+    for trace in [patches(count), patches(count) + LONE_REGIONS]:
+        print(count, "patches", flush=True)
+        picture.check(trace, Model(trace))
 
 for seed in range(15):
     trace = crowd(seed)

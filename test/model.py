@@ -300,6 +300,7 @@ def crowd(seed):
             lines += [f"{letter} {address:X}" for letter in "WX" for address in marked]
             letter = rng.choice("XXRW")
             lines += [f"{letter} {address:X}" for address in rng.choice([block, block, []])]
+        lines += [f"{rng.choice('RWX')} {start + rng.randrange(size):X}" for _ in range(rng.choice([3, 20]))]
     return text_of(lines)
 
 

@@ -4,7 +4,7 @@ import re
 import xml.etree.ElementTree as ElementTree
 from collections import Counter
 from fractions import Fraction
-from itertools import combinations, count, groupby
+from itertools import chain, combinations, count, groupby
 from math import hypot
 
 from drawing import SVG, TITLES, View, find, kind_of, lightness, named_run, numbers, polygons
@@ -155,6 +155,21 @@ def check_clear_of_marks(panel, texts):
             assert distance >= radius + 1.25, f"a ring crosses {text.text!r}"
 
 
+def has_plenty_of_room(panel, part, texts, drawn, others):
+    """Whether the part is small, and beside it is an empty stretch of the panel, much larger than its label."""
+    box, width = others[part], 7 * max(map(len, texts))
+    if max(box[2] - box[0], box[3] - box[1]) > 64 or width > 150:
+        return False
+    left, top, right, bottom = grown(box, 12)
+    for xs in [(left, right + width + 120), (left - width - 120, right)]:
+        for ys in [(top, bottom + 140), (top - 140, bottom)]:
+            room = xs[0], ys[0], xs[1], ys[1]
+            if panel.box[0] <= xs[0] + 12 and xs[1] - 12 <= panel.box[2] and panel.box[1] <= ys[0] + 12 and ys[1] - 12 <= panel.box[3]:
+                if not any(overlap(room, other) for other in chain(drawn, others.values()) if other is not box):
+                    return True
+    return False
+
+
 def check_labels(panel, model, letters, parts, names_banks):
     """Checks that each label is true, and that it's on its own region or mark, or points at it."""
     by_text = {}
@@ -204,8 +219,13 @@ def check_labels(panel, model, letters, parts, names_banks):
     def rank(part):
         return part not in letters, part.kind != "marked", part.kind != "registers", -sum(model.counts_in(*part[:2]))
 
-    first = sorted(map(rank, callouts + missed))[:40]
-    assert all(rank(part) in first for part in callouts), "a label went to the wrong region"
+    # Where there's plenty of room for a label, only 40 others that come first can keep it out.
+    others = {part: panel.box_of(part.span) for part in callouts + missed}
+    drawn = plates + [(min(x, u), min(y, v), max(x, u), max(y, v)) for x, y, u, v in lines]
+    for texts, part in by_text.items():
+        if part.kind != "untouched" and has_plenty_of_room(panel, part, texts, drawn, others):
+            assert len(callouts) == 40, f"{texts} has room for a label, and only {len(callouts)} are drawn"
+            assert max(map(rank, callouts)) <= rank(part), "a label went to the wrong region"
 
 
 def check_panel(panel, model, colors, letters, areas, is_main=False):
