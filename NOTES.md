@@ -71,12 +71,14 @@ None.
   a mark with no touched byte, or a region that's all in a mark that has one.
 - A marked byte that's untouched stays dark inside the mark's outline. The line under the title
   counts such bytes apart from the touched ones.
-- A region or a mark is labeled inside if there's room. Up to 40 more labels in a panel are placed
+- A region or a mark is labeled inside if there's room. Up to 40 more labels in a panel are drawn
   beside theirs: first those with insets, then marks, then registers, then the busiest. One whose
-  line would cross another line or a label, or that can't keep clear of the marks, is left out,
-  after a few other arrangements have been tried. A note below the panel counts the marks, mirrors
-  and used regions that got no label. Untouched space is labeled only where there's room. A mark is
-  drawn whether or not it has a label.
+  line would cross another line or a label, or that can't keep clear of the marks, is left out, and
+  doesn't count toward the 40. A few arrangements are tried for the first 40 and for the last few.
+  Those in between get one try, or none if a label that's no wider has just found no place from the
+  same 32-pixel square. A note below the panel counts the marks, mirrors and used regions that got
+  no label. Untouched space is labeled only where there's room. A mark is drawn whether or not it
+  has a label, so a panel that's full of marks may have no labels at all.
 - A label's line ends in a pin. On a region or a mark of up to four bytes it has none, and ends at
   the edge, so that the cells show.
 - The legend has registers, or mirrors, only if some region is of that kind.

@@ -16,6 +16,9 @@ const clearance = 2  // A line stays more than this far from other labels, and f
 // With more lines than this, a panel can't be read. The regions that are left keep their tooltips.
 const max_callouts = 40
 
+// Where a label found no place, none as wide is tried again from the same square of this side.
+const spot_side = 32
+
 // Where a label may go, measured from its region, and nearest first.
 const offsets: List<Point> = List
   .filled_by(41 * 41, i => Point { x: (i % 41 - 20) * 10, y: (i / 41 - 20) * 10 })
@@ -74,8 +77,10 @@ fn targets_in(view: View, span: Span, room: Rect) -> List<Target> {
   [Target.pin(room.center())] + room.grown(-margin).corners().map(corner => Target.pin(corner))
 }
 
+fn Subject.label_width(self) -> Int { max(@title.size, @range.size) * char_width + 8 }
+
 fn Subject.box_at(self, offset: Point) -> Rect {
-  width = max(@title.size, @range.size) * char_width + 8
+  width = @label_width()
   middle = @room.center()
   Rect {
     x: middle.x + offset.x - width / 2,
@@ -88,6 +93,12 @@ fn Subject.box_at(self, offset: Point) -> Rect {
 fn Subject.centered_box(self) -> Rect { @box_at(Point { x: 0, y: 0 }) }
 
 fn Subject.has_room(self) -> Bool { @room.contains(@centered_box().grown(2)) }
+
+// What labels keep off, if the subject is to have a line. A large one's bounds may take in a lot of
+// empty space, and its line only needs the room.
+fn Subject.surroundings(self) -> Rect {
+  (if @has_room() { @room } else { @bounds }).grown(if @ink == :marked { 12 } else { 4 })
+}
 
 // The lowest get a label beside them first.
 fn Subject.rank(self) -> (Bool, Bool, Bool, Int) {
@@ -164,8 +175,10 @@ fn arrange(subjects: [Subject], space: Rect) -> (List<Label>, Int) {
   }
 
   small.sort_by(subject => subject.rank())
-  layout = layout.with_callouts(small.first_items(max_callouts))
-  missed = small.size - layout.labels.count(label => label.line is not none)
+  first = small.first_items(max_callouts)
+  layout = layout.with_callouts(first)
+  layout.add_spare_callouts(small[first.size..])
+  missed = small.size - layout.callout_count()
 
   // Untouched space speaks for itself, so it only gets what room is left.
   for subject in subjects {
@@ -180,9 +193,7 @@ fn arrange(subjects: [Subject], space: Rect) -> (List<Label>, Int) {
 // Labels each subject in turn, and returns those that it couldn't. `distance` is extra space that's
 // kept free around them all.
 fn Layout.add_callouts(edit self, subjects: [Subject], distance: Int) -> List<Subject> {
-  for subject in subjects {
-    @taken.add(subject.bounds.grown(distance + if subject.ink == :marked { 12 } else { 4 }))
-  }
+  for subject in subjects { @taken.add(subject.surroundings().grown(distance)) }
 
   var missed = List<Subject>()
   for subject in subjects {
@@ -217,25 +228,60 @@ fn loss(missed: [Subject]) -> (Int, Int, Int, Int) {
   )
 }
 
-// Adds the nearest label that's free and whose line crosses nothing, or returns false.
-fn Layout.add_callout(edit self, subject: Subject) -> Bool {
-  boxes = offsets.map(offset => subject.box_at(offset)).filter(box => @is_free(box))
+fn Layout.callout_count(self) -> Int { @labels.count(label => label.line is not none) }
+
+// Gives the lines that are left to the subjects in turn. There may be thousands, so each gets one
+// try, until few enough are waiting to be arranged together.
+fn Layout.add_spare_callouts(edit self, queue: [Subject]) {
+  var spare = max_callouts - @callout_count(), narrowest_missed = Map<Point, Int>()
+  for at, subject in queue {
+    if spare == 0 { return }
+    middle = subject.room.center()
+    spot = Point { x: middle.x / spot_side, y: middle.y / spot_side }
+    if narrowest_missed.get(spot) is some(width) and width <= subject.label_width() { continue }
+    if queue.size - at <= spare {
+      self = @with_callouts(queue[at..])
+      return
+    }
+
+    if @add_callout(subject, waiting: queue[at..at + spare]) {
+      @taken.add(subject.surroundings())
+      spare -= 1
+    } else {
+      narrowest_missed[spot] = subject.label_width()
+    }
+  }
+}
+
+// Adds the nearest label that's free and whose line crosses nothing, or returns false. It keeps off
+// those that are `waiting` for one.
+fn Layout.add_callout(edit self, subject: Subject, waiting: [Subject] = []) -> Bool {
+  boxes = offsets
+    .map(offset => subject.box_at(offset))
+    .filter(box => @has_space_for(box) and not box.overlaps(subject.bounds.grown(4)))
+  var suspect = 0  // The label that blocked the last line will probably block the next.
   for target in subject.targets {
     for box in boxes {
       line = leader(subject, target, box)
-      if @labels.any(label => label.blocks(line)) { continue }
-      @add(Label { subject, box, line })
-      return true
+      if @labels.get(suspect) is some(label) and label.blocks(line) { continue }
+      if @labels.find_where(label => label.blocks(line)) is some(blocker) {
+        suspect = blocker
+      } else if @is_free(box) and not waiting.any(other => other.surroundings().overlaps(box)) {
+        @add(Label { subject, box, line })
+        return true
+      }
     }
   }
 
   false
 }
 
+fn Layout.has_space_for(self, box: Rect) -> Bool {
+  @space.contains(box.grown(3)) and not @taken.overlaps(box)
+}
+
 fn Layout.is_free(self, box: Rect) -> Bool {
-  @space.contains(box.grown(3))
-    and not @taken.overlaps(box)
-    and not @labels.any(label => label.line is some(line) and is_near(line, box))
+  @has_space_for(box) and not @labels.any(label => label.line is some(line) and is_near(line, box))
 }
 
 fn Label.blocks(self, line: Segment) -> Bool {
@@ -272,11 +318,9 @@ fn leader(subject: Subject, target: Target, box: Rect) -> Segment {
     :edge(squares) => {
       // From the nearest point of all, the line can't pass over any of the subject's cells.
       to = landing.nearest_to(subject.room.center())
-      from = squares
-          .map(square => square.nearest_to(to))
-          .min_by(point => point.squared_distance(to))
+      nearest = squares.min_by(square => square.nearest_to(to).squared_distance(to))
         else panic("a span isn't empty")
-      Segment { from, to }
+      Segment { from: nearest.nearest_to(to), to }
     }
   }
 }

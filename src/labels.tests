@@ -135,8 +135,8 @@ test "whatever crowd there is, regions with room get the labels that are left, b
   has_marks: Bool,
   lone: u8,
 ) {
-  // The crowd is busier, and in another quarter of the map. Each lone byte has 128 pixels around
-  // it.
+  // The crowd is busier, and in another quarter of the map. The lone bytes are 128 pixels
+  // apart.
   size = 2 * Int(count)
   pairs = List.filled_by(size, i => "R {(0x4000 + 2 * i).hex(4)}; X {(0x4001 + 2 * i).hex(4)};")
   crowd = if has_marks { patches(size) } else { pairs.join("") }
@@ -149,4 +149,17 @@ test "whatever crowd there is, regions with room get the labels that are left, b
   left = max_callouts - (callouts.size - variables.size)
   busiest = writes.map(lines => lines.count(";")).sorted().last_items(left)
   expect variables.map(subject => subject.accesses).sorted() == busiest
+}
+
+test "after a crowd, the last few labels are arranged so as not to wall each other in" {
+  (labels, _) = arranged(patches(100) + "R 22; X B0; W D4")
+  ranges = labels.map(label => label.subject.range)
+  expect ranges.has("0022") and ranges.has("00B0") and ranges.has("00D4")
+}
+
+test "code that's too full of marks for a label doesn't keep others out of the space beside it" {
+  // The code reaches all four sides of the map.
+  writes = List.filled_by(0x7000, i => "W {(0x1001 + 2 * i).hex(4)};").join("")
+  (labels, _) = arranged(writes + sweep("X", 0x1000, 0xE000) + "W 0200")
+  expect labels.any(label => label.subject.range == "0200")
 }

@@ -25,7 +25,9 @@ pub fn Stencil.overlaps(self, rect: Rect) -> Bool {
   for strip in part.x / strip_width..part.right().ceil_div(strip_width) {
     bits = bits_of(part, strip)
     top = strip * @space.height + part.y
-    if @words[top..top + part.height].any(word => word & bits != 0) { return true }
+    var columns = u64(0)  // This is quicker than stopping at the first row that overlaps.
+    for word in @words[top..top + part.height] { columns |= word }
+    if columns & bits != 0 { return true }
   }
 
   false

@@ -26,3 +26,9 @@ awk 'BEGIN {
 }' | "$PROGRAM" map - > banks.svg
 test "$(grep -c "class='panel'" banks.svg)" -eq 256
 test "$(grep -o 'rom:[0-9]* [0-9A-F-]* written' banks.svg | sort -u)" = 'rom:200 9ABC written'
+
+# Every other byte is a mark, which is as many as a panel can have.
+awk 'BEGIN { for (address = 0; address < 65536; address += 2) printf "W %X\nX %X\nX %X\n", address, address, address + 1 }' |
+  "$PROGRAM" map - > marks.svg
+test "$(grep -c "class='ring'" marks.svg)" -eq 32768
+grep -q '>32,769 without a label' marks.svg
