@@ -64,11 +64,11 @@ None.
 - Each window has its own banks. Bank 3 of one window isn't bank 3 of another.
 - There are eight shades. Each takes a whole number of times the accesses of the one below, and all
   banks share the scale.
-- Tiny means at most 128 bytes, touched or not. A region or a mark is busy if its touched bytes have,
-  on average, at least the accesses of the trace's average touched byte. The three busiest tiny
-  marks get an inset even if they aren't busy. Around its region, an inset shows the same bank, and
-  past the edge of that bank's window whatever the main map shows. A mirror gets no inset. Nor does
-  a mark with no touched byte, or a region that's all in a mark that has one.
+- Tiny means at most 128 bytes, touched or not. A region or a mark is busy if its touched bytes
+  have, on average, at least the accesses of the trace's average touched byte. The three busiest
+  tiny marks get an inset even if they aren't busy. Around its region, an inset shows the same bank,
+  and past the edge of that bank's window whatever the main map shows. A mirror gets no inset. Nor
+  does a mark with no touched byte, or a region that's all in a mark that has one.
 - A marked byte that's untouched stays dark inside the mark's outline. The line under the title
   counts such bytes apart from the touched ones.
 - A region or a mark is labeled inside if there's room. Up to 40 more labels in a panel are drawn

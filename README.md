@@ -116,9 +116,12 @@ time on each call and return, and if those reads are logged, its stack counts as
 you declare it.
 
 Regions and marks are outlined and labeled, and a browser shows their counts when you point at them.
-No label's line crosses another line or label, and a note counts the labels that were left out.
-Up to six tiny busy ones are enlarged at the right. The main map shows the busiest bank of each
-window, inside a dashed line, and every other bank that's touched or marked has its own panel below.
+No mark crosses a label's text, and no label's line crosses another line or label. A panel has up to
+40 labels with lines, and a note counts the labels that were left out.
+
+Up to six tiny busy regions or marks are enlarged at the right. The main map shows the busiest bank
+of each window, inside a dashed line, and every other bank that's touched or marked has its own
+panel below.
 
 ## What's proved, and what's tested
 
@@ -154,6 +157,7 @@ made. The rest is only tested:
   every byte, and test/cuts.sh cuts the demo's trace.
 - That `--out` isn't the trace or the machine's file, by its name, a link or a redirection
   (test/overwrite.sh), and that what the machine's file says is applied to the trace.
+- That an option that's given twice is refused.
 - Reading `--from` and passing it on, that a refusal's message is the same with it, and that a bank
   with no counted access and no mark is left out. test/start_up.py checks the listings and the
   picture with it, in the ways that are given below.
@@ -168,15 +172,20 @@ made. The rest is only tested:
   test/model.py. That takes the program's word for which written bytes are stack-like.
 - The picture. test/picture.py reads the SVG back and compares it with the same reading: each cell's
   color and shade, the outlines, marks, tooltips, legend and captions, the insets, and what each
-  label says and points at. It checks that no label's line crosses another line or label. It only
-  estimates how wide text is.
-- That the picture can be seen. test/visible.py has Chromium draw seven pictures at twice their
-  size, and reads the pixels. Each mark and ring has to show all the way around. Each cell, outline,
-  label and caption has to show wherever nothing is meant to lie on top of it, and a mirror has to
-  be hatched. It doesn't check that the faint line of the curve can be seen, and no other browser is
-  tried.
+  label says and points at. It checks that no mark crosses a label's text, that no label's line
+  crosses another line or label, and that what has plenty of room for a label gets one, unless 40
+  that come first are drawn. It only estimates how wide text is. test/crowds.py does the same for
+  crowds of marks.
+- That the picture can be seen. test/visible.py has Chromium draw eight pictures at twice their
+  size, and reads the pixels. Each mark and ring has to show all the way around, and each letter of
+  a label has to show in full. Each cell, outline and caption has to show wherever nothing is meant
+  to lie on top of it, and a mirror has to be hatched. It doesn't check that the faint line of the
+  curve can be seen, and no other browser is tried.
+- What the pointer finds. test/pointer.py has Chromium point at the middle of each marked cell of
+  seven crowded pictures, and at cells near the marks, at the windows' edges and in the insets.
 
 Checked on every call: no two areas in one panel of the picture share an address.
 
-`stet prove --thorough` runs the proofs, and `stet test --thorough --scripts` the tests. Four of
-the scripts need python3, and test/visible.py also needs Chromium and the font DejaVu Sans Mono.
+`stet prove --thorough` runs the proofs, and `stet test --thorough --scripts` the tests. Six of
+the scripts need python3. test/pointer.py and test/visible.py also need Chromium, and the second
+needs the font DejaVu Sans Mono.

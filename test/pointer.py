@@ -26,7 +26,7 @@ def expected_in(view):
 
 
 def check(trace):
-    """Points at the middle of each cell of the insets, and of each that's near a mark or a window's edge in a panel."""
+    """Points at the middle of each cell of the insets, each marked one, and some near the marks and the windows' edges."""
     svg = run("map", "-", trace=trace)
     picture, expected = ElementTree.fromstring(svg), {}
     for panel in map(View, find(picture, "g", "panel")):
