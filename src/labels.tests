@@ -163,3 +163,14 @@ test "code that's too full of marks for a label doesn't keep others out of the s
   (labels, _) = arranged(writes + sweep("X", 0x1000, 0xE000) + "W 0200")
   expect labels.any(label => label.subject.range == "0200")
 }
+
+test "keeping labels further out, for the sake of a few patches, costs no other region its label" {
+  writes = List.filled_by(11, i => "W {(0x80AA + 0x400 * i).hex(4)};".repeat(1 + i / 8))
+  (labels, _) = arranged(patches(14).repeat(5) + writes.join(""))
+  expect labels.count(label => label.subject.ink == :variables) == 11
+}
+
+test "the first forty labels keep off a region that comes after them" {
+  (labels, _) = arranged(patches(36).repeat(5) + "W 80AA; W 84AA; W 88AA; W 8CAA")
+  expect labels.count(label => label.subject.ink == :variables) == 4
+}
