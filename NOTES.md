@@ -76,9 +76,10 @@ None.
   line would cross another line or a label, or that can't keep clear of the marks, is left out, and
   doesn't count toward the 40. A few arrangements are tried for the first 40 and for the last few.
   Those in between get one try, or none if a label that's no wider has just found no place from the
-  same 32-pixel square. A note below the panel counts the marks, mirrors and used regions that got
-  no label. Untouched space is labeled only where there's room. A mark is drawn whether or not it
-  has a label, so a panel that's full of marks may have no labels at all.
+  same 32-pixel square. A label with a line keeps off the small regions that come after it, if it
+  can. A note below the panel counts the marks, mirrors and used regions that got no label.
+  Untouched space is labeled only where there's room. A mark is drawn whether or not it has a label,
+  so a panel that's full of marks may have no labels at all.
 - A label's line ends in a pin. On a region or a mark of up to four bytes it has none, and ends at
   the edge, so that the cells show.
 - The legend has registers, or mirrors, only if some region is of that kind.

@@ -139,8 +139,9 @@ fn subjects_of(placement: Placement, areas: [Area], insets: [Inset]) -> List<Sub
   subjects
 }
 
-// The labels so far. `taken` has their boxes, and what they have to keep off.
-data Layout { space: Rect, labels: List<Label> = [], taken: Stencil }
+// The labels so far. `taken` has their boxes, and what they have to keep off. `waiting` has the
+// subjects that may get a line later, which they keep off if they can.
+data Layout { space: Rect, labels: List<Label> = [], taken: Stencil, waiting: Stencil }
 
 // Starts with no labels, and with what the marks need.
 fn Layout.new(space: Rect, subjects: [Subject]) -> Layout {
@@ -154,7 +155,7 @@ fn Layout.new(space: Rect, subjects: [Subject]) -> Layout {
     }
   }
 
-  Layout { space, taken }
+  Layout { space, taken, waiting: Stencil(space) }
 }
 
 fn Layout.add(edit self, take label: Label) {
@@ -176,8 +177,10 @@ fn arrange(subjects: [Subject], space: Rect) -> (List<Label>, Int) {
 
   small.sort_by(subject => subject.rank())
   first = small.first_items(max_callouts)
+  rest = small[first.size..]
+  for subject in rest { layout.waiting.add(subject.surroundings()) }
   layout = layout.with_callouts(first)
-  layout.add_spare_callouts(small[first.size..])
+  layout.add_spare_callouts(rest)
   missed = small.size - layout.callout_count()
 
   // Untouched space speaks for itself, so it only gets what room is left.
@@ -215,7 +218,17 @@ fn Layout.with_callouts(self, subjects: [Subject]) -> Layout {
     order.sort_by(subject => not missed.has(subject))
   }
 
-  best
+  // The distance that suits a crowd can leave no place for labels elsewhere. So those that were
+  // missed get a last try without it.
+  chosen = best.labels[@labels.size..]
+  var settled = copy self
+  for label in chosen { settled.add(label) }
+  for subject in subjects { settled.taken.add(subject.surroundings()) }
+  for subject in subjects {
+    if not chosen.any(label => label.subject == subject) { _ = settled.add_callout(subject) }
+  }
+
+  settled
 }
 
 // No number of other labels makes up for one that has an inset, or is a mark's or a register's.
@@ -244,7 +257,7 @@ fn Layout.add_spare_callouts(edit self, queue: [Subject]) {
       return
     }
 
-    if @add_callout(subject, waiting: queue[at..at + spare]) {
+    if @add_callout(subject) {
       @taken.add(subject.surroundings())
       spare -= 1
     } else {
@@ -253,12 +266,9 @@ fn Layout.add_spare_callouts(edit self, queue: [Subject]) {
   }
 }
 
-// Adds the nearest label that's free and whose line crosses nothing, or returns false. It keeps off
-// those that are `waiting` for one.
-fn Layout.add_callout(edit self, subject: Subject, waiting: [Subject] = []) -> Bool {
-  boxes = offsets
-    .map(offset => subject.box_at(offset))
-    .filter(box => @has_space_for(box) and not box.overlaps(subject.bounds.grown(4)))
+// Adds the nearest label that's free and whose line crosses nothing, or returns false.
+fn Layout.add_callout(edit self, subject: Subject) -> Bool {
+  boxes = @boxes_for(subject)
   var suspect = 0  // The label that blocked the last line will probably block the next.
   for target in subject.targets {
     for box in boxes {
@@ -266,7 +276,7 @@ fn Layout.add_callout(edit self, subject: Subject, waiting: [Subject] = []) -> B
       if @labels.get(suspect) is some(label) and label.blocks(line) { continue }
       if @labels.find_where(label => label.blocks(line)) is some(blocker) {
         suspect = blocker
-      } else if @is_free(box) and not waiting.any(other => other.surroundings().overlaps(box)) {
+      } else if @is_free(box) {
         @add(Label { subject, box, line })
         return true
       }
@@ -274,6 +284,18 @@ fn Layout.add_callout(edit self, subject: Subject, waiting: [Subject] = []) -> B
   }
 
   false
+}
+
+// The nearest are first, but those that would hide a waiting subject come after all the others.
+fn Layout.boxes_for(self, subject: Subject) -> List<Rect> {
+  var boxes = List<Rect>(), hiding = List<Rect>()
+  for offset in offsets {
+    box = subject.box_at(offset)
+    if not @has_space_for(box) or box.overlaps(subject.bounds.grown(4)) { continue }
+    if @waiting.overlaps(box) { hiding.push(box) } else { boxes.push(box) }
+  }
+
+  boxes + hiding
 }
 
 fn Layout.has_space_for(self, box: Rect) -> Bool {
