@@ -218,17 +218,25 @@ fn Layout.with_callouts(self, subjects: [Subject]) -> Layout {
     order.sort_by(subject => not missed.has(subject))
   }
 
-  // The distance that suits a crowd can leave no place for labels elsewhere. So those that were
-  // missed get a last try without it.
+  // The distance that suits a crowd of marks can cost regions elsewhere their labels. So without
+  // it, this tries those that were missed once more, and then all but the marks that have a label.
   chosen = best.labels[@labels.size..]
-  var settled = copy self
-  for label in chosen { settled.add(label) }
-  for subject in subjects { settled.taken.add(subject.surroundings()) }
-  for subject in subjects {
-    if not chosen.any(label => label.subject == subject) { _ = settled.add_callout(subject) }
+  (topped_up, missed) = @keeping(chosen, subjects)
+  (redone, still_missed) = @keeping(chosen.filter(label => label.subject.ink == :marked), subjects)
+  if loss(still_missed) < loss(missed) { redone } else { topped_up }
+}
+
+// Adds these labels, tries the subjects that they leave out, and returns those that it missed too.
+fn Layout.keeping(self, kept: [Label], subjects: [Subject]) -> (Layout, List<Subject>) {
+  var layout = copy self
+  for label in kept {
+    layout.add(label)
+    layout.taken.add(label.subject.surroundings())
   }
 
-  settled
+  others = subjects.filter(subject => not kept.any(label => label.subject == subject))
+  missed = layout.add_callouts(others, 0)
+  (layout, missed)
 }
 
 // No number of other labels makes up for one that has an inset, or is a mark's or a register's.

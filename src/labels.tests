@@ -165,9 +165,11 @@ test "code that's too full of marks for a label doesn't keep others out of the s
 }
 
 test "keeping labels further out, for the sake of a few patches, costs no other region its label" {
-  writes = List.filled_by(11, i => "W {(0x80AA + 0x400 * i).hex(4)};".repeat(1 + i / 8))
-  (labels, _) = arranged(patches(14).repeat(5) + writes.join(""))
-  expect labels.count(label => label.subject.ink == :variables) == 11
+  (count, lone) = each((14, 11), (18, 32), (22, 32), (24, 32), (26, 32))
+  writes = List.filled_by(lone, i => "W {(0x80AA + 0x400 * i).hex(4)};".repeat(1 + i / 8))
+  (labels, _) = arranged(patches(count).repeat(5) + writes.join(""))
+  others = labels.count(label => label.line is not none and label.subject.ink != :variables)
+  expect labels.count(label => label.subject.ink == :variables) == min(lone, max_callouts - others)
 }
 
 test "the first forty labels keep off a region that comes after them" {
