@@ -12,13 +12,17 @@ const small_trace = """
   X 0300
   """
 
-const small_cells = """
-  bank,address,x,y,kind,reads,writes,fetches,written_then_executed
-  fixed,0300,15,31,code,0,1,1,true
-  rom:0,8000,128,128,code,0,0,1,false
-  rom:1,8000,128,128,constants,1,0,0,false
+const small_cells = cells_csv([
+  "fixed,0300,15,31,code,0,1,1,true",
+  "rom:0,8000,128,128,code,0,0,1,false",
+  "rom:1,8000,128,128,constants,1,0,0,false",
+])
 
-  """
+// What `cells` prints, if it has these rows.
+fn cells_csv(rows: [Str]) -> Text {
+  header = "bank,address,x,y,kind,reads,writes,fetches,written_then_executed\n"
+  header + rows.map(row => "{row}\n").join("")
+}
 
 fn with_tool(scene: fn()) {
   scenarios.run(main, autostart: false, files: [("in", small_trace)], scene)
@@ -81,11 +85,11 @@ const readme_trace = """
 test "README's trace is read, also as a Windows editor saves it" with scenarios {
   input = each(readme_trace, "\u{FEFF}" + readme_trace.replace("\n", "\r\n") + "\r\n")
   with_tool(() => {
-    expect run_command("cells -", input: input).stdout.lines()[1..] == [
+    expect run_command("cells -", input: input).stdout == cells_csv([
       "fixed,0012,5,1,constants,1,0,0,false",
       "fixed,01FF,16,15,variables,0,1,0,false",
       "rom:3,8000,128,128,code,0,0,1,false",
-    ]
+    ])
   })
 }
 
@@ -118,16 +122,18 @@ test "a trace whose lines end in carriage returns is refused" with scenarios {
 test "no other line separator ends a comment" with scenarios {
   separator = each("\u{C}", "\u{85}", "\u{2028}")
   with_tool(() => {
-    expect run_command("cells -", input: "R 7 # a key{separator}W 7\n").stdout.lines()[1..]
-      == ["fixed,0007,1,2,constants,1,0,0,false"]
+    expect run_command("cells -", input: "R 7 # a key{separator}W 7\n").stdout
+      == cells_csv(["fixed,0007,1,2,constants,1,0,0,false"])
   })
 }
 
 test "a window may be named fixed" with scenarios {
   input = "window fixed 8000 BFFF\nbank fixed 0\nX 8000\nR 7\n"
   with_tool(() => {
-    expect run_command("cells -", input: input).stdout.lines()[1..]
-      == ["fixed,0007,1,2,constants,1,0,0,false", "fixed:0,8000,128,128,code,0,0,1,false"]
+    expect run_command("cells -", input: input).stdout == cells_csv([
+      "fixed,0007,1,2,constants,1,0,0,false",
+      "fixed:0,8000,128,128,code,0,0,1,false",
+    ])
   })
 }
 
@@ -152,7 +158,7 @@ test "however lines end, every access is counted or the trace is refused" (
   with_tool(() => {
     outcome = run_command("cells -", input: input)
     if outcome.exit_code == 0 {
-      expect outcome.stdout.lines()[1..] == ["fixed,0007,1,2,constants,{reads},0,0,false"]
+      expect outcome.stdout == cells_csv(["fixed,0007,1,2,constants,{reads},0,0,false"])
     } else {
       expect outcome.exit_code == 1 and outcome.stdout == ""
       expect lines.any(((_, ending)) => ending == :cr)
@@ -182,18 +188,21 @@ test "a trace that stops in the middle of an address is refused" with scenarios 
 }
 
 test "a last address is whole if it has four digits, or anything follows it" with scenarios {
-  (input, rows) = each(
+  (input, stdout) = each(
     (
       "W 000C\nX C000\nX 0xC001",
-      "fixed,000C,3,1,variables,0,1,0,false\nfixed,C000,255,127,code,0,0,1,false\nfixed,C001,254,127,code,0,0,1,false\n",
+      cells_csv([
+        "fixed,000C,3,1,variables,0,1,0,false",
+        "fixed,C000,255,127,code,0,0,1,false",
+        "fixed,C001,254,127,code,0,0,1,false",
+      ]),
     ),
-    ("W C\r\nX C\r", "fixed,000C,3,1,code,0,1,1,true\n"),
-    ("R 80\nR 80 # the last key", "fixed,0080,8,8,constants,2,0,0,false\n"),
-    ("R 000080\nR 000080 ", "fixed,0080,8,8,constants,2,0,0,false\n"),
+    ("W C\r\nX C\r", cells_csv(["fixed,000C,3,1,code,0,1,1,true"])),
+    ("R 80\nR 80 # the last key", cells_csv(["fixed,0080,8,8,constants,2,0,0,false"])),
+    ("R 000080\nR 000080 ", cells_csv(["fixed,0080,8,8,constants,2,0,0,false"])),
   )
-  header = "bank,address,x,y,kind,reads,writes,fetches,written_then_executed\n"
   with_tool(() => {
-    expect run_command("cells -", input: input) == CommandResult { stdout: header + rows }
+    expect run_command("cells -", input: input) == CommandResult { stdout }
   })
 }
 
@@ -219,8 +228,7 @@ test "a line may be longer than the reader's buffer" with scenarios {
   long_line = "R" + " ".repeat(200_000) + "7"
   with_tool(() => {
     write_file("whole", "{long_line}\n{long_line}\n")
-    expect run_command("cells whole").stdout.lines()[1..]
-      == ["fixed,0007,1,2,constants,2,0,0,false"]
+    expect run_command("cells whole").stdout == cells_csv(["fixed,0007,1,2,constants,2,0,0,false"])
     write_file("cut", "{long_line}\n{long_line}")
     expect run_command("cells cut") == cut_off_at(2)
   })
@@ -350,14 +358,12 @@ test "code that's written at one address and run at its mirror is marked" with s
 test "registers are counted through their mirror, and code that runs in them is marked"
     with scenarios {
   input = "W 2000\nR 3FFA\nR 2002\nW 2008\nR 4017\nW 4000\nX 4000\n"
-  stdout = """
-    bank,address,x,y,kind,reads,writes,fetches,written_then_executed
-    fixed,2000,64,64,registers,0,2,0,false
-    fixed,2002,65,65,registers,2,0,0,false
-    fixed,4000,0,128,code,0,1,1,true
-    fixed,4017,1,134,registers,1,0,0,false
-
-    """
+  stdout = cells_csv([
+    "fixed,2000,64,64,registers,0,2,0,false",
+    "fixed,2002,65,65,registers,2,0,0,false",
+    "fixed,4000,0,128,code,0,1,1,true",
+    "fixed,4017,1,134,registers,1,0,0,false",
+  ])
   with_tool(() => {
     write_file(
       "console.txt",
@@ -394,15 +400,13 @@ test "a declared stack has its own regions, and a mark may cross its edge" with 
 
 test "a mirror reaches the bank that's showing at its target" with scenarios {
   input = "window ram D000 DFFF\nbank ram 1\nW F000\nbank ram 2\nX D000\nW D001\nX F001\nbank ram 1\nX F001\nR E000\n"
-  stdout = """
-    bank,address,x,y,kind,reads,writes,fetches,written_then_executed
-    fixed,C000,255,127,constants,1,0,0,false
-    ram:1,D000,191,127,variables,0,1,0,false
-    ram:1,D001,191,126,code,0,0,1,false
-    ram:2,D000,191,127,code,0,0,1,false
-    ram:2,D001,191,126,code,0,1,1,true
-
-    """
+  stdout = cells_csv([
+    "fixed,C000,255,127,constants,1,0,0,false",
+    "ram:1,D000,191,127,variables,0,1,0,false",
+    "ram:1,D001,191,126,code,0,0,1,false",
+    "ram:2,D000,191,127,code,0,0,1,false",
+    "ram:2,D001,191,126,code,0,1,1,true",
+  ])
   with_tool(() => {
     write_file("console.txt", "mirror E000 FDFF of C000 DDFF\n")
     expect run_command("cells - --machine console.txt", input: input) == CommandResult { stdout }
@@ -502,13 +506,11 @@ test "RAM that's only cleared before --from is untouched, and a table that's bui
 
 test "--from counts blank lines and comments, and not the machine's file" with scenarios {
   input = "# start-up\n\nW 0010\nW 2000\nW 0811\nR 0010\nR 2002\n"
-  stdout = """
-    bank,address,x,y,kind,reads,writes,fetches,written_then_executed
-    fixed,0010,4,0,constants,1,0,0,false
-    fixed,0011,4,1,variables,0,1,0,false
-    fixed,2002,65,65,registers,1,0,0,false
-
-    """
+  stdout = cells_csv([
+    "fixed,0010,4,0,constants,1,0,0,false",
+    "fixed,0011,4,1,variables,0,1,0,false",
+    "fixed,2002,65,65,registers,1,0,0,false",
+  ])
   with_tool(() => {
     write_file("console.txt", "mirror 0800 1FFF of 0000 07FF\nio 2000 2007\n")
     expect run_command("cells - --from 5 --machine console.txt", input: input)
@@ -538,11 +540,7 @@ test "bank switches before --from apply, and a bank that's only read there is le
 
 test "accesses before --from are no evidence for a stack" with scenarios {
   input = "W 01FF\nW 01FE\nW 01FD\nW 01FC\nR 01FC\nR 01FD\nR 01FE\nR 01FF\nW 01FF\nR 01FF\n"
-  stdout = """
-    bank,address,x,y,kind,reads,writes,fetches,written_then_executed
-    fixed,01FF,16,15,variables,1,1,0,false
-
-    """
+  stdout = cells_csv(["fixed,01FF,16,15,variables,1,1,0,false"])
   with_tool(() => {
     expect run_command("cells - --from 9", input: input) == CommandResult { stdout }
   })
@@ -595,7 +593,7 @@ test "--from 1 changes nothing" with scenarios {
 
 test "no line is too large for --from" with scenarios {
   line = each("2", "9223372036854775807", "18446744073709551617", "9".repeat(300))
-  stdout = "bank,address,x,y,kind,reads,writes,fetches,written_then_executed\n"
+  stdout = cells_csv([])
   with_tool(() => {
     expect run_command("cells - --from {line}", input: "R 0000\n") == CommandResult { stdout }
   })
@@ -604,13 +602,11 @@ test "no line is too large for --from" with scenarios {
 test "code that's written before --from is marked, whenever it runs" with scenarios {
   start_up = "W 0300\nW 0301\nW 0302\nW 0303\nX 0301\nX 0302\n"
   input = start_up + "X 0300\nW 0302\n"
-  cells = """
-    bank,address,x,y,kind,reads,writes,fetches,written_then_executed
-    fixed,0300,15,31,code,0,0,1,true
-    fixed,0301,14,31,untouched,0,0,0,true
-    fixed,0302,14,30,variables,0,1,0,true
-
-    """
+  cells = cells_csv([
+    "fixed,0300,15,31,code,0,0,1,true",
+    "fixed,0301,14,31,untouched,0,0,0,true",
+    "fixed,0302,14,30,variables,0,1,0,true",
+  ])
   regions = """
     bank   addresses  kind       bytes  reads  writes  fetches
     fixed  0000-02FF  untouched    768      0       0        0
@@ -629,12 +625,10 @@ test "code that's written before --from is marked, whenever it runs" with scenar
 }
 
 test "--from doesn't hide code that was both written and run before it" with scenarios {
-  stdout = """
-    bank,address,x,y,kind,reads,writes,fetches,written_then_executed
-    fixed,0500,0,48,untouched,0,0,0,true
-    fixed,8000,128,128,code,0,0,1,false
-
-    """
+  stdout = cells_csv([
+    "fixed,0500,0,48,untouched,0,0,0,true",
+    "fixed,8000,128,128,code,0,0,1,false",
+  ])
   with_tool(() => {
     expect run_command("cells - --from 3", input: "W 0500\nX 0500\nX 8000\n")
       == CommandResult { stdout }
@@ -652,12 +646,10 @@ test "map says which line it counts from" with scenarios {
 
 test "a second --machine is refused, and one file may hold the whole machine" with scenarios {
   input = "W 8000\nX 8000\nW 2000\n"
-  stdout = """
-    bank,address,x,y,kind,reads,writes,fetches,written_then_executed
-    fixed,2000,64,64,registers,0,1,0,false
-    fixed,8000,128,128,code,0,1,1,false
-
-    """
+  stdout = cells_csv([
+    "fixed,2000,64,64,registers,0,1,0,false",
+    "fixed,8000,128,128,code,0,1,1,false",
+  ])
   with_tool(() => {
     write_file("cartridge.txt", "rom 8000 FFFF\n")
     write_file("console.txt", "io 2000 2007\n")
