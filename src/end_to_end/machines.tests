@@ -123,3 +123,12 @@ test "README's machine is read like the start of a trace, however its lines end"
     expect outcome == run_command("{command} -", input: "{readme_machine}\n{input}")
   })
 }
+
+test "the machine's file is never taken to be cut off" with scenarios {
+  input = "X 8000\n"
+  stdout = cells_csv(["prg:1,8000,128,128,code,0,0,1,false"])
+  with_tool(() => {
+    write_file("console.txt", "window prg 8000 BFFF\nbank prg 1")
+    expect run_command("cells - --machine console.txt", input: input) == CommandResult { stdout }
+  })
+}

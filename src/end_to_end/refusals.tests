@@ -24,6 +24,14 @@ test "a trace whose lines end in carriage returns is refused" with scenarios {
   })
 }
 
+test "a carriage return in a later line's comment is refused at that line" with scenarios {
+  message = "a line ends with LF or CR LF, and not with a carriage return alone"
+  with_tool(() => {
+    expect run_command("cells -", input: "R 0000\n# a note\rW 0001\n")
+      == CommandResult { exit_code: 1, stderr: "memcurve: line 2: {message}\n" }
+  })
+}
+
 test "--from changes no refusal" with scenarios {
   command = each("map", "regions", "cells")
   input = each(
@@ -58,6 +66,15 @@ test "a mistake in the machine's file is named with its line, and gives no outpu
       input: "R 0000\n",
     ) == CommandResult { exit_code: 1, stderr: "memcurve: console.txt: {message}\n" }
     expect read_file("out") is none
+  })
+}
+
+test "an access in the machine's file is refused, though the trace is sound" with scenarios {
+  message = "memcurve: console.txt: line 2: a machine's file can't hold an access\n"
+  with_tool(() => {
+    write_file("console.txt", "rom 8000 FFFF\nR 0000\n")
+    expect run_command("regions - --machine console.txt", input: "X 8000\n")
+      == CommandResult { exit_code: 1, stderr: message }
   })
 }
 

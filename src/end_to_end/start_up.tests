@@ -138,3 +138,18 @@ test "map says which line it counts from" with scenarios {
       .contains(">From line 2,051: 1 access (1 read, 0 writes, 0 fetches) to 1 byte, ")
   })
 }
+
+test "marked bytes with no counted access are listed in order among the others" with scenarios {
+  input = "W 0300\nW 0301\nW 0302\nW 0303\nX 0300\nX 0301\nX 0303\nR 02FF\nR 0301\nX 0302\nW 0304\n"
+  stdout = cells_csv([
+    "fixed,02FF,16,31,constants,1,0,0,false",
+    "fixed,0300,15,31,untouched,0,0,0,true",
+    "fixed,0301,14,31,constants,1,0,0,true",
+    "fixed,0302,14,30,code,0,0,1,true",
+    "fixed,0303,15,30,untouched,0,0,0,true",
+    "fixed,0304,15,29,variables,0,1,0,false",
+  ])
+  with_tool(() => {
+    expect run_command("cells - --from 8", input: input) == CommandResult { stdout }
+  })
+}
