@@ -1,19 +1,15 @@
 import ./curve { Address }
-import ./helpers { trace_of }
+import ./helpers { sweep, trace_of }
 
 fn chosen_from(lines: Str) -> List<Text> {
   choose(survey.areas_of(trace_of(lines)))
     .map(inset => "{inset.letter} {inset.bank} {inset.span.label()} {inset.ink.name}")
 }
 
-fn reads(first: Int, size: Int) -> Text {
-  List.filled_by(size, i => "R {(first + i).hex(4)};").join("")
-}
-
 test "an inset is for a region that's both tiny and busy" {
-  tiny_and_busy = reads(0x1000, 128).repeat(5)
-  large_and_busy = reads(0x2000, 129).repeat(5)
-  tiny_and_quiet = reads(0x3000, 128)
+  tiny_and_busy = sweep("R", 0x1000, 128).repeat(5)
+  large_and_busy = sweep("R", 0x2000, 129).repeat(5)
+  tiny_and_quiet = sweep("R", 0x3000, 128)
   expect chosen_from(tiny_and_busy + large_and_busy + tiny_and_quiet)
     == ["A fixed 1000-107F constants"]
   expect chosen_from("") == []
@@ -25,7 +21,7 @@ test "a region that's just as busy as the average byte is busy enough" {
 }
 
 test "a quiet mark gets an inset before busier regions, and only one" {
-  busy = List.filled_by(8, i => reads(0x1000 * (i + 1), 1).repeat(100 + i)).join("")
+  busy = List.filled_by(8, i => sweep("R", 0x1000 * (i + 1), 1).repeat(100 + i)).join("")
   chosen = chosen_from(busy + "W 10; X 10")
   expect chosen.size == 6
   expect chosen[..2] == ["A fixed 0010 marked", "B fixed 4000 constants"]
@@ -56,7 +52,7 @@ test "an inset shows its own bank of a window and no other" {
 
 test "a caption with a long window name is squeezed to the inset's width" {
   areas = survey.areas_of(
-    trace_of("window cartridge_save_ram 0 FFFF; bank cartridge_save_ram 12; {reads(0, 128)}")
+    trace_of("window cartridge_save_ram 0 FFFF; bank cartridge_save_ram 12; {sweep("R", 0, 128)}")
   )
   drawn = draw(choose(areas)[0], areas, [], Scale.up_to(2), Point { x: 0, y: 0 }).into_text()
   caption = drawn.lines().first_where(line => line.contains("128 bytes")) else ""
@@ -73,7 +69,7 @@ test "a tiny mirror gets no inset, even if nothing is busier" {
 
 test "a busy region gets an inset even if it has gaps" {
   expect chosen_from("W 10; W 12;".repeat(1000)) == ["A fixed 0010-0012 variables"]
-  expect chosen_from("W 10; W 1F;".repeat(10) + "W 300;".repeat(3) + reads(0x8000, 8))
+  expect chosen_from("W 10; W 1F;".repeat(10) + "W 300;".repeat(3) + sweep("R", 0x8000, 8))
     == ["A fixed 0010-001F variables", "B fixed 0300 variables"]
 }
 
@@ -97,20 +93,16 @@ test "a tiny table or mark gets an inset by its touched bytes, wherever they lie
     first = 0x1000 * (index + 1)
     var next = first, last = first
     for touch in block {
-      play.add(reads(next, 1).repeat(touch.accesses + 1))
+      play.add(sweep("R", next, 1).repeat(touch.accesses + 1))
       (last, next) = (next, next + 1 + touch.gap)
     }
 
     spans.push(Span { first, last })
-    if is_marked {
-      for address in first..=last { start_up.add("W {address.hex(4)}; X {address.hex(4)};") }
-    }
+    if is_marked { start_up.add(sweep("WX", first, last - first + 1)) }
   }
 
   // These are the three busiest marks, so the others have to earn their insets.
-  for first in [0x8000, 0x9000, 0xA000] {
-    play.add(reads(first, 128).replace("R", "W") + reads(first, 128).replace("R", "X"))
-  }
+  for first in [0x8000, 0x9000, 0xA000] { play.add(sweep("WX", first, 128)) }
 
   chosen = choose(survey.areas_of(trace_of(start_up + play, from: start_up.count(";") + 1)))
   touched = 3 * 128 + blocks.sum(block => block.size)

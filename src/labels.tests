@@ -1,5 +1,5 @@
 import ./curve { Address }
-import ./helpers { trace_of }
+import ./helpers { sweep, trace_of }
 
 const view = View {
   cells: Rect { x: 0, y: 0, width: 256, height: 256 },
@@ -14,8 +14,7 @@ fn arranged(lines: Str) -> (List<Label>, Int) {
 }
 
 test "a large region is labeled inside, and a small one or a mark by a line" {
-  table_reads = List.filled_by(4096, i => "R {(0x8000 + i).hex(4)}").join(";")
-  (labels, missed) = arranged("{table_reads}; W 0; W FFFF; X FFFF")
+  (labels, missed) = arranged(sweep("R", 0x8000, 0x1000) + "W 0; W FFFF; X FFFF")
   used = labels.filter(label => label.subject.ink != :untouched)
   expect used.map(label => "{label.subject.title} {label.subject.range} {label.line is not none}")
     == ["table 8000-8FFF false", "written+run FFFF true", "variables 0000 true"]
@@ -23,8 +22,7 @@ test "a large region is labeled inside, and a small one or a mark by a line" {
 }
 
 test "a program that's loaded into RAM and run there is labeled" {
-  program = List.filled_by(0x4000, i => "W {(0x8000 + i).hex(4)}; X {(0x8000 + i).hex(4)}")
-  (labels, missed) = arranged(program.join(";"))
+  (labels, missed) = arranged(sweep("WX", 0x8000, 0x4000))
   used = labels.filter(label => label.subject.ink != :untouched)
   expect used.map(label => "{label.subject.title} {label.subject.range}")
     == ["written+run 8000-BFFF"]
@@ -46,25 +44,21 @@ test "labels stay on the map and off each other, and each region has one or is c
 }
 
 test "where there's room for more, forty labels get a line" {
-  (labels, missed) = arranged(List.filled_by(45, i => "W {(i * 1400).hex(4)}").join(";"))
+  (labels, missed) = arranged(sweep("W", 0, 45, step: 1400))
   expect (labels.count(label => label.line is not none), missed) == (40, 5)
 }
 
 test "in a crowd the mark is still labeled, and a note counts the rest" {
-  crowd = List.filled_by(
-    200,
-    i => "R {(2 * i).hex(4)}; R {(2 * i).hex(4)}; R {(2 * i).hex(4)}; X {(2 * i + 1).hex(4)}",
-  )
-  areas = survey.areas_of(trace_of(crowd.join(";") + "; W 190; X 190"))
+  crowd = sweep("RRR", 0, 200, step: 2) + sweep("X", 1, 200, step: 2)
+  areas = survey.areas_of(trace_of(crowd + "W 190; X 190"))
   drawn = draw(placement, areas, []).into_text()
   expect drawn.contains(">written+run<") and drawn.contains("without a label")
 }
 
 test "a region or a mark of up to four bytes has a line, but no pin" {
   size = each(1..=5)
-  letters = each("R", "WX")
-  lines = letters.char_list().flat_map(letter => List.filled_by(size, i => "{letter} 500{i}"))
-  drawn = draw(placement, survey.areas_of(trace_of(lines.join(";"))), []).into_text()
+  lines = sweep(each("R", "WX"), 0x5000, size)
+  drawn = draw(placement, survey.areas_of(trace_of(lines)), []).into_text()
   expect drawn.count("class='leader'") == 1
   expect drawn.count("class='pin'") == if size == 5 { 1 } else { 0 }
 }
@@ -72,12 +66,9 @@ test "a region or a mark of up to four bytes has a line, but no pin" {
 test "no line crosses another label or another line" (start: Address, gaps: List<u8>) {
   var lines = "", address = start % 0xF000
   for gap in gaps.first_items(max_callouts) {
-    for _ in 0..1 + gap % 8 {
-      lines.add("{if gap % 3 == 0 { "R" } else { "X" }} {address.hex(4)};")
-      address += 1
-    }
-
-    address += gap % 64
+    size = 1 + Int(gap % 8)
+    lines.add(sweep(if gap % 3 == 0 { "R" } else { "X" }, address, size))
+    address += size + gap % 64
   }
 
   (labels, _) = arranged(lines)
@@ -90,10 +81,6 @@ test "no line crosses another label or another line" (start: Address, gaps: List
   }
 }
 
-fn sweep(letter: Str, first: Int, size: Int) -> Text {
-  List.filled_by(size, i => "{letter} {(first + i).hex(4)};").join("")
-}
-
 test "a mark and the code around it both get labels, whichever is in the other's way" {
   (first, size) = each((0x8800, 1), (0x8000, 0x400))
   code_size = if size == 1 { 0x1000 } else { size + 1 }
@@ -102,15 +89,20 @@ test "a mark and the code around it both get labels, whichever is in the other's
 }
 
 test "quiet registers are labeled after marks, and before busier regions" {
-  busy = List.filled_by(45, i => "W {(i * 1400).hex(4)};".repeat(3)).join("")
+  busy = sweep("WWW", 0, 45, step: 1400)
   (labels, _) = arranged("io 8000 8007; {busy} R 8000; W F000; X F000")
   expect labels[..3].map(label => label.subject.title) == ["written+run", "registers", "variables"]
 }
 
 // An unrolled loop that patches one operand in every five bytes.
 fn patches(count: Int) -> Text {
-  List.filled_by(count, i => "W {(0x4001 + 5 * i).hex(4)};").join("")
-    + sweep("X", 0x4000, 5 * count)
+  sweep("W", 0x4001, count, step: 5) + sweep("X", 0x4000, 5 * count)
+}
+
+// The writes to each of some bytes that are 128 pixels apart, and far from the patches. Every eight
+// are busier than the eight before.
+fn lone_writes(count: Int) -> List<Text> {
+  List.filled_by(count, i => sweep("W", 0x80AA + 0x400 * i, 1).repeat(1 + i / 8))
 }
 
 test "with a hundred patches, no label is under a ring" {
@@ -135,13 +127,11 @@ test "whatever crowd there is, regions with room get the labels that are left, b
   has_marks: Bool,
   lone: u8,
 ) {
-  // The crowd is busier, and in another quarter of the map. The lone bytes are 128 pixels
-  // apart.
+  // The crowd is busier than the lone bytes.
   size = 2 * Int(count)
-  pairs = List.filled_by(size, i => "R {(0x4000 + 2 * i).hex(4)}; X {(0x4001 + 2 * i).hex(4)};")
-  crowd = if has_marks { patches(size) } else { pairs.join("") }
-  addresses = List.filled_by(Int(lone) % 33, i => 0x80AA + 0x400 * i)
-  writes = List.filled_by(addresses.size, i => "W {addresses[i].hex(4)};".repeat(1 + i / 8))
+  pairs = sweep("R", 0x4000, size, step: 2) + sweep("X", 0x4001, size, step: 2)
+  crowd = if has_marks { patches(size) } else { pairs }
+  writes = lone_writes(Int(lone) % 33)
   (labels, _) = arranged(crowd.repeat(5) + writes.join(""))
 
   callouts = labels.filter(label => label.line is not none).map(label => label.subject)
@@ -159,20 +149,20 @@ test "after a crowd, the last few labels are arranged so as not to wall each oth
 
 test "code that's too full of marks for a label doesn't keep others out of the space beside it" {
   // The code reaches all four sides of the map.
-  writes = List.filled_by(0x7000, i => "W {(0x1001 + 2 * i).hex(4)};").join("")
+  writes = sweep("W", 0x1001, 0x7000, step: 2)
   (labels, _) = arranged(writes + sweep("X", 0x1000, 0xE000) + "W 0200")
   expect labels.any(label => label.subject.range == "0200")
 }
 
 test "keeping labels further out, for the sake of a few patches, costs no other region its label" {
   (count, lone) = each((14, 11), (18, 32), (22, 32), (24, 32), (26, 32))
-  writes = List.filled_by(lone, i => "W {(0x80AA + 0x400 * i).hex(4)};".repeat(1 + i / 8))
+  writes = lone_writes(lone)
   (labels, _) = arranged(patches(count).repeat(5) + writes.join(""))
   others = labels.count(label => label.line is not none and label.subject.ink != :variables)
   expect labels.count(label => label.subject.ink == :variables) == min(lone, max_callouts - others)
 }
 
 test "the first forty labels keep off a region that comes after them" {
-  (labels, _) = arranged(patches(36).repeat(5) + "W 80AA; W 84AA; W 88AA; W 8CAA")
+  (labels, _) = arranged(patches(36).repeat(5) + lone_writes(4).join(""))
   expect labels.count(label => label.subject.ink == :variables) == 4
 }

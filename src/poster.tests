@@ -1,5 +1,5 @@
 import ./curve { Address }
-import ./helpers { trace_of }
+import ./helpers { sweep, trace_of }
 
 fn picture_of(lines: Str, title: Str = "A game", from: Str = "1") -> Text {
   line = LineNumber.read(from) else panic("that's no line")
@@ -88,7 +88,7 @@ test "the legend has registers only if there are some" {
 }
 
 test "an inset's letter is on the map even if its code is part of a larger mark" {
-  program = List.filled_by(200, i => "W {(0x1FF + i).hex(4)}; X {(0x1FF + i).hex(4)}").join(";")
+  program = sweep("WX", 0x1FF, 200)
   picture = picture_of("stack 100 1FF; {program}")
   expect picture.count(">A code<") == 2  // in the inset's caption, and in a label
 }

@@ -1,4 +1,4 @@
-import ./helpers { trace_of }
+import ./helpers { sweep, trace_of }
 import ./tally { Action }
 
 fn outline_of(lines: Str) -> Text {
@@ -111,7 +111,7 @@ test "a bank's kinds and regions don't depend on what happens outside it" (moves
 }
 
 test "ROM is marked in no bank, and the bytes on each side of it are" {
-  runs = "W 10; W 11; W 12; W 13; X 10; X 11; X 12; X 13"
+  runs = sweep("W", 0x10, 4) + sweep("X", 0x10, 4)
   areas =
     areas_of(trace_of("window w 0 FF; rom 11 12; io 13 13; bank w 0; {runs}; bank w 1; {runs}"))
   area = areas[each(0, 1)]
@@ -120,13 +120,13 @@ test "ROM is marked in no bank, and the bytes on each side of it are" {
 }
 
 test "a stack is still guessed outside a declared range" {
-  nest = "W 203; W 202; W 201; W 200; R 200; R 201; R 202; R 203"
+  nest = sweep("W", 0x203, 4, step: -1) + sweep("R", 0x200, 4)
   area = areas_of(trace_of("stack 100 1FF; {nest}"))[0]
   expect area.bytes.map(byte => byte.kind.name) == ["stack", "stack", "stack", "stack"]
 }
 
 test "accesses inside a declared range are evidence for a stack outside it" {
-  nest = "W 201; W 200; W 1FF; W 1FE; R 1FE; R 1FF; R 200; R 201"
+  nest = sweep("W", 0x201, 4, step: -1) + sweep("R", 0x1FE, 4)
   area = areas_of(trace_of("{each("stack", "io", "rom")} 100 1FF; {nest}"))[0]
   expect area.bytes[2..].map(byte => byte.kind.name) == ["stack", "stack"]
 }

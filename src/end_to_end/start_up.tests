@@ -1,5 +1,6 @@
 // Leaving out the start-up with `--from`.
 import server/scenarios { CommandResult, run_command, write_file }
+import /src/helpers { sweep }
 import /src/main { cells_csv, with_tool }
 
 test "RAM that's only cleared before --from is untouched, and a table that's built is constant"
@@ -131,7 +132,7 @@ test "--from doesn't hide code that was both written and run before it" with sce
 }
 
 test "map says which line it counts from" with scenarios {
-  clearing = List.filled_by(2048, address => "W {address.hex(4)}\n").join("")
+  clearing = sweep("W", 0, 2048).replace(";", "\n")
   with_tool(() => {
     write_file("game.trace", "# start-up\n{clearing}# play\nR 0010\n")
     expect run_command("map game.trace --from 2051").stdout
