@@ -1,5 +1,6 @@
 import ./helpers { sweep, trace_of }
 import ./tally { Action }
+import ./traces { Line }
 
 fn outline_of(lines: Str) -> Text {
   areas_of(trace_of(lines)).map(area => "{area.name} {area.span.label()}").join(", ")
@@ -16,53 +17,69 @@ test "an empty trace, and a window over everything" {
   expect outline_of("window all 0 FFFF; bank all 0; R FFFF") == "all:0 0000-FFFF"
 }
 
-// Few addresses and banks, so that steps collide. The windows are at 2 to 3 and at 4 to 5.
+// There are few addresses and banks, so that moves collide.
 type Nearby = Int where 0 <= it <= 7
 type Number = Int where 0 <= it <= 2
-type Step = touch(Action, Nearby) | switch_low(Number) | switch_high(Number)
 
-// Returns the trace's text, and each access with the name of the bank that it should land in.
-fn play(steps: [Step]) -> (Text, List<(Text, Int, Action)>) {
-  var text = "window high 4 5; window low 2 3; bank low 0; bank high 0", low = 0, high = 0
-  var accesses = List<(Text, Int, Action)>()
-  for step in steps {
-    match step {
-      :switch_low(number) => {
-        low = number
-        text.add("; bank low {number}")
-      }
-      :switch_high(number) => {
-        high = number
-        text.add("; bank high {number}")
-      }
-      :touch(action, address) => {
-        letter = match action {
-          :read => "R"
-          :write => "W"
-          :fetch => "X"
-        }
+// A nest pushes four bytes from its address on, and then pops them.
+type Move = single(Action, Nearby) | nest(Nearby) | switch(is_last_window: Bool, number: Number)
 
-        text.add("; {letter} {address}")
-        name: Text = match address {
-          2..=3 => "low:{low}"
-          4..=5 => "high:{high}"
-          else => "fixed"
-        }
-
-        accesses.push((name, address, action))
-      }
-    }
-  }
-
-  (text, accesses)
+// `windows` has the names of the machine's one or two windows.
+fn lines_of(moves: [Move], windows: [Str] = ["w"]) -> List<Line> {
+  moves.flat_map(move => match move {
+    :single(action, address) => [Line.access(action, address)]
+    :nest(base) => List.filled_by(4, i => Line.access(:write, base + i))
+      + List.filled_by(4, i => Line.access(:read, base + 3 - i))
+    :switch(is_last_window, number) => [
+      Line.bank(windows[if is_last_window { windows.size - 1 } else { 0 }], u64(number)),
+    ]
+  })
 }
 
-test "every byte of every area matches a plain search of the trace" (steps: List<Step>) {
-  (text, accesses) = play(steps)
-  areas = areas_of(trace_of(text))
+fn text_of(line: Line) -> Text {
+  match line {
+    :access(:read, address) => "R {address.hex(1)}"
+    :access(:write, address) => "W {address.hex(1)}"
+    :access(:fetch, address) => "X {address.hex(1)}"
+    :bank(window, number) => "bank {window} {number}"
+    else => panic("no move makes such a line")
+  }
+}
+
+// The areas of a trace that has the machine's lines and then these. The first `uncounted` of them
+// are left out of the counts.
+fn play(machine: Str, lines: [Line], uncounted: Int = 0) -> List<Area> {
+  text = "{machine};" + lines.map(line => text_of(line)).join(";")
+  areas_of(trace_of(text, from: machine.split(';').count() + uncounted + 1))
+}
+
+// The name of the bank that the window shows after these lines. It starts with bank 0.
+fn bank_after(lines: [Line], window: Str) -> Text {
+  for _, line in reverse lines {
+    if line is :bank(name, number) and name == window { return "{window}:{number}" }
+  }
+
+  "{window}:0"
+}
+
+test "every byte of every area matches a plain search of the trace" (moves: List<Move>) {
+  lines = lines_of(moves, ["low", "high"])
+  var accesses = List<(Text, Int, Action)>()
+  for at, line in lines {
+    :access(action, address) = line else continue
+    bank: Text = match address {
+      2..=3 => bank_after(lines[..at], "low")
+      4..=5 => bank_after(lines[..at], "high")
+      else => "fixed"
+    }
+
+    accesses.push((bank, address, action))
+  }
+
+  areas = play("window high 4 5; window low 2 3; bank low 0; bank high 0", lines)
   expect total_counts(areas).total() == accesses.size
   for area in areas {
-    for address in area.span.first..=min(area.span.last, 7) {
+    for address in area.span.first..=min(area.span.last, 10) {
       actions = accesses.filter_map(access => {
         if access.0 == area.name and access.1 == address { access.2 } else { none }
       })
@@ -79,35 +96,18 @@ test "every byte of every area matches a plain search of the trace" (steps: List
   }
 }
 
-// A nest pushes four bytes from its address on, and then pops them. The window is at 2 to 9.
-type Move = single(Action, Nearby) | nest(Nearby) | switch(Number)
-
-fn accesses_of(move: Move) -> List<(Action, Int)> {
-  match move {
-    :single(action, address) => [(action, address)]
-    :nest(base) => List.filled_by(4, i => (Action.write, base + i))
-      + List.filled_by(4, i => (Action.read, base + 3 - i))
-    :switch(_) => []
-  }
-}
-
 // The proofs leave out which bytes are stack-like, and where a region ends.
 test "a bank's kinds and regions don't depend on what happens outside it" (moves: List<Move>) {
-  var mixed = trace_of("window w 2 9; bank w 0"), alone = copy mixed, showing = 0
-  for move in [Move.nest(3)] + moves {
-    if move is :switch(number) {
-      mixed.add(:bank("w", u64(number)))
-      showing = number
-    }
-
-    for (action, address) in accesses_of(move) {
-      mixed.add(:access(action, address))
-      if showing == 0 and 2 <= address <= 9 { alone.add(:access(action, address)) }
-    }
+  machine = "window w 2 9; bank w 0"
+  mixed = lines_of([Move.nest(3)] + moves)
+  var alone = List<Line>()
+  for at, line in mixed {
+    if line is :access(_, 2..=9) and bank_after(mixed[..at], "w") == "w:0" { alone.push(line) }
   }
 
-  expect areas_of(mixed)[1].name == "w:0"
-  expect areas_of(mixed)[1] == areas_of(alone)[1]
+  bank = play(machine, mixed)[1]
+  expect bank.name == "w:0"
+  expect bank == play(machine, alone)[1]
 }
 
 test "ROM is marked in no bank, and the bytes on each side of it are" {
@@ -157,21 +157,21 @@ test "a record's fields don't cross a declared range, even an untouched one" {
 test "the areas are the same whether a trace uses a mirror's address or its target's" (
   moves: List<(Move, Bool)>,
 ) {
-  var direct = trace_of("window w 2 5; bank w 0; rom 5 6; mirror 100 1FF of 0 A")
-  var mirrored = copy direct
+  machine = "window w 2 5; bank w 0; rom 5 6; mirror 100 1FF of 0 A"
+  var direct = List<Line>(), mirrored = List<Line>()
   for (move, is_mirrored) in moves {
-    if move is :switch(number) {
-      direct.add(:bank("w", u64(number)))
-      mirrored.add(:bank("w", u64(number)))
-    }
+    for at, line in lines_of([move]) {
+      direct.push(line)
 
-    for at, (action, address) in accesses_of(move) {
-      direct.add(:access(action, address))
-      mirrored.add(:access(action, if is_mirrored { 0x100 + 11 * at + address } else { address }))
+      // Each access of a nest goes to another copy of the target's 11 bytes.
+      mirrored.push(match line {
+        :access(action, address) if is_mirrored => :access(action, 0x100 + 11 * at + address)
+        else => line
+      })
     }
   }
 
-  expect areas_of(mirrored) == areas_of(direct)
+  expect play(machine, mirrored) == play(machine, direct)
 }
 
 test "each mirror is one region, and a target has no edges" {
@@ -183,34 +183,25 @@ test "earlier accesses leave the marks as they are, and change nothing else" (
   start_up: List<Move>,
   later: List<Move>,
 ) {
-  var whole = trace_of("window w 2 9; bank w 0; rom 5 6"), late = copy whole, cut = copy whole
-  for at, move in start_up + later {
-    if move is :switch(number) {
-      line = traces.Line.bank("w", u64(number))
-      whole.add(line)
-      late.add(line, is_counted: at >= start_up.size)
-      cut.add(line)
-    }
-
-    for (action, address) in accesses_of(move) {
-      whole.add(:access(action, address))
-      late.add(:access(action, address), is_counted: at >= start_up.size)
-      if at >= start_up.size { cut.add(:access(action, address)) }
-    }
-  }
+  machine = "window w 2 9; bank w 0; rom 5 6"
+  (before, after) = (lines_of(start_up), lines_of(later))
+  whole = play(machine, before + after)
+  late = play(machine, before + after, uncounted: before.size)
+  cut = play(machine, before.filter(line => line is :bank(_, _)) + after)
 
   expect marks_of(late) == marks_of(whole)
   expect use_of(late) == use_of(cut)
-  expect areas_of(late)
-    .all(area => area.bank is not some(:switched(_, _)) or area.bytes.size + area.marks.size > 0)
+  expect late.all(
+    area => area.bank is not some(:switched(_, _)) or area.bytes.size + area.marks.size > 0
+  )
 }
 
-fn marks_of(trace: Trace) -> List<(Text, Span)> {
-  areas_of(trace).flat_map(area => area.marks.map(span => (area.name, span)))
+fn marks_of(areas: [Area]) -> List<(Text, Span)> {
+  areas.flat_map(area => area.marks.map(span => (area.name, span)))
 }
 
-fn use_of(trace: Trace) -> List<(Text, List<Region>, List<(Address, regions.Kind, Counts)>)> {
-  areas_of(trace)
+fn use_of(areas: [Area]) -> List<(Text, List<Region>, List<(Address, regions.Kind, Counts)>)> {
+  areas
     .filter(area => area.bytes.size > 0)
     .map(
       area => (
