@@ -16,18 +16,17 @@ data Options {
 }
 
 type Command =
-  | map(trace: cli.FileOrDash, Picture)      // draw the map, as SVG
-  | regions(trace: cli.FileOrDash, Listing)  // list the regions
-  | cells(trace: cli.FileOrDash, Listing)    // list each touched byte's cell and counts, as CSV
-  | demo(Demo)                               // write the trace of an invented game
+  | map(Picture, Input)  // draw the map, as SVG
+  | regions(Input)       // list the regions
+  | cells(Input)         // list each touched byte's cell and counts, as CSV
+  | demo(Demo)           // write the trace of an invented game
 
 data Picture {
   title: Text = "Memory use on a curve",  // the heading
-  machine: cli.File?,  // read the machine's windows and ranges from this file first
-  from: LineNumber = LineNumber.first(),  // don't count the accesses before this line of the trace
 }
 
-data Listing {
+data Input {
+  trace: cli.FileOrDash,
   machine: cli.File?,  // read the machine's windows and ranges from this file first
   from: LineNumber = LineNumber.first(),  // don't count the accesses before this line of the trace
 }
@@ -37,15 +36,17 @@ data Demo {
 }
 
 Options is cli.Cli { out as "-o --out FILE", command as "COMMAND" }
-Picture is cli.Cli { machine as "--machine FILE", from as "--from LINE" }
-Listing is cli.Cli { machine as "--machine FILE", from as "--from LINE" }
+
+Input is cli.Cli {
+  trace as "TRACE", machine as "--machine FILE", from as "--from LINE"
+}
 
 type OutputIsInput = trace | machine
 type BadMachine { file: Text, line: BadLine }
 
-// With no `input`, the trace is standard input, which `< FILE` may have opened on the same file.
-fn is_trace(out: Path, input: Path?) -> Bool {
-  if input is some(from) { return io.is_same_file(from, out) }
+// A dash is standard input, which `< FILE` may have opened on the same file.
+fn is_trace(out: Path, trace: cli.FileOrDash) -> Bool {
+  if trace.path() is some(from) { return io.is_same_file(from, out) }
   io.stat(out) is some(stat) and stat.kind == :file and io.is_same_file("/dev/stdin", out)
 }
 
@@ -90,21 +91,21 @@ fn read_machine(file: cli.File) -> Trace {
 }
 
 // Reads the whole trace before any output is opened, so that a bad line leaves nothing behind.
-fn read_areas(input: Path?, machine: cli.File?, from: LineNumber, out: Path?) -> List<Area> {
+fn read_areas(input: Input, out: Path?) -> List<Area> {
   claim if succeeds { Trace.read_line never failed }
   claim if succeeds and out is not none { is_trace returned false }
-  claim if succeeds and machine is not none { read_machine returned _ }
-  claim if succeeds and machine is not none and out is not none { is_machine returned false }
+  claim if succeeds and input.machine is not none { read_machine returned _ }
+  claim if succeeds and input.machine is not none and out is not none { is_machine returned false }
 
   if out is some(to) {
-    if is_trace(to, input) { fail OutputIsInput.trace }
-    if machine is some(file) and is_machine(to, file) { fail OutputIsInput.machine }
+    if is_trace(to, input.trace) { fail OutputIsInput.trace }
+    if input.machine is some(file) and is_machine(to, file) { fail OutputIsInput.machine }
   }
 
-  var trace = if machine is some(file) { read_machine(file) } else { Trace() }
+  var trace = if input.machine is some(file) { read_machine(file) } else { Trace() }
   var number = 0
-  first_counted = from.position()
-  each_line(io.reader_or_stdin(input), (line, has_ending) => {
+  first_counted = input.from.position()
+  each_line(io.reader_or_stdin(input.trace.path()), (line, has_ending) => {
     number += 1
     trace.read_line(number, line, has_ending, first_counted)
   })
@@ -114,20 +115,19 @@ fn read_areas(input: Path?, machine: cli.File?, from: LineNumber, out: Path?) ->
 
 fn run(command: Command, out: Path?) {
   // A refused trace gives no output.
-  claim before io.save_or_print(_, _) { command is :demo(_) or read_areas(_, _, _, out) returned _ }
+  claim before io.save_or_print(_, _) { command is :demo(_) or read_areas(_, out) returned _ }
 
   match command {
-    :map(trace, picture) => {
-      areas = read_areas(trace.path(), picture.machine, picture.from, out)
-      svg = poster.draw(picture.title, picture.from, areas)
+    :map(picture, input) => {
+      svg = poster.draw(picture.title, input.from, read_areas(input, out))
       io.save_or_print(out, add => add(svg))
     }
-    :regions(trace, listing) => {
-      areas = read_areas(trace.path(), listing.machine, listing.from, out)
+    :regions(input) => {
+      areas = read_areas(input, out)
       io.save_or_print(out, add => add(reports.region_table(areas)))
     }
-    :cells(trace, listing) => {
-      areas = read_areas(trace.path(), listing.machine, listing.from, out)
+    :cells(input) => {
+      areas = read_areas(input, out)
       io.save_or_print(out, add => reports.write_cells(areas, add))
     }
     :demo(options) => io.save_or_print(out, add => demo.write_trace(options.seed, add))
