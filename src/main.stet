@@ -1,4 +1,6 @@
 // The command line. This is the only module that touches files.
+part lines
+
 import cli
 import io
 import system
@@ -51,29 +53,6 @@ fn is_trace(out: Path, trace: cli.FileOrDash) -> Bool {
 }
 
 fn is_machine(out: Path, machine: cli.File) -> Bool { io.is_same_file(machine.path(), out) }
-
-const byte_order_mark = "\u{FEFF}"
-
-// Like `Reader.each_line`, but also tells `handle` whether the line had an ending.
-fn each_line<E>(take reader: io.Reader, handle: fn([u8], Bool) fails E) {
-  _ = reader.fill(byte_order_mark.size)
-  if reader.buffered().starts_with(byte_order_mark) { reader.skip(byte_order_mark.size) }
-
-  var searched = 0  // The buffer has no LF before this, so a long line isn't searched again.
-  while reader.fill(searched + 1) > searched {
-    if reader.buffered()[searched..].find_last('\n') is some(at) {
-      for line in reader.buffered()[..searched + at].split('\n') {
-        handle(line.strip_suffix("\r") else line, true)
-      }
-
-      reader.skip(searched + at + 1)
-    }
-
-    searched = reader.buffered().size
-  }
-
-  if searched > 0 { handle(reader.buffered(), false) }
-}
 
 // Returns a trace that has the machine's lines, and no access yet.
 fn read_machine(file: cli.File) -> Trace {
