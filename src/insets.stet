@@ -6,6 +6,7 @@ import ./layers { View }
 import ./palette { Ink, Scale }
 import ./regions { Byte }
 import ./shapes { Point, Rect }
+import ./style
 import ./survey { Area }
 
 pub const side = 260  // in pixels
@@ -95,7 +96,7 @@ pub fn draw(inset: Inset, shown: [Area], others: [Area], scale: Scale, origin: P
   Point { x, y } = origin
   """
     <g class='inset'><svg x='{x}' y='{y}' width='{side}' height='{side}'>
-    <rect width='{side}' height='{side}' fill='#141927'/>
+    <rect width='{side}' height='{side}' fill='{style.untouched_color}'/>
     {paint}
     <path class='veil' d='{surroundings}'/>
     {layers.thread(view, inset.span, 1)}{low_bytes(view, area.bytes_in(inset.span), scale)}

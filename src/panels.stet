@@ -4,6 +4,7 @@ import ./insets { Inset }
 import ./labels { Placement }
 import ./layers
 import ./palette { Scale }
+import ./style
 import ./survey { Area }
 
 // Two areas of a panel never share an address, so each cell shows one byte of one bank.
@@ -14,7 +15,7 @@ pub fn draw(placement: Placement, areas: [Area], scale: Scale, insets: [Inset]) 
   var paint: Html = "", lines: Html = "", windows: Html = "", marks: Html = ""
   for area in areas {
     border = view.path(area.span)
-    paint.add("<path fill='#141927' d='{border}'/>\n")
+    paint.add("<path fill='{style.untouched_color}' d='{border}'/>\n")
     paint.add(layers.thread(view, area.span, 8))
     paint.add(layers.grounds(view, area.regions))
     paint.add(layers.cells(view, area.bytes, scale))

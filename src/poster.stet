@@ -10,9 +10,8 @@ import ./line_numbers { LineNumber }
 import ./palette { Ink, Scale }
 import ./panels
 import ./shapes { Point, Rect }
+import ./style
 import ./survey { Area }
-
-const style: Html = embed "style.html"
 
 const margin = 40
 const content_width = 1608
@@ -44,7 +43,7 @@ pub fn draw(title: Str, from: LineNumber, take areas: List<Area>) -> Text {
   page: Html = """
     <svg xmlns='http://www.w3.org/2000/svg' width='{width}' height='{bottom}' viewBox='0 0 {width} {bottom}'>
     <title>{title}</title>
-    {style}<rect width='{width}' height='{bottom}' fill='#0b0e17'/>
+    {style.sheet}<rect width='{width}' height='{bottom}' fill='#0b0e17'/>
     {top}{key}{map_caption(shown)}{map}{enlarged}{banks}</svg>
 
     """
@@ -118,7 +117,7 @@ fn legend(inks: [Ink], scale: Scale) -> Html {
   for ink in inks {
     if ink == :untouched {
       html.add(
-        "<rect x='{x}' y='110' width='112' height='14' fill='#141927' stroke='{ink.edge()}'/>"
+        "<rect x='{x}' y='110' width='112' height='14' fill='{style.untouched_color}' stroke='{ink.edge()}'/>"
       )
     } else if ink == :mirror {
       html.add(layers.hatching())
