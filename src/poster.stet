@@ -6,8 +6,9 @@ import ./curve
 import ./insets { Inset }
 import ./labels { Placement }
 import ./layers { View }
+import ./legend
 import ./line_numbers { LineNumber }
-import ./palette { Ink, Scale }
+import ./palette { Scale }
 import ./panels
 import ./shapes { Point, Rect }
 import ./style
@@ -19,8 +20,6 @@ const gutter = 24
 const bank_side = 384        // Four banks fit in a row.
 const min_bank_height = 120  // Even a tiny bank needs room for labels.
 const caption_height = 48
-const max_legend_step = 152
-const last_legend_width = 172  // for "written, then executed"
 
 const main_view = View {
   cells: Rect { x: 0, y: 0, width: curve.side, height: curve.side },
@@ -28,10 +27,14 @@ const main_view = View {
   zoom: 4,
 }
 
+// The key to shades and the insets are to the right of the main map.
+const sidebar_left = main_view.frame().right() + margin
+
 pub fn draw(title: Str, from: LineNumber, take areas: List<Area>) -> Text {
   scale = Scale.up_to(areas.map(area => busiest_count(area)).max() else 0)
   top = heading(title, from, areas)
-  key = legend(legend_inks(areas), scale)
+  kinds = legend.key_to_kinds(areas, margin, main_view.frame().width)
+  shades = legend.key_to_shades(scale, sidebar_left)
   chosen = insets.choose(areas)
   (shown, others) = split_banks(areas)
   enlarged = inset_grid(chosen, shown, others, scale)
@@ -44,7 +47,7 @@ pub fn draw(title: Str, from: LineNumber, take areas: List<Area>) -> Text {
     <svg xmlns='http://www.w3.org/2000/svg' width='{width}' height='{bottom}' viewBox='0 0 {width} {bottom}'>
     <title>{title}</title>
     {style.sheet}<rect width='{width}' height='{bottom}' fill='#0b0e17'/>
-    {top}{key}{map_caption(shown)}{map}{enlarged}{banks}</svg>
+    {top}{kinds}{shades}{map_caption(shown)}{map}{enlarged}{banks}</svg>
 
     """
   page.xml()
@@ -101,60 +104,6 @@ fn summary(from: LineNumber, areas: [Area]) -> Text {
   text
 }
 
-// Only a machine that's been described has registers or mirrors, so each is left out unless it
-// occurs.
-fn legend_inks(areas: [Area]) -> List<Ink> {
-  Ink.all.filter(
-    ink => ink is not :registers | :mirror
-      or areas.any(area => area.regions.any(region => palette.ink_for(region.kind) == ink))
-  )
-}
-
-// A row of shades for each ink, and one in gray that has the numbers.
-fn legend(inks: [Ink], scale: Scale) -> Html {
-  step = min((main_view.frame().width - last_legend_width) / (inks.size - 1), max_legend_step)
-  var html: Html = "", x = margin
-  for ink in inks {
-    if ink == :untouched {
-      html.add(
-        "<rect x='{x}' y='110' width='112' height='14' fill='{style.untouched_color}' stroke='{ink.edge()}'/>"
-      )
-    } else if ink == :mirror {
-      html.add(layers.hatching())
-      html.add(
-        "<rect x='{x}' y='110' width='112' height='14' fill='url(#mirror)' stroke='{ink.edge()}'/>"
-      )
-    } else {
-      for level in 0..palette.level_count {
-        html.add(
-          "<rect x='{x + level * 14}' y='110' width='14' height='14' fill='{ink.shade(level)}'/>"
-        )
-      }
-    }
-
-    html.add("<text x='{x}' y='142'>{ink.title}</text>\n")
-    x += step
-  }
-
-  x = main_view.frame().right() + margin
-  for level in 0..palette.level_count {
-    html.add("<rect x='{x}' y='110' width='68' height='14' fill='{Ink.untouched.shade(level)}'/>")
-    html.add("<text class='note' x='{x}' y='140'>{compact(scale.least_count(level))}</text>\n")
-    x += 68
-  }
-
-  "{html}<text class='note' x='{x}' y='102' text-anchor='end'>accesses to a byte</text>\n"
-}
-
-// As in "625", "3.1k" or "5.8M".
-fn compact(count: Int) -> Text {
-  for (unit, letter) in [(1_000_000_000, "G"), (1_000_000, "M"), (1_000, "k")] {
-    if count >= unit { return (F64(count) / F64(unit)).to_fixed(1) + letter }
-  }
-
-  "{count}"
-}
-
 fn map_caption(shown: [Area]) -> Html {
   frame = main_view.frame()
   note = if shown.any(area => area.is_switched()) {
@@ -173,7 +122,6 @@ fn map_caption(shown: [Area]) -> Html {
 
 // Two columns beside the main map.
 fn inset_grid(chosen: [Inset], shown: [Area], others: [Area], scale: Scale) -> Html {
-  left = main_view.frame().right() + margin
   top = main_view.origin.y
   title = if chosen.is_empty() {
     "No region is both tiny and busy"
@@ -181,10 +129,10 @@ fn inset_grid(chosen: [Inset], shown: [Area], others: [Area], scale: Scale) -> H
     "Small regions, enlarged"
   }
 
-  var html: Html = "<text class='heading' x='{left}' y='{top - 10}'>{title}</text>\n"
+  var html: Html = "<text class='heading' x='{sidebar_left}' y='{top - 10}'>{title}</text>\n"
   for index, inset in chosen {
     origin = Point {
-      x: left + index % 2 * (insets.side + gutter),
+      x: sidebar_left + index % 2 * (insets.side + gutter),
       y: top + index / 2 * (insets.side + 92),
     }
 

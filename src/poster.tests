@@ -36,10 +36,6 @@ test "an empty trace is one untouched region" { expect picture_of("").count("cla
 
 test "a title can't add markup" { expect not picture_of("", "<script>&").contains("<script>") }
 
-test "the legend's numbers are short" {
-  expect [999, 3125, 5_764_801].map(count => compact(count)) == ["999", "3.1k", "5.8M"]
-}
-
 test "an inset's letter is on its region's label" {
   picture = picture_of("W 10; X 10")
   expect picture.contains(">A written+run<") and picture.contains(">A written, then executed<")
