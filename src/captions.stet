@@ -11,20 +11,24 @@ pub table Font | size: Int {
   note         | 11
 }
 
-// A monospace letter is about 0.6 of the font's size wide.
-pub fn fits(font: Font, text: Str, room: Int) -> Bool {
-  unicode.display_width(text) * font.size * 6 <= room * 10
-}
-
 // The text starts at `start`, and is squeezed if it would be more than `room` pixels wide.
 pub fn line(font: Font, text: Str, start: Point, room: Int) -> Html {
-  Point { x, y } = start
-  if fits(font, text, room) {
-    return "<text class='{font.name}' x='{x}' y='{y}'>{text}</text>\n"
-  }
+  squeezed(font, text, start, room)
+    else "<text class='{font.name}' x='{start.x}' y='{start.y}'>{text}</text>\n"
+}
 
+// The same in the plain font, but with no class unless it's squeezed. It looks no different, since
+// that font is the picture's default. test/picture.py finds the trace's totals by their having
+// none.
+pub fn unclassed_line(text: Str, start: Point, room: Int) -> Html {
+  squeezed(:plain, text, start, room) else "<text x='{start.x}' y='{start.y}'>{text}</text>\n"
+}
+
+// Returns none if the text fits as it is. A monospace letter is about 0.6 of the font's size wide.
+fn squeezed(font: Font, text: Str, start: Point, room: Int) -> Html? {
+  if unicode.display_width(text) * font.size * 6 <= room * 10 { return none }
   """
-    <text class='{font.name}' x='{x}' y='{y}' textLength='{room}' lengthAdjust='spacingAndGlyphs'>{text}</text>
+    <text class='{font.name}' x='{start.x}' y='{start.y}' textLength='{room}' lengthAdjust='spacingAndGlyphs'>{text}</text>
 
     """
 }

@@ -79,12 +79,8 @@ fn split_banks(take areas: List<Area>) -> (List<Area>, List<Area>) {
 
 fn heading(title: Str, from: LineNumber, areas: [Area]) -> Html {
   top = captions.line(:title, title, Point { x: margin, y: 62 }, content_width)
-  text = summary(from, areas)
-  if captions.fits(:plain, text, content_width) {
-    return "{top}\n<text x='{margin}' y='88'>{text}</text>\n"
-  }
-
-  "{top}\n{captions.line(:plain, text, Point { x: margin, y: 88 }, content_width)}"
+  totals = captions.unclassed_line(summary(from, areas), Point { x: margin, y: 88 }, content_width)
+  "{top}\n{totals}"
 }
 
 fn summary(from: LineNumber, areas: [Area]) -> Text {
