@@ -1,5 +1,6 @@
 // Enlarges the regions that are busy, but too small to make out on the map.
 import markup
+import ./areas { Area, total_counts }
 import ./captions
 import ./curve { Span }
 import ./layers { View }
@@ -7,7 +8,6 @@ import ./palette { Ink, Scale }
 import ./regions { Byte }
 import ./shapes { Point, Rect }
 import ./style
-import ./survey { Area }
 
 pub const side = 260  // in pixels
 
@@ -22,7 +22,7 @@ pub data Inset { letter: Text = "", bank: Text, span: Span, ink: Ink, accesses: 
 // to the busiest tiny regions whose touched bytes were used, on average, at least as much as the
 // trace's.
 pub fn choose(areas: [Area]) -> List<Inset> {
-  accesses = survey.total_counts(areas).total()
+  accesses = total_counts(areas).total()
   touched = areas.sum(area => area.bytes.size)
   candidates = areas.flat_map(area => tiny_spans(area)).sorted_by(inset => -inset.accesses)
 

@@ -1,5 +1,6 @@
 import ./curve { Address }
 import ./helpers { sweep, trace_of }
+import ./survey
 
 fn chosen_from(lines: Str) -> List<Text> {
   choose(survey.areas_of(trace_of(lines)))

@@ -1,12 +1,12 @@
 // Labels a panel's regions: inside those that have room, and beside the others, with a line.
 import markup
+import ./areas { Area }
 import ./curve { Span }
 import ./insets { Inset }
 import ./layers { View }
 import ./palette { Ink }
 import ./shapes { Point, Rect, Segment }
 import ./stencils { Stencil }
-import ./survey { Area }
 
 const char_width = 7  // Slightly more than an 11 pixel monospace font needs.
 const label_height = 30

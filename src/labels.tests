@@ -1,5 +1,6 @@
 import ./curve { Address }
 import ./helpers { sweep, trace_of }
+import ./survey
 
 const view = View {
   cells: Rect { x: 0, y: 0, width: 256, height: 256 },

@@ -1,10 +1,10 @@
 // Draws an area's cells, outlines and marks. The map, the banks and the insets all use these.
 import markup
+import ./areas { Area }
 import ./curve { Span }
 import ./palette { Ink, Level, Scale }
 import ./regions { Byte, Region }
 import ./shapes { Point, Rect, Segment }
-import ./survey { Area }
 import ./tally
 
 // Shows `cells` with their top left corner at `origin`, and `zoom` pixels to a cell.

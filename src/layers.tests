@@ -1,4 +1,5 @@
 import ./helpers { trace_of }
+import ./survey
 
 const view = View {
   cells: Rect { x: 0, y: 0, width: 256, height: 256 },

@@ -2,10 +2,10 @@
 // each shade takes. Both are a row of swatches with text below it. Sizes are in pixels.
 import colors { Color }
 import markup
+import ./areas { Area }
 import ./layers
 import ./palette { Ink, Scale }
 import ./style
-import ./survey { Area }
 
 const swatch_top = 110
 const swatch_height = 14

@@ -4,11 +4,12 @@ part lines
 import cli
 import io
 import system
+import ./areas { Area }
 import ./demo
 import ./line_numbers { LineNumber }
 import ./poster
 import ./reports
-import ./survey { Area }
+import ./survey
 import ./traces { BadLine, Trace }
 
 // Maps how a game uses a console's memory, from a trace of its reads, writes and fetches.

@@ -1,11 +1,11 @@
 // A panel is the main map, or one bank that's drawn by itself.
 import markup
+import ./areas { Area }
 import ./insets { Inset }
 import ./labels { Placement }
 import ./layers
 import ./palette { Scale }
 import ./style
-import ./survey { Area }
 
 // Two areas of a panel never share an address, so each cell shows one byte of one bank.
 pub fn draw(placement: Placement, areas: [Area], scale: Scale, insets: [Inset]) -> Html {

@@ -1,6 +1,7 @@
 // Lays out the whole picture: a heading, a legend, the main map with its insets, and the other
 // banks below it.
 import markup
+import ./areas { Area, total_counts }
 import ./captions
 import ./curve
 import ./insets { Inset }
@@ -12,7 +13,6 @@ import ./palette { Scale }
 import ./panels
 import ./shapes { Point, Rect }
 import ./style
-import ./survey { Area }
 
 const margin = 40
 const content_width = 1608
@@ -84,7 +84,7 @@ fn heading(title: Str, from: LineNumber, areas: [Area]) -> Html {
 }
 
 fn summary(from: LineNumber, areas: [Area]) -> Text {
-  counts = survey.total_counts(areas)
+  counts = total_counts(areas)
   accesses = counts.total().with_noun("access", "accesses")
   touched = areas.sum(area => area.bytes.size).with_noun("byte")
   marked = areas.sum(area => area.marked_in(area.span)).with_commas()

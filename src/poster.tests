@@ -1,5 +1,6 @@
 import ./curve { Address }
 import ./helpers { sweep, trace_of }
+import ./survey
 
 fn picture_of(lines: Str, title: Str = "A game", from: Str = "1") -> Text {
   line = LineNumber.read(from) else panic("that's no line")

@@ -1,9 +1,9 @@
 // The map's numbers as text.
 import io
 import unicode
+import ./areas { Area, total_counts }
 import ./curve
 import ./regions { Byte }
-import ./survey { Area }
 
 // A row for each region, and then each run of bytes that were written and later executed.
 pub fn region_table(areas: [Area]) -> Text {
@@ -23,7 +23,7 @@ pub fn region_table(areas: [Area]) -> Text {
     }
   }
 
-  total = survey.total_counts(areas)
+  total = total_counts(areas)
   rows.push(["total", "", "", "", "{total.reads}", "{total.writes}", "{total.fetches}"])
   unicode.format_table(rows, [:left, :left, :left, :right, :right, :right, :right]) + marks
 }

@@ -1,93 +1,23 @@
-// Arranges a finished trace into areas, which the reports and the picture are made from.
+// Arranges a finished trace into areas.
 part proofs/survey
 
+import ./areas { Area, accesses_to }
 import ./banks { Bank, Mapper, Place }
 import ./curve { Address, Span }
-import ./declarations { Declarations }
-import ./regions { Byte, Region }
+import ./regions { Byte }
 import ./tally { Access, Counts, Tally, Usage }
 import ./traces { Trace }
 
-// One bank of a window, or one stretch of fixed memory between windows. Two areas either have the
-// same span, and are then banks of one window, or have no address in common.
-pub type Area {
-  pub readonly name: Text,
-  pub readonly bank: Bank?,  // This is none for a window with no touched or marked byte.
-  pub readonly span: Span,
-  pub readonly bytes: List<Byte>,  // Those that were touched, by an access that's counted.
-  pub readonly idle: List<Byte>,   // Those that are marked, and weren't touched.
-  pub readonly regions: List<Region>,
-  pub readonly marks: List<Span>,
-}
-  claim every i in 0..@bytes.size {
-    every j in 0..i { @bytes[j].address < @bytes[i].address }
-  }
-  claim every byte in @bytes {
-    @span.has(byte.address) and byte.usage.is_touched() and regions.is_in_own_kind(@regions, byte)
-  }
-  claim every byte in @idle {
-    @span.has(byte.address) and byte.usage.is_marked() and not byte.usage.is_touched()
-  }
-  claim regions.tiles(@regions, @span.first, @span.last + 1)
-  claim every address: Address {
-    @marks.any(span => span.has(address))
-      == (@bytes + @idle).any(byte => byte.address == address and byte.usage.is_marked())
-  }
-
-fn Area.new(
-  name: Str,
-  bank: Bank?,
-  span: Span,
-  take bytes: List<Byte>,
-  declared: Declarations,
-) -> Area {
-  proved require bytes.all_distinct(byte => byte.address)
-  proved require every byte in bytes {
-    span.has(byte.address) and (byte.usage.is_touched() or byte.usage.is_marked())
-  }
-
-  proved require regions.have_fitting_kinds(bytes, declared) and declared.has_mirrors_whole(span)
-
-  claim result.name == name and result.bank == bank and result.span == span
-  claim result.follows(declared)
-  claim has_usages_of(result.bytes + result.idle, old bytes)
-  claim has_usages_of(old bytes, result.bytes + result.idle)
-  claim accesses_to(result.bytes) == accesses_to(old bytes)
-
-  bytes.sort_by_int(byte => byte.address)
-  marks = regions.marked_spans(bytes)
-  idle = bytes.filter(byte => not byte.usage.is_touched())
-  if not idle.is_empty() { bytes.retain(byte => byte.usage.is_touched()) }
-  regions.absorb_read_only_fields(edit bytes, declared)
-  Area { name, bank, span, regions: regions.divide(span, bytes, declared), marks, bytes, idle }
-}
-
-// Whether each of `others` is among `bytes`, though perhaps as another kind.
-spec fn has_usages_of(bytes: [Byte], others: [Byte]) -> Bool {
-  every other in others {
-    any byte in bytes { byte.address == other.address and byte.usage == other.usage }
-  }
-}
-
-pub fn Area.is_switched(self) -> Bool { @bank != :fixed }
-
-pub spec fn Area.has_place(self, place: Place) -> Bool {
-  @bank == place.bank and @span.has(place.address)
-}
-
-pub spec fn Area.follows(self, declared: Declarations) -> Bool {
-  regions.have_fitting_kinds(@bytes + @idle, declared)
-    and every region in @regions { region.follows(declared) }
-}
-
 // Whether the area has all that's counted or marked at its own addresses in its own bank, and
 // nothing else.
-pub spec fn Area.agrees_with(self, trace: Trace) -> Bool {
-  @follows(trace.declared)
-    and (every byte in @bytes + @idle { @bank is some(bank) and is_recorded(trace, bank, byte) })
+pub spec fn agrees_with(area: Area, trace: Trace) -> Bool {
+  area.follows(trace.declared)
+    and (every byte in area.bytes + area.idle {
+      area.bank is some(bank) and is_recorded(trace, bank, byte)
+    })
     and every place, usage in trace.tally.bytes {
-      if @has_place(place) and is_shown(trace, place, usage) {
-        any byte in @bytes + @idle { byte.address == place.address }
+      if area.has_place(place) and is_shown(trace, place, usage) {
+        any byte in area.bytes + area.idle { byte.address == place.address }
       }
     }
 }
@@ -110,13 +40,13 @@ pub spec fn is_fixed(mapper: Mapper, span: Span) -> Bool {
 }
 
 // Whether the area has the name of its bank, and lies where that bank does.
-pub spec fn Area.fits(self, mapper: Mapper) -> Bool {
-  match @bank {
-    some(:fixed) => is_fixed(mapper, @span) and @name == "fixed"
+pub spec fn fits(area: Area, mapper: Mapper) -> Bool {
+  match area.bank {
+    some(:fixed) => is_fixed(mapper, area.span) and area.name == "fixed"
     some(:switched(index, number)) => index < mapper.windows.size
-      and @span == mapper.windows[index].span
-      and @name == mapper.name_of(:switched(index, number))
-    none => any window in mapper.windows { @span == window.span and @name == window.name }
+      and area.span == mapper.windows[index].span
+      and area.name == mapper.name_of(:switched(index, number))
+    none => any window in mapper.windows { area.span == window.span and area.name == window.name }
   }
 }
 
@@ -136,49 +66,11 @@ pub spec fn are_all_apart(areas: [Area]) -> Bool {
   }
 }
 
-pub spec fn accesses_to(bytes: [Byte]) -> Int { bytes.sum(byte => byte.usage.counts.total()) }
-
-pub fn Area.bytes_in(self, span: Span) -> [Byte] {
-  claim result == @bytes.filter(byte => span.has(byte.address))
-
-  start = @bytes.partition_point(byte => byte.address < span.first)
-  end = @bytes.partition_point(byte => byte.address <= span.last)
-  proof filter_is_slice(@bytes, start, end, byte => span.has(byte.address))
-  @bytes[start..end]
-}
-
-pub spec fn is_sum_of(counts: Counts, bytes: [Byte]) -> Bool {
-  counts.reads == bytes.sum(byte => byte.usage.counts.reads)
-    and counts.writes == bytes.sum(byte => byte.usage.counts.writes)
-    and counts.fetches == bytes.sum(byte => byte.usage.counts.fetches)
-}
-
-pub fn Area.counts_in(self, span: Span) -> Counts {
-  claim is_sum_of(result, @bytes.filter(byte => span.has(byte.address)))
-
-  var counts = Counts {}
-  for byte in @bytes_in(span) { counts.add(byte.usage.counts) }
-  counts
-}
-
-// How many of the span's touched bytes are marked.
-pub fn Area.marked_in(self, span: Span) -> Int {
-  claim result == @bytes.count(byte => span.has(byte.address) and byte.usage.is_marked())
-
-  @bytes_in(span).count(byte => byte.usage.is_marked())
-}
-
-// Whether one mark has the whole span. The marks are in order.
-pub fn Area.is_in_mark(self, span: Span) -> Bool {
-  at = @marks.partition_point(mark => mark.last < span.first)
-  @marks.get(at) is some(mark) and mark.contains(span)
-}
-
 // Returns the areas by address, and a window's banks by number. A bank with no touched or marked
 // byte is left out, but a window with no other bank gets an empty area, so no address is missing.
 pub fn areas_of(trace: Trace) -> List<Area> {
   // Each touched or marked byte is in one area, which is its own bank's.
-  claim every area in result { area.fits(trace.mapper) and area.agrees_with(trace) }
+  claim every area in result { fits(area, trace.mapper) and agrees_with(area, trace) }
   claim every place, usage in trace.tally.bytes {
     if is_shown(trace, place, usage) {
       any area in result { area.has_place(place) }
@@ -205,7 +97,7 @@ pub fn areas_of(trace: Trace) -> List<Area> {
 
 // These three say what the claims of `areas_of` come to, in terms of the trace's own accesses.
 pub proof fn an_area_shows_its_own_accesses(area: Area, trace: Trace, place: Place) {
-  require area.agrees_with(trace) and area.has_place(place)
+  require agrees_with(area, trace) and area.has_place(place)
 
   spec byte = area.bytes.first_where(byte => byte.address == place.address)
   spec is_rom =
@@ -242,10 +134,6 @@ pub proof fn no_mark_is_lost(trace: Trace, place: Place) {
       and areas.first_where(area => area.has_place(place)) is some(own) {
     an_area_shows_its_own_accesses(own, trace, place)
   }
-}
-
-fn Area.bank_number(self) -> u64 {
-  if @bank is some(:switched(_, number)) { number } else { 0 }
 }
 
 // Whether these are the bytes that are touched or marked in the bank, once each.
@@ -308,8 +196,8 @@ fn bytes_by_bank(trace: Trace) -> Map<Bank, List<Byte>> {
 // An area for each stretch of fixed memory.
 fn fixed_areas(trace: Trace, bytes: [Byte]) -> List<Area> {
   proved require is_bank(trace, :fixed, bytes)
-  claim every area in result { area.bank == :fixed and area.agrees_with(trace) }
-  claim every area in result { area.fits(trace.mapper) }
+  claim every area in result { area.bank == :fixed and agrees_with(area, trace) }
+  claim every area in result { fits(area, trace.mapper) }
   claim every address: Address {
     if trace.mapper.has_place(Place { bank: :fixed, address }) {
       any area in result { area.span.has(address) }
@@ -326,8 +214,8 @@ fn fixed_areas(trace: Trace, bytes: [Byte]) -> List<Area> {
     invariant every i, area in areas {
       area.span == spans[i]
         and area.bank == :fixed
-        and area.agrees_with(trace)
-        and area.fits(trace.mapper)
+        and agrees_with(area, trace)
+        and fits(area, trace.mapper)
     }
 
     invariant areas.sum(area => accesses_to(area.bytes))
@@ -395,7 +283,7 @@ fn window_areas(trace: Trace, take by_bank: Map<Bank, List<Byte>>) -> List<Area>
   }
 
   claim every area in result {
-    area.is_switched() and area.fits(trace.mapper) and area.agrees_with(trace)
+    area.is_switched() and fits(area, trace.mapper) and agrees_with(area, trace)
   }
 
   claim every bank, _ in old by_bank {
@@ -419,7 +307,7 @@ fn window_areas(trace: Trace, take by_bank: Map<Bank, List<Byte>>) -> List<Area>
         + by_bank.values().sum(bytes => accesses_to(bytes))
       == (old by_bank).values().sum(bytes => accesses_to(bytes))
     invariant is_used.size == trace.mapper.windows.size
-    invariant every area in areas { area.fits(trace.mapper) and area.agrees_with(trace) }
+    invariant every area in areas { fits(area, trace.mapper) and agrees_with(area, trace) }
     invariant every area in areas {
       area.bank is some(:switched(index, number))
         and is_used[index]
@@ -448,7 +336,7 @@ fn window_areas(trace: Trace, take by_bank: Map<Bank, List<Byte>>) -> List<Area>
   prove by_bank.is_empty()
   for index, window in trace.mapper.windows {
     invariant every area in areas {
-      area.is_switched() and area.fits(trace.mapper) and area.agrees_with(trace)
+      area.is_switched() and fits(area, trace.mapper) and agrees_with(area, trace)
     }
 
     invariant every done, _ in old by_bank {
@@ -467,12 +355,4 @@ fn window_areas(trace: Trace, take by_bank: Map<Bank, List<Byte>>) -> List<Area>
   }
 
   areas
-}
-
-pub fn total_counts(areas: [Area]) -> Counts {
-  claim result.total() == areas.sum(area => accesses_to(area.bytes))
-
-  var counts = Counts {}
-  for area in areas { counts.add(area.counts_in(area.span)) }
-  counts
 }

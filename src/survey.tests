@@ -1,4 +1,6 @@
+import ./areas { total_counts }
 import ./helpers { sweep, trace_of }
+import ./regions { Region }
 import ./tally { Action }
 import ./traces { Line }
 

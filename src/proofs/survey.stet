@@ -1,15 +1,6 @@
 // Lemmas that survey's proofs use.
 part of survey
 
-proof fn filter_is_slice(bytes: [Byte], start: Int, end: Int, keeps: fn(Byte) -> Bool) {
-  require 0 <= start <= end <= bytes.size
-  require every i, byte in bytes { keeps(byte) == (start <= i < end) }
-  claim bytes.filter(keeps) == bytes[start..end]
-
-  filter_none(bytes[..start], keeps)
-  filter_all(bytes[start..end], keeps)
-}
-
 spec fn end_of(spans: [Span]) -> Int {
   if spans.size == 0 { 0 } else { spans[spans.size - 1].last + 1 }
 }
