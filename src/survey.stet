@@ -1,5 +1,5 @@
-// Arranges a finished trace into areas.
-part proofs/survey
+// Arranges a finished trace into areas. promises.stet says what a user can rely on in them.
+part promises, proofs/survey
 
 import ./areas { Area, accesses_to }
 import ./banks { Bank, Mapper, Place }
@@ -7,6 +7,35 @@ import ./curve { Address, Span }
 import ./regions { Byte }
 import ./tally { Access, Counts, Tally, Usage }
 import ./traces { Trace }
+
+// Returns the areas by address, and a window's banks by number. A bank with no touched or marked
+// byte is left out, but a window with no other bank gets an empty area, so no address is missing.
+pub fn areas_of(trace: Trace) -> List<Area> {
+  // Each touched or marked byte is in one area, which is its own bank's.
+  claim every area in result { fits(area, trace.mapper) and agrees_with(area, trace) }
+  claim every place, usage in trace.tally.bytes {
+    if is_shown(trace, place, usage) {
+      any area in result { area.has_place(place) }
+    }
+  }
+
+  // The poster relies on these to fill the main map, with one area at each address.
+  claim are_all_apart(result)
+  claim every i in 1..result.size { result[i - 1].span.first <= result[i].span.first }
+  claim every address: Address {
+    any area in result { area.span.has(address) }
+  }
+
+  // The cells' counts add up to the accesses that are counted.
+  claim result.sum(area => accesses_to(area.bytes)) == trace.tally.counted.size
+
+  var by_bank = bytes_by_bank(trace)
+  fixed_bytes = by_bank.swap_remove(:fixed) else []
+  var areas = fixed_areas(trace, fixed_bytes)
+  areas.append(window_areas(trace, by_bank))
+  areas.sort_by(area => (area.span.first, area.bank_number()))
+  areas
+}
 
 // Whether the area has all that's counted or marked at its own addresses in its own bank, and
 // nothing else.
@@ -63,76 +92,6 @@ pub spec fn are_apart(one: Area, other: Area) -> Bool {
 pub spec fn are_all_apart(areas: [Area]) -> Bool {
   every i in 0..areas.size {
     every j in 0..i { are_apart(areas[j], areas[i]) }
-  }
-}
-
-// Returns the areas by address, and a window's banks by number. A bank with no touched or marked
-// byte is left out, but a window with no other bank gets an empty area, so no address is missing.
-pub fn areas_of(trace: Trace) -> List<Area> {
-  // Each touched or marked byte is in one area, which is its own bank's.
-  claim every area in result { fits(area, trace.mapper) and agrees_with(area, trace) }
-  claim every place, usage in trace.tally.bytes {
-    if is_shown(trace, place, usage) {
-      any area in result { area.has_place(place) }
-    }
-  }
-
-  // The poster relies on these to fill the main map, with one area at each address.
-  claim are_all_apart(result)
-  claim every i in 1..result.size { result[i - 1].span.first <= result[i].span.first }
-  claim every address: Address {
-    any area in result { area.span.has(address) }
-  }
-
-  // The cells' counts add up to the accesses that are counted.
-  claim result.sum(area => accesses_to(area.bytes)) == trace.tally.counted.size
-
-  var by_bank = bytes_by_bank(trace)
-  fixed_bytes = by_bank.swap_remove(:fixed) else []
-  var areas = fixed_areas(trace, fixed_bytes)
-  areas.append(window_areas(trace, by_bank))
-  areas.sort_by(area => (area.span.first, area.bank_number()))
-  areas
-}
-
-// These three say what the claims of `areas_of` come to, in terms of the trace's own accesses.
-pub proof fn an_area_shows_its_own_accesses(area: Area, trace: Trace, place: Place) {
-  require agrees_with(area, trace) and area.has_place(place)
-
-  spec byte = area.bytes.first_where(byte => byte.address == place.address)
-  spec is_rom =
-    trace.declared.ranges.any(range => range.role == :rom and range.span.has(place.address))
-  claim tally.are_counts_in(trace.tally.counted, place, byte?.usage.counts else Counts {})
-  claim area.marks.any(span => span.has(place.address))
-    == (tally.is_written_then_executed(trace.tally.trace, place) and not is_rom)
-}
-
-pub proof fn every_counted_access_is_in_one_area(trace: Trace, access: Access) {
-  require trace.tally.counted.has(access)
-  claim if areas_of(trace) returns areas { areas.count(area => area.has_place(access.place)) == 1 }
-
-  counted_places_are_touched(trace.tally, access)
-  if areas_of(trace) returns areas { no_place_is_in_two_areas(areas, access.place) }
-}
-
-// Whichever accesses are counted, no code that was written and then run goes unseen.
-pub proof fn no_mark_is_lost(trace: Trace, place: Place) {
-  require tally.is_written_then_executed(trace.tally.trace, place)
-  require every range in trace.declared.ranges {
-    not (range.role == :rom and range.span.has(place.address))
-  }
-
-  claim if areas_of(trace) returns areas {
-    any area in areas {
-      area.has_place(place) and area.marks.any(span => span.has(place.address))
-    }
-  }
-
-  prove trace.tally.bytes.get(place) is some(usage) and is_shown(trace, place, usage)
-
-  if areas_of(trace) returns areas
-      and areas.first_where(area => area.has_place(place)) is some(own) {
-    an_area_shows_its_own_accesses(own, trace, place)
   }
 }
 
