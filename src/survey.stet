@@ -42,7 +42,7 @@ pub fn areas_of(trace: Trace) -> List<Area> {
 pub spec fn agrees_with(area: Area, trace: Trace) -> Bool {
   area.follows(trace.declared)
     and (every byte in area.bytes + area.idle {
-      area.bank is some(bank) and is_recorded(trace, bank, byte)
+      area.bank is some(bank) and agrees_with_tally(trace, bank, byte)
     })
     and every place, usage in trace.tally.bytes {
       if area.has_place(place) and is_shown(trace, place, usage) {
@@ -56,7 +56,8 @@ pub spec fn is_shown(trace: Trace, place: Place, usage: Usage) -> Bool {
   usage.counts.total() > 0 or (usage.is_marked() and trace.declared.role_at(place.address) != :rom)
 }
 
-pub spec fn is_recorded(trace: Trace, bank: Bank, byte: Byte) -> Bool {
+// Whether the byte has the counts and the mark that were tallied for it, but no mark if it's ROM.
+pub spec fn agrees_with_tally(trace: Trace, bank: Bank, byte: Byte) -> Bool {
   trace.tally.bytes.get(Place { bank, address: byte.address }) is some(usage)
     and byte.usage.counts == usage.counts
     and (byte.usage.counts.total() > 0 or byte.usage.is_marked())
@@ -99,7 +100,8 @@ pub spec fn are_all_apart(areas: [Area]) -> Bool {
 spec fn is_bank(trace: Trace, bank: Bank, bytes: [Byte]) -> Bool {
   bytes.all_distinct(byte => byte.address)
     and (every byte in bytes {
-      is_recorded(trace, bank, byte) and byte.has_fitting_kind(trace.declared.role_at(byte.address))
+      agrees_with_tally(trace, bank, byte)
+        and byte.has_fitting_kind(trace.declared.role_at(byte.address))
     })
     and every place, usage in trace.tally.bytes {
       if place.bank == bank and is_shown(trace, place, usage) {
@@ -124,7 +126,7 @@ fn bytes_by_bank(trace: Trace) -> Map<Bank, List<Byte>> {
       == trace.tally.counted.size
     invariant every bank, bytes in by_bank {
       bytes.size > 0 and bytes.all_distinct(byte => byte.address) and every byte in bytes {
-        is_recorded(trace, bank, byte)
+        agrees_with_tally(trace, bank, byte)
           and byte.has_fitting_kind(trace.declared.role_at(byte.address))
           and not _rest.has(Place { bank, address: byte.address })
       }
