@@ -11,8 +11,7 @@ pub type Area {
   pub readonly name: Text,
   pub readonly bank: Bank?,  // This is none for a window with no touched or marked byte.
   pub readonly span: Span,
-  pub readonly bytes: List<Byte>,  // Those that were touched, by an access that's counted.
-  pub readonly idle: List<Byte>,   // Those that are marked, and weren't touched.
+  pub readonly bytes: List<Byte>,  // Those that are touched, marked or both, in order.
   pub readonly regions: List<Region>,
   pub readonly marks: List<Span>,
 }
@@ -20,15 +19,15 @@ pub type Area {
     every j in 0..i { @bytes[j].address < @bytes[i].address }
   }
   claim every byte in @bytes {
-    @span.has(byte.address) and byte.usage.is_touched() and regions.is_in_own_kind(@regions, byte)
+    @span.has(byte.address) and (byte.usage.is_touched() or byte.usage.is_marked())
   }
-  claim every byte in @idle {
-    @span.has(byte.address) and byte.usage.is_marked() and not byte.usage.is_touched()
+  claim every byte in @bytes {
+    if byte.usage.is_touched() { regions.is_in_own_kind(@regions, byte) }
   }
   claim regions.tiles(@regions, @span.first, @span.last + 1)
   claim every address: Address {
     @marks.any(span => span.has(address))
-      == (@bytes + @idle).any(byte => byte.address == address and byte.usage.is_marked())
+      == @bytes.any(byte => byte.address == address and byte.usage.is_marked())
   }
 
 pub fn Area.new(
@@ -47,16 +46,14 @@ pub fn Area.new(
 
   claim result.name == name and result.bank == bank and result.span == span
   claim result.follows(declared)
-  claim has_usages_of(result.bytes + result.idle, old bytes)
-  claim has_usages_of(old bytes, result.bytes + result.idle)
+  claim has_usages_of(result.bytes, old bytes)
+  claim has_usages_of(old bytes, result.bytes)
   claim accesses_to(result.bytes) == accesses_to(old bytes)
 
   bytes.sort_by_int(byte => byte.address)
-  marks = regions.marked_spans(bytes)
-  idle = bytes.filter(byte => not byte.usage.is_touched())
-  if not idle.is_empty() { bytes.retain(byte => byte.usage.is_touched()) }
   regions.absorb_read_only_fields(edit bytes, declared)
-  Area { name, bank, span, regions: regions.divide(span, bytes, declared), marks, bytes, idle }
+  marks = regions.marked_spans(bytes)
+  Area { name, bank, span, regions: regions.divide(span, bytes, declared), marks, bytes }
 }
 
 // Whether each of `others` is among `bytes`, though perhaps as another kind.
@@ -77,7 +74,7 @@ pub spec fn Area.has_place(self, place: Place) -> Bool {
 }
 
 pub spec fn Area.follows(self, declared: Declarations) -> Bool {
-  regions.have_fitting_kinds(@bytes + @idle, declared)
+  regions.have_fitting_kinds(@bytes, declared)
     and every region in @regions { region.follows(declared) }
 }
 
@@ -115,7 +112,12 @@ pub fn Area.counts_in(self, span: Span) -> Counts {
   counts
 }
 
-// How many of the span's touched bytes are marked.
+pub fn Area.touched_in(self, span: Span) -> Int {
+  claim result == @bytes.count(byte => span.has(byte.address) and byte.usage.is_touched())
+
+  @bytes_in(span).count(byte => byte.usage.is_touched())
+}
+
 pub fn Area.marked_in(self, span: Span) -> Int {
   claim result == @bytes.count(byte => span.has(byte.address) and byte.usage.is_marked())
 

@@ -23,7 +23,7 @@ pub data Inset { letter: Text = "", bank: Text, span: Span, ink: Ink, accesses: 
 // trace's.
 pub fn choose(areas: [Area]) -> List<Inset> {
   accesses = total_counts(areas).total()
-  touched = areas.sum(area => area.bytes.size)
+  touched = areas.sum(area => area.touched_in(area.span))
   candidates = areas.flat_map(area => tiny_spans(area)).sorted_by(inset => -inset.accesses)
 
   var chosen = copy candidates.filter(inset => inset.ink == :marked).first_items(letters.size / 2)
@@ -51,7 +51,7 @@ fn tiny_spans(area: Area) -> List<Inset> {
       span,
       ink,
       accesses: area.counts_in(span).total(),
-      touched: area.bytes_in(span).size,
+      touched: area.touched_in(span),
     })
     .filter(inset => inset.accesses > 0)
 }
@@ -107,12 +107,13 @@ pub fn draw(inset: Inset, shown: [Area], others: [Area], scale: Scale, origin: P
     """
 }
 
-// Writes the last two digits of its address in each cell, if they fit.
+// Writes the last two digits of its address in each touched cell, if they fit.
 fn low_bytes(view: View, bytes: [Byte], scale: Scale) -> Html {
   var html: Html = ""
   if view.zoom < 20 { return html }
   font_size = view.zoom / 4 + 5
   for byte in bytes {
+    if not byte.usage.is_touched() { continue }
     Point { x, y } = view.pixels(shapes.square_at(byte.address, 1)).center()
     tone = if scale.level_of(byte.usage.counts.total()) < 3 { "light" } else { "dark" }
     digits = curve.hex(byte.address)[2..]

@@ -68,19 +68,8 @@ pub fn grounds(view: View, regions: [Region]) -> Html {
 
 // There's one path for each color, in which a run of bytes is one shape. That keeps the file small.
 pub fn cells(view: View, bytes: [Byte], scale: Scale) -> Html {
-  var paths = Map<(Ink, Level), Text>(), start = 0
-  for at, byte in bytes {
-    paint = paint_of(byte, scale)
-    if bytes.get(at + 1) is some(next)
-        and next.address == byte.address + 1
-        and paint_of(next, scale) == paint {
-      continue
-    }
-
-    paths.get_or_insert(paint, "")
-      .add(view.path(Span { first: bytes[start].address, last: byte.address }))
-    start = at + 1
-  }
+  var paths = Map<Paint, Text>()
+  for run in runs_of(bytes, scale) { paths.get_or_insert(run.paint, "").add(view.path(run.span)) }
 
   var html: Html = ""
   for (ink, level), path in paths {
@@ -90,8 +79,25 @@ pub fn cells(view: View, bytes: [Byte], scale: Scale) -> Html {
   html
 }
 
-fn paint_of(byte: Byte, scale: Scale) -> (Ink, Level) {
-  (palette.ink_of(byte), scale.level_of(byte.usage.counts.total()))
+type Paint = (Ink, Level)
+data Run { span: Span, paint: Paint }
+
+// Joins neighbors that have the same paint. A byte that's marked and wasn't touched stays dark.
+fn runs_of(bytes: [Byte], scale: Scale) -> List<Run> {
+  var runs = List<Run>()
+  for byte in bytes {
+    if not byte.usage.is_touched() { continue }
+    paint = (palette.ink_of(byte), scale.level_of(byte.usage.counts.total()))
+    if edit runs.last() is some(open)
+        and open.span.last + 1 == byte.address
+        and open.paint == paint {
+      open.span = Span { ..open.span, last: byte.address }
+    } else {
+      runs.push(Run { span: Span { first: byte.address, last: byte.address }, paint })
+    }
+  }
+
+  runs
 }
 
 // Each outline has a tooltip with the region's numbers.

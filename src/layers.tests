@@ -27,3 +27,10 @@ test "a single marked byte gets an outline and a ring" {
   )
   expect drawn.contains("cx='16' cy='22'")
 }
+
+test "a marked byte that wasn't touched isn't painted, and parts its neighbors" {
+  area = survey.areas_of(trace_of("W 0; W 1; W 2; X 1; X 0; X 2", from: 5))[0]
+  expect (area.marked_in(area.span), area.touched_in(area.span)) == (3, 2)
+  expect cells(view, area.bytes, Scale.up_to(2)).text().lines()
+    == ["<path class='cells' fill='{Ink.marked.shade(0)}' d='M10 20H14V24H10ZM14 24H18V28H14Z'/>"]
+}

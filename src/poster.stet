@@ -86,15 +86,15 @@ fn heading(title: Str, from: LineNumber, areas: [Area]) -> Html {
 fn summary(from: LineNumber, areas: [Area]) -> Text {
   counts = total_counts(areas)
   accesses = counts.total().with_noun("access", "accesses")
-  touched = areas.sum(area => area.bytes.size).with_noun("byte")
-  marked = areas.sum(area => area.marked_in(area.span)).with_commas()
-  idle = areas.sum(area => area.idle.size)
+  touched = areas.sum(area => area.touched_in(area.span))
+  marked = areas.sum(area => area.marked_in(area.span))
+  only_marked = areas.sum(area => area.bytes.size) - touched
 
   var text: Text = if from.position() > 1 { "From line {from.text().with_commas()}: " } else { "" }
-  text.add("{accesses} ({layers.describe(counts)}) to {touched}")
-  text.add(", of which {marked} ran after being written")
-  if idle > 0 {
-    text.add("; {idle.with_noun("other byte")} did so before that line")
+  text.add("{accesses} ({layers.describe(counts)}) to {touched.with_noun("byte")}")
+  text.add(", of which {(marked - only_marked).with_commas()} ran after being written")
+  if only_marked > 0 {
+    text.add("; {only_marked.with_noun("other byte")} did so before that line")
   }
 
   text

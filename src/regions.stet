@@ -77,19 +77,21 @@ pub fn absorb_read_only_fields(edit bytes: [Byte], declared: Declarations) {
   claim only_constants_became_variables(old bytes, bytes)
   claim have_fitting_kinds(bytes, declared)
 
-  var previous: Size? = none  // The latest variable, if only constants have come since.
+  var previous: Size? = none  // The latest variable, if only constants were touched after it.
   for at in 0..bytes.size {
     invariant if previous is some(start) {
-      start < at and every i in start + 1..at { (old bytes)[i].kind == :constants }
+      start < at and every i in start + 1..at { (old bytes)[i].kind is :constants | :untouched }
     }
 
-    if bytes[at].kind == :constants { continue }
+    if bytes[at].kind is :constants | :untouched { continue }
     is_variable = bytes[at].kind == :variables
     if is_variable and previous is some(start) {
       gap = bytes[at].address - bytes[start].address - 1
       if gap <= Kind.variables.max_gap
           and bytes[at].address <= declared.reach_from(bytes[start].address) {
-        for field in start + 1..at { bytes[field].kind = :variables }
+        for field in start + 1..at {
+          if bytes[field].kind == :constants { bytes[field].kind = :variables }
+        }
       }
     }
 
@@ -129,16 +131,19 @@ pub fn divide(span: Span, bytes: [Byte], declared: Declarations) -> List<Region>
   proved require every byte in bytes { span.has(byte.address) }
   proved require declared.has_mirrors_whole(span) and have_fitting_kinds(bytes, declared)
   claim tiles(result, span.first, span.last + 1)
-  claim every byte in bytes { is_in_own_kind(result, byte) }
+  claim every byte in bytes { byte.kind == :untouched or is_in_own_kind(result, byte) }
   claim every region in result { region.follows(declared) }
 
   var regions = List<Region>(), next: Int = span.first
   for at, byte in bytes {
-    invariant next == if at == 0 { span.first } else { bytes[at - 1].address + 1 }
+    invariant span.first <= next <= if at == 0 { span.first } else { bytes[at - 1].address + 1 }
+    invariant not declared.splits_mirror(next)
     invariant tiles(regions, span.first, next)
-    invariant every done in bytes[..at] { is_in_own_kind(regions, done) }
+    invariant every done in bytes[..at] { done.kind == :untouched or is_in_own_kind(regions, done) }
     invariant every region in regions { region.follows(declared) }
 
+    // A byte that's only marked is part of a gap, like any other that wasn't touched.
+    if byte.kind == :untouched { continue }
     gap = byte.address - next
     if edit regions.last() is some(open)
         and open.kind == byte.kind

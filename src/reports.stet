@@ -3,7 +3,6 @@ import io
 import unicode
 import ./areas { Area, total_counts }
 import ./curve
-import ./regions { Byte }
 
 // A row for each region, and then each run of bytes that were written and later executed.
 pub fn region_table(areas: [Area]) -> Text {
@@ -32,19 +31,11 @@ pub fn region_table(areas: [Area]) -> Text {
 pub fn write_cells(areas: [Area], add: fn([u8]) fails io.Error) {
   add("bank,address,x,y,kind,reads,writes,fetches,written_then_executed\n")
   for area in areas {
-    if area.idle.is_empty() {
-      write_rows(area.name, area.bytes, add)
-    } else {
-      write_rows(area.name, (area.bytes + area.idle).sorted_by(byte => byte.address), add)
+    for byte in area.bytes {
+      cell = curve.cell_of(byte.address)
+      counts = byte.usage.counts
+      add("{area.name},{curve.hex(byte.address)},{cell.x},{cell.y},{byte.kind.name},")
+      add("{counts.reads},{counts.writes},{counts.fetches},{byte.usage.is_marked()}\n")
     }
-  }
-}
-
-fn write_rows(bank: Str, bytes: [Byte], add: fn([u8]) fails io.Error) {
-  for byte in bytes {
-    cell = curve.cell_of(byte.address)
-    counts = byte.usage.counts
-    add("{bank},{curve.hex(byte.address)},{cell.x},{cell.y},{byte.kind.name},")
-    add("{counts.reads},{counts.writes},{counts.fetches},{byte.usage.is_marked()}\n")
   }
 }

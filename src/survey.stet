@@ -41,12 +41,12 @@ pub fn areas_of(trace: Trace) -> List<Area> {
 // nothing else.
 pub spec fn agrees_with(area: Area, trace: Trace) -> Bool {
   area.follows(trace.declared)
-    and (every byte in area.bytes + area.idle {
+    and (every byte in area.bytes {
       area.bank is some(bank) and agrees_with_tally(trace, bank, byte)
     })
     and every place, usage in trace.tally.bytes {
       if area.has_place(place) and is_shown(trace, place, usage) {
-        any byte in area.bytes + area.idle { byte.address == place.address }
+        any byte in area.bytes { byte.address == place.address }
       }
     }
 }
@@ -290,7 +290,9 @@ fn window_areas(trace: Trace, take by_bank: Map<Bank, List<Byte>>) -> List<Area>
     bytes = by_bank.swap_remove(bank) else panic("the bank came from this map")
     :switched(index, _) = bank else panic("fixed memory isn't in a window")
     span = trace.mapper.windows[index].span
-    areas.push(Area(trace.mapper.name_of(bank), bank, span, bytes, trace.declared))
+    own = Area(trace.mapper.name_of(bank), bank, span, bytes, trace.declared)
+    prove agrees_with(own, trace)  // Without this step, the invariant takes a long search.
+    areas.push(own)
     is_used[index] = true
   }
 

@@ -194,7 +194,8 @@ test "earlier accesses leave the marks as they are, and change nothing else" (
   expect marks_of(late) == marks_of(whole)
   expect use_of(late) == use_of(cut)
   expect late.all(
-    area => area.bank is not some(:switched(_, _)) or area.bytes.size + area.marks.size > 0
+    area => area.bank is not some(:switched(_, _))
+      or area.touched_in(area.span) + area.marks.size > 0
   )
 }
 
@@ -204,12 +205,14 @@ fn marks_of(areas: [Area]) -> List<(Text, Span)> {
 
 fn use_of(areas: [Area]) -> List<(Text, List<Region>, List<(Address, regions.Kind, Counts)>)> {
   areas
-    .filter(area => area.bytes.size > 0)
+    .filter(area => area.touched_in(area.span) > 0)
     .map(
       area => (
         area.name,
         area.regions,
-        area.bytes.map(byte => (byte.address, byte.kind, byte.usage.counts)),
+        area.bytes
+          .filter(byte => byte.usage.is_touched())
+          .map(byte => (byte.address, byte.kind, byte.usage.counts)),
       )
     )
 }
