@@ -1,326 +1,11 @@
-// Labels a panel's regions: inside those that have room, and beside the others, with a line.
+// Writes a panel's labels as SVG. subjects.stet picks them, and arrangement.stet places them.
 import markup
 import ./areas { Area }
-import ./curve { Span }
+import ./arrangement { Label, arrange }
 import ./insets { Inset }
-import ./layers { View }
-import ./palette { Ink }
-import ./shapes { Point, Rect, Segment }
-import ./stencils { Stencil }
-
-const char_width = 7  // Slightly more than an 11 pixel monospace font needs.
-const label_height = 30
-const max_pinless_size = 4  // A pin would hide this many cells.
-const clearance = 2  // A line stays more than this far from other labels, and from their pins.
-
-// With more lines than this, a panel can't be read. The regions that are left keep their tooltips.
-const max_callouts = 40
-
-// Where a label found no place, none as wide is tried again from the same square of this side.
-const spot_side = 32
-
-// Where a label may go, measured from its region, and nearest first.
-const offsets: List<Point> = List
-  .filled_by(41 * 41, i => Point { x: (i % 41 - 20) * 10, y: (i / 41 - 20) * 10 })
-  .sorted_by(offset => offset.x * offset.x + 2 * offset.y * offset.y)
-
-// Where a panel is drawn. Its labels stay inside `space`, and need `names_banks` unless a caption
-// names the bank.
-pub data Placement { view: View, space: Rect, names_banks: Bool }
-
-// A region or a marked run. Its rectangles are in pixels.
-data Subject {
-  title: Text,
-  range: Text,
-  ink: Ink,
-  has_inset: Bool,
-  accesses: Int,
-  bounds: Rect,
-  room: Rect,
-  targets: List<Target>,  // The best is first.
-  strokes: List<Rect>,    // A mark's outline and ring, which are drawn over the labels.
-}
-
-// A label's line ends in a pin, or at the edge of these squares.
-type Target = pin(Point) | edge(List<Rect>)
-
-data Label { subject: Subject, box: Rect, line: Segment? = none }
-
-fn Subject.new(placement: Placement, area: Area, span: Span, ink: Ink, insets: [Inset]) -> Subject {
-  inset =
-    insets.first_where(inset => inset.bank == area.name and inset.span == span and inset.ink == ink)
-  room = placement.view.pixels(shapes.room_in(span))
-  Subject {
-    title: if inset is some(found) { "{found.letter} {ink.short_title}" } else { ink.short_title },
-    range: if placement.names_banks and area.is_switched() {
-      "{area.name} {span.label()}"
-    } else {
-      span.label()
-    },
-    ink,
-    has_inset: inset is not none,
-    accesses: area.counts_in(span).total(),
-    bounds: placement.view.pixels(shapes.bounds(span)),
-    room,
-    targets: targets_in(placement.view, span, room),
-    strokes: if ink == :marked { layers.mark_strokes(placement.view, span) } else { [] },
-  }
-}
-
-// A pin goes in the middle of the room, or toward a corner if no line can get out from there.
-fn targets_in(view: View, span: Span, room: Rect) -> List<Target> {
-  if span.size() <= max_pinless_size {
-    return [:edge(shapes.squares(span).map(square => view.pixels(square)))]
-  }
-
-  margin = max(min(room.width, room.height) / 8, view.zoom / 2)
-  [Target.pin(room.center())] + room.grown(-margin).corners().map(corner => Target.pin(corner))
-}
-
-fn Subject.label_width(self) -> Int { max(@title.size, @range.size) * char_width + 8 }
-
-fn Subject.box_at(self, offset: Point) -> Rect {
-  width = @label_width()
-  middle = @room.center()
-  Rect {
-    x: middle.x + offset.x - width / 2,
-    y: middle.y + offset.y - label_height / 2,
-    width,
-    height: label_height,
-  }
-}
-
-fn Subject.centered_box(self) -> Rect { @box_at(Point { x: 0, y: 0 }) }
-
-fn Subject.has_room(self) -> Bool { @room.contains(@centered_box().grown(2)) }
-
-// What labels keep off, if the subject is to have a line. A large one's bounds may take in a lot of
-// empty space, and its line only needs the room.
-fn Subject.surroundings(self) -> Rect {
-  (if @has_room() { @room } else { @bounds }).grown(if @ink == :marked { 12 } else { 4 })
-}
-
-// The lowest get a label beside them first.
-fn Subject.rank(self) -> (Bool, Bool, Bool, Int) {
-  (not @has_inset, @ink != :marked, @ink != :registers, -@accesses)
-}
-
-// A region shares its room with its marks, so its label may have to move off the middle.
-fn Subject.box_inside(self, taken: Stencil) -> Rect? {
-  if not @has_room() { return none }
-  offset = try offsets.first_where(each_offset => {
-    box = @box_at(each_offset)
-    @room.contains(box.grown(2)) and not taken.overlaps(box)
-  })
-
-  @box_at(offset)
-}
-
-fn subjects_of(placement: Placement, areas: [Area], insets: [Inset]) -> List<Subject> {
-  var subjects = List<Subject>()
-  for area in areas {
-    for span in area.marks {
-      subjects.push(Subject(placement, area, span, :marked, insets))
-    }
-
-    for region in area.regions {
-      var subject = Subject(placement, area, region.span, palette.ink_for(region.kind), insets)
-      subject.title = region.title(subject.title)
-
-      // For code, the mark's label will do, unless an inset's letter needs a place.
-      if region.kind == :code and area.is_in_mark(region.span) and not subject.has_inset {
-        continue
-      }
-
-      subjects.push(subject)
-    }
-  }
-
-  subjects
-}
-
-// The labels so far. `taken` has their boxes, and what they have to keep off. `waiting` has the
-// subjects that may get a line later, which they keep off if they can.
-data Layout { space: Rect, labels: List<Label> = [], taken: Stencil, waiting: Stencil }
-
-// Starts with no labels, and with what the marks need.
-fn Layout.new(space: Rect, subjects: [Subject]) -> Layout {
-  var taken = Stencil(space)
-  for subject in subjects {
-    for stroke in subject.strokes { taken.add(stroke) }
-
-    // No line could reach a small mark that's under its region's label.
-    if subject.ink == :marked and not subject.has_room() {
-      taken.add(subject.room.grown(clearance))
-    }
-  }
-
-  Layout { space, taken, waiting: Stencil(space) }
-}
-
-fn Layout.add(edit self, take label: Label) {
-  @taken.add(label.box.grown(3))
-  @labels.push(label)
-}
-
-// Returns the labels, and how many marks, mirrors and used regions got none.
-fn arrange(subjects: [Subject], space: Rect) -> (List<Label>, Int) {
-  var layout = Layout(space, subjects), small = List<Subject>()
-  for subject in subjects {
-    if subject.ink == :untouched { continue }
-    if subject.box_inside(layout.taken) is some(box) {
-      layout.add(Label { subject, box })
-    } else {
-      small.push(subject)
-    }
-  }
-
-  small.sort_by(subject => subject.rank())
-  first = small.first_items(max_callouts)
-  rest = small[first.size..]
-  for subject in rest { layout.waiting.add(subject.surroundings()) }
-  layout = layout.with_callouts(first)
-  layout.add_spare_callouts(rest)
-  missed = small.size - layout.callout_count()
-
-  // Untouched space speaks for itself, so it only gets what room is left.
-  for subject in subjects {
-    if subject.ink == :untouched and subject.has_room() and layout.is_free(subject.centered_box()) {
-      layout.add(Label { subject, box: subject.centered_box() })
-    }
-  }
-
-  (layout.labels, missed)
-}
-
-// Labels each subject in turn, and returns those that it couldn't. `distance` is extra space that's
-// kept free around them all.
-fn Layout.add_callouts(edit self, subjects: [Subject], distance: Int) -> List<Subject> {
-  for subject in subjects { @taken.add(subject.surroundings().grown(distance)) }
-
-  var missed = List<Subject>()
-  for subject in subjects {
-    if not @add_callout(subject) { missed.push(subject) }
-  }
-
-  missed
-}
-
-// The first labels can wall in later ones. So this tries again with those that were missed going
-// first, and with all the labels further out, and keeps the best.
-fn Layout.with_callouts(self, subjects: [Subject]) -> Layout {
-  var best = copy self, least = loss(subjects), order = copy subjects
-  for distance in [0, 0, 15, 15, 40, 40] {
-    var attempt = copy self
-    missed = attempt.add_callouts(order, distance)
-    if missed.is_empty() { return attempt }
-    if loss(missed) < least { (best, least) = (attempt, loss(missed)) }
-    order.sort_by(subject => not missed.has(subject))
-  }
-
-  // The distance that suits a crowd of marks can cost regions elsewhere their labels. So without
-  // it, this tries those that were missed once more, and then all but the marks that have a label.
-  chosen = best.labels[@labels.size..]
-  (topped_up, missed) = @keeping(chosen, subjects)
-  (redone, still_missed) = @keeping(chosen.filter(label => label.subject.ink == :marked), subjects)
-  if loss(still_missed) < loss(missed) { redone } else { topped_up }
-}
-
-// Adds these labels, tries the subjects that they leave out, and returns those that it missed too.
-fn Layout.keeping(self, kept: [Label], subjects: [Subject]) -> (Layout, List<Subject>) {
-  var layout = copy self
-  for label in kept {
-    layout.add(label)
-    layout.taken.add(label.subject.surroundings())
-  }
-
-  others = subjects.filter(subject => not kept.any(label => label.subject == subject))
-  missed = layout.add_callouts(others, 0)
-  (layout, missed)
-}
-
-// No number of other labels makes up for one that has an inset, or is a mark's or a register's.
-fn loss(missed: [Subject]) -> (Int, Int, Int, Int) {
-  (
-    missed.count(subject => subject.has_inset),
-    missed.count(subject => subject.ink == :marked),
-    missed.count(subject => subject.ink == :registers),
-    missed.size,
-  )
-}
-
-fn Layout.callout_count(self) -> Int { @labels.count(label => label.line is not none) }
-
-// Gives the lines that are left to the subjects in turn. There may be thousands, so each gets one
-// try, until few enough are waiting to be arranged together.
-fn Layout.add_spare_callouts(edit self, queue: [Subject]) {
-  var spare = max_callouts - @callout_count(), narrowest_missed = Map<Point, Int>()
-  for at, subject in queue {
-    if spare == 0 { return }
-    middle = subject.room.center()
-    spot = Point { x: middle.x / spot_side, y: middle.y / spot_side }
-    if narrowest_missed.get(spot) is some(width) and width <= subject.label_width() { continue }
-    if queue.size - at <= spare {
-      self = @with_callouts(queue[at..])
-      return
-    }
-
-    if @add_callout(subject) {
-      @taken.add(subject.surroundings())
-      spare -= 1
-    } else {
-      narrowest_missed[spot] = subject.label_width()
-    }
-  }
-}
-
-// Adds the nearest label that's free and whose line crosses nothing, or returns false.
-fn Layout.add_callout(edit self, subject: Subject) -> Bool {
-  boxes = @boxes_for(subject)
-  var suspect = 0  // The label that blocked the last line will probably block the next.
-  for target in subject.targets {
-    for box in boxes {
-      line = leader(subject, target, box)
-      if @labels.get(suspect) is some(label) and label.blocks(line) { continue }
-      if @labels.find_where(label => label.blocks(line)) is some(blocker) {
-        suspect = blocker
-      } else if @is_free(box) {
-        @add(Label { subject, box, line })
-        return true
-      }
-    }
-  }
-
-  false
-}
-
-// The nearest are first, but those that would hide a waiting subject come after all the others.
-fn Layout.boxes_for(self, subject: Subject) -> List<Rect> {
-  var boxes = List<Rect>(), hiding = List<Rect>()
-  for offset in offsets {
-    box = subject.box_at(offset)
-    if not @has_space_for(box) or box.overlaps(subject.bounds.grown(4)) { continue }
-    if @waiting.overlaps(box) { hiding.push(box) } else { boxes.push(box) }
-  }
-
-  boxes + hiding
-}
-
-fn Layout.has_space_for(self, box: Rect) -> Bool {
-  @space.contains(box.grown(3)) and not @taken.overlaps(box)
-}
-
-fn Layout.is_free(self, box: Rect) -> Bool {
-  @has_space_for(box) and not @labels.any(label => label.line is some(line) and is_near(line, box))
-}
-
-fn Label.blocks(self, line: Segment) -> Bool {
-  if is_near(line, @box) { return true }
-  own = @line else return false
-  own.meets(line) or is_near(line, own.from.box()) or is_near(own, line.from.box())
-}
-
-fn is_near(line: Segment, box: Rect) -> Bool { line.touches(box.grown(clearance)) }
+import ./layers { Placement }
+import ./shapes { Rect, Segment }
+import ./subjects { Subject, subjects_of }
 
 // A note below the panel says how many labels didn't fit.
 pub fn draw(placement: Placement, areas: [Area], insets: [Inset]) -> Html {
@@ -329,7 +14,7 @@ pub fn draw(placement: Placement, areas: [Area], insets: [Inset]) -> Html {
   var lines: Html = "", boxes: Html = ""
   for label in labels {
     if label.line is some(line) { lines.add(line_html(label.subject, line)) }
-    boxes.add(label.html())
+    boxes.add(label_html(label))
   }
 
   if missed > 0 {
@@ -338,21 +23,6 @@ pub fn draw(placement: Placement, areas: [Area], insets: [Inset]) -> Html {
   }
 
   "<g class='labels'>\n{boxes}{lines}</g>\n"
-}
-
-// Runs from the subject to the nearest point of its label's box.
-fn leader(subject: Subject, target: Target, box: Rect) -> Segment {
-  landing = Rect { ..box, x: box.x + 3, width: box.width - 6 }  // The box's corners are round.
-  match target {
-    :pin(from) => Segment { from, to: landing.nearest_to(from) }
-    :edge(squares) => {
-      // From the nearest point of all, the line can't pass over any of the subject's cells.
-      to = landing.nearest_to(subject.room.center())
-      nearest = squares.min_by(square => square.nearest_to(to).squared_distance(to))
-        else panic("a span isn't empty")
-      Segment { from: nearest.nearest_to(to), to }
-    }
-  }
 }
 
 fn line_html(subject: Subject, line: Segment) -> Html {
@@ -366,18 +36,18 @@ fn line_html(subject: Subject, line: Segment) -> Html {
   "<path class='leader' d='M{from.x} {from.y}L{to.x} {to.y}'/>{pin}\n"
 }
 
-fn Label.html(self) -> Html {
-  Rect { x, y, width, height } = @box
-  middle = @box.center().x
-  color = @subject.ink.edge()
-  plate: Html = if @subject.ink == :untouched {
+fn label_html(label: Label) -> Html {
+  Rect { x, y, width, height } = label.box
+  middle = label.box.center().x
+  color = label.subject.ink.edge()
+  plate: Html = if label.subject.ink == :untouched {
     ""
   } else {
     "<rect class='plate' x='{x}' y='{y}' width='{width}' height='{height}' rx='4' stroke='{color}'/>"
   }
 
   """
-    <g fill='{color}'>{plate}<text class='kind' x='{middle}' y='{y + 13}'>{@subject.title}</text><text x='{middle}' y='{y + 25}'>{@subject.range}</text></g>
+    <g fill='{color}'>{plate}<text class='kind' x='{middle}' y='{y + 13}'>{label.subject.title}</text><text x='{middle}' y='{y + 25}'>{label.subject.range}</text></g>
 
     """
 }

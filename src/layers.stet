@@ -32,6 +32,10 @@ pub fn View.path(self, span: Span) -> Text {
   path + "Z"
 }
 
+// Where a panel is drawn. Its labels stay inside `space`, and need `names_banks` unless a caption
+// names the bank.
+pub data Placement { view: View, space: Rect, names_banks: Bool }
+
 // The curve through the middles of the span's aligned squares of this side.
 pub fn thread(view: View, span: Span, side: Int) -> Html {
   var points = ""

@@ -2,8 +2,8 @@
 import markup
 import ./areas { Area }
 import ./insets { Inset }
-import ./labels { Placement }
-import ./layers
+import ./labels
+import ./layers { Placement }
 import ./palette { Scale }
 import ./style
 

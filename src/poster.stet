@@ -5,8 +5,7 @@ import ./areas { Area, total_counts }
 import ./captions
 import ./curve
 import ./insets { Inset }
-import ./labels { Placement }
-import ./layers { View }
+import ./layers { Placement, View }
 import ./legend
 import ./line_numbers { LineNumber }
 import ./palette { Scale }

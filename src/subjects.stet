@@ -1,0 +1,124 @@
+// Picks what a panel labels, and works out each label's words and size.
+import ./areas { Area }
+import ./curve { Span }
+import ./insets { Inset }
+import ./layers { Placement, View }
+import ./palette { Ink }
+import ./shapes { Point, Rect, Segment }
+
+const char_width = 7  // Slightly more than an 11 pixel monospace font needs.
+const label_height = 30
+const max_pinless_size = 4  // A pin would hide this many cells.
+
+// A region or a marked run. Its rectangles are in pixels.
+pub data Subject {
+  title: Text,
+  range: Text,
+  ink: Ink,
+  has_inset: Bool,
+  accesses: Int,
+  bounds: Rect,
+  room: Rect,
+  targets: List<Target>,  // The best is first.
+  strokes: List<Rect>,    // A mark's outline and ring, which are drawn over the labels.
+}
+
+// A label's line ends in a pin, or at the edge of these squares.
+pub type Target = pin(Point) | edge(List<Rect>)
+
+fn Subject.new(placement: Placement, area: Area, span: Span, ink: Ink, insets: [Inset]) -> Subject {
+  inset =
+    insets.first_where(inset => inset.bank == area.name and inset.span == span and inset.ink == ink)
+  room = placement.view.pixels(shapes.room_in(span))
+  Subject {
+    title: if inset is some(found) { "{found.letter} {ink.short_title}" } else { ink.short_title },
+    range: if placement.names_banks and area.is_switched() {
+      "{area.name} {span.label()}"
+    } else {
+      span.label()
+    },
+    ink,
+    has_inset: inset is not none,
+    accesses: area.counts_in(span).total(),
+    bounds: placement.view.pixels(shapes.bounds(span)),
+    room,
+    targets: targets_in(placement.view, span, room),
+    strokes: if ink == :marked { layers.mark_strokes(placement.view, span) } else { [] },
+  }
+}
+
+// A pin goes in the middle of the room, or toward a corner if no line can get out from there.
+fn targets_in(view: View, span: Span, room: Rect) -> List<Target> {
+  if span.size() <= max_pinless_size {
+    return [:edge(shapes.squares(span).map(square => view.pixels(square)))]
+  }
+
+  margin = max(min(room.width, room.height) / 8, view.zoom / 2)
+  [Target.pin(room.center())] + room.grown(-margin).corners().map(corner => Target.pin(corner))
+}
+
+pub fn Subject.label_width(self) -> Int { max(@title.size, @range.size) * char_width + 8 }
+
+pub fn Subject.box_at(self, offset: Point) -> Rect {
+  width = @label_width()
+  middle = @room.center()
+  Rect {
+    x: middle.x + offset.x - width / 2,
+    y: middle.y + offset.y - label_height / 2,
+    width,
+    height: label_height,
+  }
+}
+
+pub fn Subject.centered_box(self) -> Rect { @box_at(Point { x: 0, y: 0 }) }
+
+pub fn Subject.has_room(self) -> Bool { @room.contains(@centered_box().grown(2)) }
+
+// What labels keep off, if the subject is to have a line. A large one's bounds may take in a lot of
+// empty space, and its line only needs the room.
+pub fn Subject.surroundings(self) -> Rect {
+  (if @has_room() { @room } else { @bounds }).grown(if @ink == :marked { 12 } else { 4 })
+}
+
+// The lowest get a label beside them first.
+pub fn Subject.rank(self) -> (Bool, Bool, Bool, Int) {
+  (not @has_inset, @ink != :marked, @ink != :registers, -@accesses)
+}
+
+// Runs from the subject to the nearest point of its label's box.
+pub fn leader(subject: Subject, target: Target, box: Rect) -> Segment {
+  landing = Rect { ..box, x: box.x + 3, width: box.width - 6 }  // The box's corners are round.
+  match target {
+    :pin(from) => Segment { from, to: landing.nearest_to(from) }
+    :edge(squares) => {
+      // From the nearest point of all, the line can't pass over any of the subject's cells.
+      to = landing.nearest_to(subject.room.center())
+      nearest = squares.min_by(square => square.nearest_to(to).squared_distance(to))
+        else panic("a span isn't empty")
+      Segment { from: nearest.nearest_to(to), to }
+    }
+  }
+}
+
+pub fn subjects_of(placement: Placement, areas: [Area], insets: [Inset]) -> List<Subject> {
+  var subjects = List<Subject>()
+  for area in areas {
+    for span in area.marks {
+      subjects.push(Subject(placement, area, span, :marked, insets))
+    }
+
+    for region in area.regions {
+      var subject = Subject(placement, area, region.span, palette.ink_for(region.kind), insets)
+      subject.title = region.title(subject.title)
+
+      // For code, the mark's label will do, unless an inset's letter needs a place.
+      if region.kind == :code and area.is_in_mark(region.span) and not subject.has_inset {
+        continue
+      }
+
+      subjects.push(subject)
+    }
+  }
+
+  subjects
+}
