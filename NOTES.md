@@ -24,8 +24,9 @@ None.
    whole trace has. A trace that ends with a line ending is never cut off.
 7. What's drawn can be seen, however many marks there are. Every mark is drawn, with or without a
    label, and nothing covers its outline or its ring. Neither of those crosses a label's text, and
-   no label's line crosses another label or another label's line. A touched cell shows its shade,
-   except under an outline, a ring, a label with its line and pin, or an inset's digits.
+   no leader (the line from a label to what it names) crosses another label or another leader. A
+   touched cell shows its shade, except under an outline, a ring, a label with its leader and pin,
+   or an inset's digits.
 8. Pointing at the middle of a cell shows the tooltip of its mark, or else of its region, in every
    panel and inset, however many marks there are.
 
@@ -71,10 +72,10 @@ The picture:
   A label that would break rule 7 is left out, and doesn't count toward the panel's 40, so a panel
   that's full of marks may have no labels at all. The note below the panel counts the marks, mirrors
   and used regions that got no label.
-- A few arrangements are tried for the first 40 labels with lines, and for the last few. Those in
+- A few arrangements are tried for the first 40 labels with leaders, and for the last few. Those in
   between get one try, or none if a label that's no wider has just found no place from the same
   32-pixel square. Each keeps off the small regions that come after it, if it can.
-- A label's line ends in a pin. On a region or a mark of up to four bytes it has none, and ends at
-  the edge, so that the cells show.
+- A leader ends in a pin. On a region or a mark of up to four bytes it has none, and ends at the
+  edge, so that the cells show.
 - The legend has registers, or mirrors, only if some region is of that kind.
 - A title or a caption that's too long for its place is squeezed, and never cut.

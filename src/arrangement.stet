@@ -1,12 +1,13 @@
 // Finds places for a panel's labels: inside the subjects that have room, and beside the others.
 import ./shapes { Point, Rect, Segment }
 import ./stencils { Stencil }
-import ./subjects { Subject, leader }
+import ./subjects { Subject }
 
-const clearance = 2  // A line stays more than this far from other labels, and from their pins.
+const clearance = 2  // A leader stays more than this far from other labels, and from their pins.
 
-// With more lines than this, a panel can't be read. The regions that are left keep their tooltips.
-const max_callouts = 40
+// With more leaders than this, a panel can't be read. The regions that are left keep their
+// tooltips.
+const max_leaders = 40
 
 // Where a label found no place, none as wide is tried again from the same square of this side.
 const spot_side = 32
@@ -16,7 +17,7 @@ const offsets: List<Point> = List
   .filled_by(41 * 41, i => Point { x: (i % 41 - 20) * 10, y: (i / 41 - 20) * 10 })
   .sorted_by(offset => offset.x * offset.x + 2 * offset.y * offset.y)
 
-pub data Label { subject: Subject, box: Rect, line: Segment? = none }
+pub data Label { subject: Subject, box: Rect, leader: Segment? = none }
 
 // A region shares its room with its marks, so its label may have to move off the middle.
 fn box_inside(subject: Subject, taken: Stencil) -> Rect? {
@@ -30,7 +31,7 @@ fn box_inside(subject: Subject, taken: Stencil) -> Rect? {
 }
 
 // The labels so far. `taken` has their boxes, and what they have to keep off. `waiting` has the
-// subjects that may get a line later, which they keep off if they can.
+// subjects that may get a leader later, which they keep off if they can.
 data Layout { space: Rect, labels: List<Label> = [], taken: Stencil, waiting: Stencil }
 
 // Starts with no labels, and with what the marks need.
@@ -39,7 +40,7 @@ fn Layout.new(space: Rect, subjects: [Subject]) -> Layout {
   for subject in subjects {
     for stroke in subject.strokes { taken.add(stroke) }
 
-    // No line could reach a small mark that's under its region's label.
+    // No leader could reach a small mark that's under its region's label.
     if subject.ink == :marked and not subject.has_room() {
       taken.add(subject.room.grown(clearance))
     }
@@ -66,12 +67,12 @@ pub fn arrange(subjects: [Subject], space: Rect) -> (List<Label>, Int) {
   }
 
   small.sort_by(subject => subject.rank())
-  first = small.first_items(max_callouts)
+  first = small.first_items(max_leaders)
   rest = small[first.size..]
   for subject in rest { layout.waiting.add(subject.surroundings()) }
   layout = layout.with_callouts(first)
   layout.add_spare_callouts(rest)
-  missed = small.size - layout.callout_count()
+  missed = small.size - layout.leader_count()
 
   // Untouched space speaks for itself, so it only gets what room is left.
   for subject in subjects {
@@ -139,12 +140,12 @@ fn loss(missed: [Subject]) -> (Int, Int, Int, Int) {
   )
 }
 
-fn Layout.callout_count(self) -> Int { @labels.count(label => label.line is not none) }
+fn Layout.leader_count(self) -> Int { @labels.count(label => label.leader is not none) }
 
-// Gives the lines that are left to the subjects in turn. There may be thousands, so each gets one
+// Gives the leaders that are left to the subjects in turn. There may be thousands, so each gets one
 // try, until few enough are waiting to be arranged together.
 fn Layout.add_spare_callouts(edit self, queue: [Subject]) {
-  var spare = max_callouts - @callout_count(), narrowest_missed = Map<Point, Int>()
+  var spare = max_leaders - @leader_count(), narrowest_missed = Map<Point, Int>()
   for at, subject in queue {
     if spare == 0 { return }
     middle = subject.room.center()
@@ -164,18 +165,18 @@ fn Layout.add_spare_callouts(edit self, queue: [Subject]) {
   }
 }
 
-// Adds the nearest label that's free and whose line crosses nothing, or returns false.
+// Adds the nearest label that's free and whose leader crosses nothing, or returns false.
 fn Layout.add_callout(edit self, subject: Subject) -> Bool {
   boxes = @boxes_for(subject)
-  var suspect = 0  // The label that blocked the last line will probably block the next.
+  var suspect = 0  // The label that blocked the last leader will probably block the next.
   for target in subject.targets {
     for box in boxes {
-      line = leader(subject, target, box)
-      if @labels.get(suspect) is some(label) and label.blocks(line) { continue }
-      if @labels.find_where(label => label.blocks(line)) is some(blocker) {
+      leader = subject.leader_to(target, box)
+      if @labels.get(suspect) is some(label) and label.blocks(leader) { continue }
+      if @labels.find_where(label => label.blocks(leader)) is some(blocker) {
         suspect = blocker
       } else if @is_free(box) {
-        @add(Label { subject, box, line })
+        @add(Label { subject, box, leader })
         return true
       }
     }
@@ -201,13 +202,14 @@ fn Layout.has_space_for(self, box: Rect) -> Bool {
 }
 
 fn Layout.is_free(self, box: Rect) -> Bool {
-  @has_space_for(box) and not @labels.any(label => label.line is some(line) and is_near(line, box))
+  @has_space_for(box)
+    and not @labels.any(label => label.leader is some(leader) and is_near(leader, box))
 }
 
-fn Label.blocks(self, line: Segment) -> Bool {
-  if is_near(line, @box) { return true }
-  own = @line else return false
-  own.meets(line) or is_near(line, own.from.box()) or is_near(own, line.from.box())
+fn Label.blocks(self, leader: Segment) -> Bool {
+  if is_near(leader, @box) { return true }
+  own = @leader else return false
+  own.meets(leader) or is_near(leader, own.from.box()) or is_near(own, leader.from.box())
 }
 
-fn is_near(line: Segment, box: Rect) -> Bool { line.touches(box.grown(clearance)) }
+fn is_near(leader: Segment, box: Rect) -> Bool { leader.touches(box.grown(clearance)) }

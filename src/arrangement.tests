@@ -16,10 +16,10 @@ fn arranged(lines: Str) -> (List<Label>, Int) {
   arrange(subjects_of(placement, survey.areas_of(trace_of(lines)), []), view.frame())
 }
 
-test "a large region is labeled inside, and a small one or a mark by a line" {
+test "a large region is labeled inside, and a small one or a mark by a leader" {
   (labels, missed) = arranged(sweep("R", 0x8000, 0x1000) + "W 0; W FFFF; X FFFF")
   used = labels.filter(label => label.subject.ink != :untouched)
-  expect used.map(label => "{label.subject.title} {label.subject.range} {label.line is not none}")
+  expect used.map(label => "{label.subject.title} {label.subject.range} {label.leader is not none}")
     == ["table 8000-8FFF false", "written+run FFFF true", "variables 0000 true"]
   expect missed == 0
 }
@@ -46,14 +46,14 @@ test "labels stay on the map and off each other, and each region has one or is c
   expect labels.count(label => label.subject.ink != :untouched) + missed == regions
 }
 
-test "where there's room for more, forty labels get a line" {
+test "where there's room for more, forty labels get a leader" {
   (labels, missed) = arranged(sweep("W", 0, 45, step: 1400))
-  expect (labels.count(label => label.line is not none), missed) == (40, 5)
+  expect (labels.count(label => label.leader is not none), missed) == (40, 5)
 }
 
-test "no line crosses another label or another line" (start: Address, gaps: List<u8>) {
+test "no leader crosses another label or another leader" (start: Address, gaps: List<u8>) {
   var lines = "", address = start % 0xF000
-  for gap in gaps.first_items(max_callouts) {
+  for gap in gaps.first_items(max_leaders) {
     size = 1 + Int(gap % 8)
     lines.add(sweep(if gap % 3 == 0 { "R" } else { "X" }, address, size))
     address += size + gap % 64
@@ -61,10 +61,10 @@ test "no line crosses another label or another line" (start: Address, gaps: List
 
   (labels, _) = arranged(lines)
   for i, label in labels {
-    line = label.line else continue
+    leader = label.leader else continue
     for j, other in labels {
-      expect i == j or not line.touches(other.box)
-      expect i == j or not (other.line is some(other_line) and line.meets(other_line))
+      expect i == j or not leader.touches(other.box)
+      expect i == j or not (other.leader is some(other_leader) and leader.meets(other_leader))
     }
   }
 }
@@ -106,7 +106,7 @@ test "with a hundred patches, no label is under a ring" {
 
 test "forty patches leave labels for the rest of the map" {
   (labels, _) = arranged(patches(40) + "W 0010;" + sweep("X", 0xC000, 0x31) + "R F000")
-  ranges = labels.filter(label => label.line is not none).map(label => label.subject.range)
+  ranges = labels.filter(label => label.leader is not none).map(label => label.subject.range)
   expect ranges.has("0010") and ranges.has("C000-C030") and ranges.has("F000")
 }
 
@@ -122,9 +122,9 @@ test "whatever crowd there is, regions with room get the labels that are left, b
   writes = lone_writes(Int(lone) % 33)
   (labels, _) = arranged(crowd.repeat(5) + writes.join(""))
 
-  callouts = labels.filter(label => label.line is not none).map(label => label.subject)
-  variables = callouts.filter(subject => subject.ink == :variables)
-  left = max_callouts - (callouts.size - variables.size)
+  beside = labels.filter(label => label.leader is not none).map(label => label.subject)
+  variables = beside.filter(subject => subject.ink == :variables)
+  left = max_leaders - (beside.size - variables.size)
   busiest = writes.map(lines => lines.count(";")).sorted().last_items(left)
   expect variables.map(subject => subject.accesses).sorted() == busiest
 }
@@ -146,8 +146,8 @@ test "keeping labels further out, for the sake of a few patches, costs no other 
   (count, lone) = each((14, 11), (18, 32), (22, 32), (24, 32), (26, 32))
   writes = lone_writes(lone)
   (labels, _) = arranged(patches(count).repeat(5) + writes.join(""))
-  others = labels.count(label => label.line is not none and label.subject.ink != :variables)
-  expect labels.count(label => label.subject.ink == :variables) == min(lone, max_callouts - others)
+  others = labels.count(label => label.leader is not none and label.subject.ink != :variables)
+  expect labels.count(label => label.subject.ink == :variables) == min(lone, max_leaders - others)
 }
 
 test "the first forty labels keep off a region that comes after them" {

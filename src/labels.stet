@@ -11,9 +11,9 @@ import ./subjects { Subject, subjects_of }
 pub fn draw(placement: Placement, areas: [Area], insets: [Inset]) -> Html {
   space = placement.space
   (labels, missed) = arrange(subjects_of(placement, areas, insets), space)
-  var lines: Html = "", boxes: Html = ""
+  var leaders: Html = "", boxes: Html = ""
   for label in labels {
-    if label.line is some(line) { lines.add(line_html(label.subject, line)) }
+    if label.leader is some(leader) { leaders.add(leader_html(label.subject, leader)) }
     boxes.add(label_html(label))
   }
 
@@ -22,11 +22,11 @@ pub fn draw(placement: Placement, areas: [Area], insets: [Inset]) -> Html {
     boxes.add("<text class='note' x='{space.x}' y='{space.bottom() + 18}'>{note}</text>\n")
   }
 
-  "<g class='labels'>\n{boxes}{lines}</g>\n"
+  "<g class='labels'>\n{boxes}{leaders}</g>\n"
 }
 
-fn line_html(subject: Subject, line: Segment) -> Html {
-  Segment { from, to } = line
+fn leader_html(subject: Subject, leader: Segment) -> Html {
+  Segment { from, to } = leader
   pin: Html = if subject.targets[0] is :pin(_) {
     "<circle class='pin' cx='{from.x}' cy='{from.y}' r='2'/>"
   } else {

@@ -9,7 +9,7 @@ test "in a crowd the mark is still labeled, and a note counts the rest" {
   expect drawn.contains(">written+run<") and drawn.contains("without a label")
 }
 
-test "a region or a mark of up to four bytes has a line, but no pin" {
+test "a region or a mark of up to four bytes has a leader, but no pin" {
   size = each(1..=5)
   lines = sweep(each("R", "WX"), 0x5000, size)
   drawn = draw(placement, survey.areas_of(trace_of(lines)), []).into_text()

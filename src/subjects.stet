@@ -1,4 +1,5 @@
-// Picks what a panel labels, and works out each label's words and size.
+// Picks what a panel labels, and works out each label's words and size. A label that doesn't fit
+// inside its subject goes beside it, with a leader, which is the line that joins the two.
 import ./areas { Area }
 import ./curve { Span }
 import ./insets { Inset }
@@ -23,7 +24,7 @@ pub data Subject {
   strokes: List<Rect>,    // A mark's outline and ring, which are drawn over the labels.
 }
 
-// A label's line ends in a pin, or at the edge of these squares.
+// A label's leader ends in a pin, or at the edge of these squares.
 pub type Target = pin(Point) | edge(List<Rect>)
 
 fn Subject.new(placement: Placement, area: Area, span: Span, ink: Ink, insets: [Inset]) -> Subject {
@@ -47,7 +48,7 @@ fn Subject.new(placement: Placement, area: Area, span: Span, ink: Ink, insets: [
   }
 }
 
-// A pin goes in the middle of the room, or toward a corner if no line can get out from there.
+// A pin goes in the middle of the room, or toward a corner if no leader can get out from there.
 fn targets_in(view: View, span: Span, room: Rect) -> List<Target> {
   if span.size() <= max_pinless_size {
     return [:edge(shapes.squares(span).map(square => view.pixels(square)))]
@@ -74,8 +75,8 @@ pub fn Subject.centered_box(self) -> Rect { @box_at(Point { x: 0, y: 0 }) }
 
 pub fn Subject.has_room(self) -> Bool { @room.contains(@centered_box().grown(2)) }
 
-// What labels keep off, if the subject is to have a line. A large one's bounds may take in a lot of
-// empty space, and its line only needs the room.
+// What labels keep off, if the subject is to have a leader. A large one's bounds may take in a lot
+// of empty space, and its leader only needs the room.
 pub fn Subject.surroundings(self) -> Rect {
   (if @has_room() { @room } else { @bounds }).grown(if @ink == :marked { 12 } else { 4 })
 }
@@ -86,13 +87,13 @@ pub fn Subject.rank(self) -> (Bool, Bool, Bool, Int) {
 }
 
 // Runs from the subject to the nearest point of its label's box.
-pub fn leader(subject: Subject, target: Target, box: Rect) -> Segment {
+pub fn Subject.leader_to(self, target: Target, box: Rect) -> Segment {
   landing = Rect { ..box, x: box.x + 3, width: box.width - 6 }  // The box's corners are round.
   match target {
     :pin(from) => Segment { from, to: landing.nearest_to(from) }
     :edge(squares) => {
-      // From the nearest point of all, the line can't pass over any of the subject's cells.
-      to = landing.nearest_to(subject.room.center())
+      // From the nearest point of all, the leader can't pass over any of the subject's cells.
+      to = landing.nearest_to(@room.center())
       nearest = squares.min_by(square => square.nearest_to(to).squared_distance(to))
         else panic("a span isn't empty")
       Segment { from: nearest.nearest_to(to), to }
