@@ -3,7 +3,13 @@ import ./shapes { Point, Rect, Segment }
 import ./stencils { Stencil }
 import ./subjects { Subject }
 
-const clearance = 2  // A leader stays more than this far from other labels, and from their pins.
+// A label keeps this many pixels from other labels and the panel's edge, so that borders don't
+// merge.
+const label_gap = 3
+
+// A leader stays more than this many pixels from other labels, and from their pins, so that it
+// doesn't seem to end there.
+const clearance = 2
 
 // With more leaders than this, a panel can't be read. The regions that are left keep their
 // tooltips.
@@ -12,9 +18,18 @@ const max_leaders = 40
 // Where a label found no place, none as wide is tried again from the same square of this side.
 const spot_side = 32
 
-// Where a label may go, measured from its region, and nearest first.
+// A label may go anywhere on a square grid around the middle of its subject.
+const grid_step = 10   // in pixels
+const grid_reach = 20  // in steps, each way
+const grid_side = 2 * grid_reach + 1
+
+// The grid's points, nearest first. A label is wider than it's tall, so a move up or down counts
+// for more than one to the side.
 const offsets: List<Point> = List
-  .filled_by(41 * 41, i => Point { x: (i % 41 - 20) * 10, y: (i / 41 - 20) * 10 })
+  .filled_by(grid_side * grid_side, i => Point {
+    x: (i % grid_side - grid_reach) * grid_step,
+    y: (i / grid_side - grid_reach) * grid_step,
+  })
   .sorted_by(offset => offset.x * offset.x + 2 * offset.y * offset.y)
 
 pub data Label { subject: Subject, box: Rect, leader: Segment? = none }
@@ -24,7 +39,7 @@ fn box_inside(subject: Subject, taken: Stencil) -> Rect? {
   if not subject.has_room() { return none }
   offset = try offsets.first_where(each_offset => {
     box = subject.box_at(each_offset)
-    subject.room.contains(box.grown(2)) and not taken.overlaps(box)
+    subject.surrounds(box) and not taken.overlaps(box)
   })
 
   subject.box_at(offset)
@@ -50,7 +65,7 @@ fn Layout.new(space: Rect, subjects: [Subject]) -> Layout {
 }
 
 fn Layout.add(edit self, take label: Label) {
-  @taken.add(label.box.grown(3))
+  @taken.add(label.box.grown(label_gap))
   @labels.push(label)
 }
 
@@ -190,7 +205,7 @@ fn Layout.boxes_for(self, subject: Subject) -> List<Rect> {
   var boxes = List<Rect>(), hiding = List<Rect>()
   for offset in offsets {
     box = subject.box_at(offset)
-    if not @has_space_for(box) or box.overlaps(subject.bounds.grown(4)) { continue }
+    if not @has_space_for(box) or not subject.is_clear_of(box) { continue }
     if @waiting.overlaps(box) { hiding.push(box) } else { boxes.push(box) }
   }
 
@@ -198,7 +213,7 @@ fn Layout.boxes_for(self, subject: Subject) -> List<Rect> {
 }
 
 fn Layout.has_space_for(self, box: Rect) -> Bool {
-  @space.contains(box.grown(3)) and not @taken.overlaps(box)
+  @space.contains(box.grown(label_gap)) and not @taken.overlaps(box)
 }
 
 fn Layout.is_free(self, box: Rect) -> Bool {

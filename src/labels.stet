@@ -5,7 +5,14 @@ import ./arrangement { Label, arrange }
 import ./insets { Inset }
 import ./layers { Placement }
 import ./shapes { Rect, Segment }
-import ./subjects { Subject, subjects_of }
+import ./subjects { Subject, corner_radius, subjects_of }
+
+const pin_radius = 2
+
+// How far a label's two rows of text are below its top, and the note below the panel's bottom.
+const title_baseline = 13
+const range_baseline = 25
+const note_baseline = 18
 
 // A note below the panel says how many labels didn't fit.
 pub fn draw(placement: Placement, areas: [Area], insets: [Inset]) -> Html {
@@ -19,7 +26,9 @@ pub fn draw(placement: Placement, areas: [Area], insets: [Inset]) -> Html {
 
   if missed > 0 {
     note = "{missed.with_commas()} without a label (see the tooltips)"
-    boxes.add("<text class='note' x='{space.x}' y='{space.bottom() + 18}'>{note}</text>\n")
+    boxes.add(
+      "<text class='note' x='{space.x}' y='{space.bottom() + note_baseline}'>{note}</text>\n"
+    )
   }
 
   "<g class='labels'>\n{boxes}{leaders}</g>\n"
@@ -28,7 +37,7 @@ pub fn draw(placement: Placement, areas: [Area], insets: [Inset]) -> Html {
 fn leader_html(subject: Subject, leader: Segment) -> Html {
   Segment { from, to } = leader
   pin: Html = if subject.targets[0] is :pin(_) {
-    "<circle class='pin' cx='{from.x}' cy='{from.y}' r='2'/>"
+    "<circle class='pin' cx='{from.x}' cy='{from.y}' r='{pin_radius}'/>"
   } else {
     ""
   }
@@ -43,11 +52,11 @@ fn label_html(label: Label) -> Html {
   plate: Html = if label.subject.ink == :untouched {
     ""
   } else {
-    "<rect class='plate' x='{x}' y='{y}' width='{width}' height='{height}' rx='4' stroke='{color}'/>"
+    "<rect class='plate' x='{x}' y='{y}' width='{width}' height='{height}' rx='{corner_radius}' stroke='{color}'/>"
   }
 
   """
-    <g fill='{color}'>{plate}<text class='kind' x='{middle}' y='{y + 13}'>{label.subject.title}</text><text x='{middle}' y='{y + 25}'>{label.subject.range}</text></g>
+    <g fill='{color}'>{plate}<text class='kind' x='{middle}' y='{y + title_baseline}'>{label.subject.title}</text><text x='{middle}' y='{y + range_baseline}'>{label.subject.range}</text></g>
 
     """
 }

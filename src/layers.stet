@@ -128,7 +128,7 @@ pub fn describe(counts: tally.Counts) -> Text {
   "{reads}, {writes}, {counts.fetches.with_noun("fetch", "fetches")}"
 }
 
-const ring_radius = 11
+pub const ring_radius = 11
 
 // How far style.html's lines reach to each side, in whole pixels.
 const ring_reach = 2

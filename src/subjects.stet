@@ -7,9 +7,25 @@ import ./layers { Placement, View }
 import ./palette { Ink }
 import ./shapes { Point, Rect, Segment }
 
-const char_width = 7  // Slightly more than an 11 pixel monospace font needs.
-const label_height = 30
 const max_pinless_size = 4  // A pin would hide this many cells.
+
+// These sizes are in pixels.
+const char_width = 7    // Slightly more than an 11 pixel monospace font needs.
+const text_padding = 4  // On each side, so that the text is clear of its plate's border.
+const label_height = 30
+pub const corner_radius = 4
+
+// A label that's inside its subject keeps this far from the outline, which would run into its own.
+const inside_margin = 2
+
+// A label that's beside a subject keeps this far from it, so that the outline and a little of the
+// leader show. A mark has its ring to clear.
+const outside_margin = 4
+const mark_margin = layers.ring_radius + 1
+
+// A leader stays this far from the left and right of its label, or it would end in the empty space
+// outside a rounded corner.
+const landing_margin = corner_radius - 1
 
 // A region or a marked run. Its rectangles are in pixels.
 pub data Subject {
@@ -54,11 +70,14 @@ fn targets_in(view: View, span: Span, room: Rect) -> List<Target> {
     return [:edge(shapes.squares(span).map(square => view.pixels(square)))]
   }
 
+  // A corner's pin is an eighth of the way in, and at least as far as the middle of a cell.
   margin = max(min(room.width, room.height) / 8, view.zoom / 2)
   [Target.pin(room.center())] + room.grown(-margin).corners().map(corner => Target.pin(corner))
 }
 
-pub fn Subject.label_width(self) -> Int { max(@title.size, @range.size) * char_width + 8 }
+pub fn Subject.label_width(self) -> Int {
+  max(@title.size, @range.size) * char_width + 2 * text_padding
+}
 
 pub fn Subject.box_at(self, offset: Point) -> Rect {
   width = @label_width()
@@ -73,12 +92,20 @@ pub fn Subject.box_at(self, offset: Point) -> Rect {
 
 pub fn Subject.centered_box(self) -> Rect { @box_at(Point { x: 0, y: 0 }) }
 
-pub fn Subject.has_room(self) -> Bool { @room.contains(@centered_box().grown(2)) }
+pub fn Subject.surrounds(self, box: Rect) -> Bool { @room.contains(box.grown(inside_margin)) }
+
+pub fn Subject.has_room(self) -> Bool { @surrounds(@centered_box()) }
+
+pub fn Subject.is_clear_of(self, box: Rect) -> Bool {
+  not box.overlaps(@bounds.grown(outside_margin))
+}
 
 // What labels keep off, if the subject is to have a leader. A large one's bounds may take in a lot
 // of empty space, and its leader only needs the room.
 pub fn Subject.surroundings(self) -> Rect {
-  (if @has_room() { @room } else { @bounds }).grown(if @ink == :marked { 12 } else { 4 })
+  (if @has_room() { @room } else { @bounds }).grown(
+    if @ink == :marked { mark_margin } else { outside_margin }
+  )
 }
 
 // The lowest get a label beside them first.
@@ -88,7 +115,7 @@ pub fn Subject.rank(self) -> (Bool, Bool, Bool, Int) {
 
 // Runs from the subject to the nearest point of its label's box.
 pub fn Subject.leader_to(self, target: Target, box: Rect) -> Segment {
-  landing = Rect { ..box, x: box.x + 3, width: box.width - 6 }  // The box's corners are round.
+  landing = Rect { ..box, x: box.x + landing_margin, width: box.width - 2 * landing_margin }
   match target {
     :pin(from) => Segment { from, to: landing.nearest_to(from) }
     :edge(squares) => {
