@@ -1,7 +1,7 @@
 // Finds places for a panel's labels: inside the subjects that have room, and beside the others.
 import ./shapes { Point, Rect, Segment }
 import ./stencils { Stencil }
-import ./subjects { Subject }
+import ./subjects { Subject, loss }
 
 // A label keeps this many pixels from other labels and the panel's edge, so that borders don't
 // merge.
@@ -143,16 +143,6 @@ fn Layout.keeping(self, kept: [Label], subjects: [Subject]) -> (Layout, List<Sub
   others = subjects.filter(subject => not kept.any(label => label.subject == subject))
   missed = layout.add_callouts(others, 0)
   (layout, missed)
-}
-
-// No number of other labels makes up for one that has an inset, or is a mark's or a register's.
-fn loss(missed: [Subject]) -> (Int, Int, Int, Int) {
-  (
-    missed.count(subject => subject.has_inset),
-    missed.count(subject => subject.ink == :marked),
-    missed.count(subject => subject.ink == :registers),
-    missed.size,
-  )
 }
 
 fn Layout.leader_count(self) -> Int { @labels.count(label => label.leader is not none) }
