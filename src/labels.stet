@@ -1,9 +1,10 @@
 // Writes a panel's labels as SVG. subjects.stet picks them, and arrangement.stet places them.
 import markup
 import ./areas { Area }
-import ./arrangement { Label, arrange }
+import ./arrangement { arrange }
 import ./insets { Inset }
 import ./layers { Placement }
+import ./layouts { Label }
 import ./shapes { Rect, Segment }
 import ./subjects { Subject, corner_radius, subjects_of }
 
