@@ -2,7 +2,8 @@
 """Compares every field of the built program's two listings with a plain reading of the trace."""
 from itertools import zip_longest
 
-from model import CURVE, label, run, samples
+from model import CURVE, label
+from samples import samples
 
 
 def expected_cells(model):
@@ -30,12 +31,13 @@ def compare(listing, separator, rows):
         assert line.split(separator) == list(map(str, row)), f"{line!r} should be {row}"
 
 
-def check(trace, model):
+def check(sample):
+    model = sample.model
     assert model.kinds.keys() == model.counts.keys(), "the model's areas have every touched byte"
-    compare(run("cells", "-", *model.options, trace=trace), ",", expected_cells(model))
-    compare(run("regions", "-", *model.options, trace=trace), None, expected_regions(model))
+    compare(sample.run("cells"), ",", expected_cells(model))
+    compare(sample.run("regions"), None, expected_regions(model))
 
 
 if __name__ == "__main__":
-    for trace, model in samples():
-        check(trace, model)
+    for sample in samples():
+        check(sample)

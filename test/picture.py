@@ -9,7 +9,8 @@ from math import hypot
 
 from drawing import SVG, TITLES, View, find, kind_of, lightness, named_run, numbers, polygons
 from drawing import text_box, tooltip
-from model import label, run, samples
+from model import label
+from samples import samples
 
 SHORT_TITLES = {**TITLES, "constants": "table", "stack": "stack", "marked": "written+run"}
 
@@ -294,9 +295,10 @@ def check_inset(group, model, colors, main, subject, letter):
     return x, y, x + width, y + height
 
 
-def check(trace, model):
-    title = "A game " * (len(trace) % 30)
-    picture = ElementTree.fromstring(run("map", "-", "--title", title, *model.options, trace=trace))
+def check(sample):
+    model = sample.model
+    title = "A game " * (len(sample.trace) % 30)
+    picture = ElementTree.fromstring(sample.run("map", "--title", title))
     assert (find(picture, "text", "title")[0].text or "") == title
     colors, letters = read_legend(picture, model), expected_insets(model)
     totals, idle = model.totals(), len(model.marked - model.counts.keys())
@@ -340,5 +342,5 @@ def check(trace, model):
 
 
 if __name__ == "__main__":
-    for trace, model in samples():
-        check(trace, model)
+    for sample in samples():
+        check(sample)

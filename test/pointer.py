@@ -3,7 +3,8 @@
 import xml.etree.ElementTree as ElementTree
 
 from drawing import SVG, View, find, named_run, numbers, polygons, tooltip
-from model import crowd, patches, run
+from generators import crowd, patches
+from program import run
 from screen import tooltips_at
 
 

@@ -4,7 +4,7 @@ import random
 
 import listings
 import picture
-from model import Model, named_traces
+from samples import Sample, named_traces
 
 for name, trace in named_traces().items():
     # Half of the generated traces are enough, and keep this well under a minute.
@@ -14,6 +14,6 @@ for name, trace in named_traces().items():
     rng = random.Random(name)
     first_line = size + 1 if rng.random() < 0.15 else rng.randint(2, size + 2)
     print(name, "from line", first_line, flush=True)
-    model = Model(trace, first_line)
-    listings.check(trace, model)
-    picture.check(trace, model)
+    sample = Sample(trace, first_line)
+    listings.check(sample)
+    picture.check(sample)

@@ -10,7 +10,10 @@ import re
 import xml.etree.ElementTree as ElementTree
 
 from drawing import HATCHED, SVG, View, find, kind_of, lightness, numbers, polygons
-from model import CURVE, LONE_BYTES, named_traces, patches, run
+from generators import patches
+from model import CURVE
+from program import run
+from samples import LONE_BYTES, named_traces
 from screen import SCALE, Screen
 
 DARK, WHITE = "#141927", "#f2f5ff"
