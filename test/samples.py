@@ -33,10 +33,10 @@ class Sample:
         return run(command, "-", *options, *self.options, trace=self.trace)
 
 
-def named_traces():
+def named_traces(keeps_seed=lambda seed: True):
     traces = {"empty": "", "lone bytes": LONE_BYTES, "demo": run("demo")}
     for family, generate, seeds in FAMILIES:
-        traces.update({f"{family} {seed}": generate(seed) for seed in seeds})
+        traces.update({f"{family} {seed}": generate(seed) for seed in seeds if keeps_seed(seed)})
     return traces
 
 

@@ -6,10 +6,8 @@ import listings
 import picture
 from samples import Sample, named_traces
 
-for name, trace in named_traces().items():
-    # Half of the generated traces are enough, and keep this well under a minute.
-    if name[-1] in "13579":
-        continue
+# Half of the generated traces are enough, and keep this well under a minute.
+for name, trace in named_traces(keeps_seed=lambda seed: seed % 2 == 0).items():
     size = trace.count("\n")
     rng = random.Random(name)
     first_line = size + 1 if rng.random() < 0.15 else rng.randint(2, size + 2)
