@@ -59,15 +59,18 @@ fn arrange_group(start: Layout, group: [Subject]) -> Layout {
   // missing is tried again without it, around all the best attempt's labels, or just its marks'.
   labels = best.layout.labels[start.labels.size..]
   marks = labels.filter(label => label.subject.ink == :marked)
-  better_of(attempt_around(labels, start, group), attempt_around(marks, start, group)).layout
+  better_of(
+    attempt_around(labels, copy start, group),
+    attempt_around(marks, copy start, group),
+  ).layout
 }
 
 // Stops at the first attempt that labels the whole group.
 fn best_at_any_distance(start: Layout, group: [Subject]) -> Attempt {
-  var best = Attempt { layout: start, missed: group }, order = copy group
+  var best = Attempt { layout: copy start, missed: group }, order = copy group
   for distance in distances {
     for _ in 0..attempts_per_distance {
-      latest = attempt_in_order(start, order, distance)
+      latest = attempt_in_order(copy start, order, distance)
       if latest.missed.is_empty() { return latest }
       order.sort_by(subject => not latest.missed.has(subject))
       best = better_of(best, latest)
