@@ -1,7 +1,9 @@
 """Reads the shapes and colors of the program's SVG back into addresses and kinds."""
 import colorsys
 import re
+from collections import namedtuple
 
+from geometry import sides
 from model import ADDRESS_AT, CURVE, Run
 
 SVG = "{http://www.w3.org/2000/svg}"
@@ -53,6 +55,11 @@ def numbers(element, *names):
     return [int(element.get(name)) for name in names]
 
 
+def box_of(rect):
+    x, y, width, height = numbers(rect, "x", "y", "width", "height")
+    return x, y, x + width, y + height
+
+
 def text_box(text, style):
     """Returns the box of a line of text, in a font whose letters are 0.6 of its size wide."""
     rule = "\\." + text.get("class") if text.get("class") else "svg"
@@ -88,6 +95,30 @@ def polygons(path):
         yield corners
 
 
+def sides_of(path):
+    return [side for corners in polygons(path) for side in sides(corners)]
+
+
+# `texts` are the elements for the title and the addresses. `plate` is the box behind them, if any.
+Label = namedtuple("Label", "color texts plate")
+
+
+def read_label(group):
+    [plate] = [box_of(rect) for rect in find(group, "rect", "plate")] or [None]
+    return Label(group.get("fill"), group.findall(SVG + "text"), plate)
+
+
+class Labeling:
+    """A panel's labels, leaders and pins, each in the order that they're drawn, and any note below it."""
+
+    def __init__(self, panel):
+        [group] = find(panel.group, "g", "labels")
+        self.labels = [read_label(label) for label in find(group, "g")]
+        self.leaders = [list(map(int, re.findall(r"\d+", path.get("d")))) for path in find(group, "path", "leader")]
+        self.pins = [numbers(pin, "cx", "cy") for pin in find(group, "circle", "pin")]
+        self.notes = [text.text for text in find(group, "text", "note")]
+
+
 class View:
     """Where the cells are, worked out from the outlines of the group's regions."""
 
@@ -116,7 +147,7 @@ class View:
     def addresses_in(self, corners):
         assert all((x - self.left) % self.zoom == (y - self.top) % self.zoom == 0 for x, y in corners)
         corners, crossings = [self.cell_at(x, y) for x, y in corners], {}
-        for (x, y), (_, next_y) in zip(corners, corners[1:] + corners[:1]):
+        for (x, y), (_, next_y) in sides(corners):
             for row in range(min(y, next_y), max(y, next_y)):
                 crossings.setdefault(row, []).append(x)
         for row, xs in crossings.items():

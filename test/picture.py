@@ -1,14 +1,14 @@
 #!/usr/bin/env python3
 """Reads the built program's SVG back into cells, and compares it with a plain reading of the trace."""
-import re
 import xml.etree.ElementTree as ElementTree
 from collections import Counter
 from fractions import Fraction
 from itertools import chain, combinations, count, groupby
 from math import hypot
 
-from drawing import SVG, TITLES, View, find, kind_of, lightness, named_run, numbers, polygons
-from drawing import text_box, tooltip
+from drawing import SVG, TITLES, Labeling, View, find, kind_of, lightness, named_run, numbers, polygons
+from drawing import sides_of, text_box, tooltip
+from geometry import cross, grown, meets, overlap
 from model import label
 from samples import samples
 
@@ -27,40 +27,8 @@ def of_target(model, part):
     return f" of {label(model.target_of[part.span])}" if part.kind == "mirror" else ""
 
 
-def overlap(one, other):
-    return one[0] < other[2] and other[0] < one[2] and one[1] < other[3] and other[1] < one[3]
-
-
 def is_within(part, other):
     return part.bank == other.bank and part.span[0] in other.span and part.span[-1] in other.span
-
-
-def grown(box, margin):
-    return box[0] - margin, box[1] - margin, box[2] + margin, box[3] + margin
-
-
-def meets(line, box):
-    """Whether any of the line is left when it's clipped to the box, which includes its border."""
-    first, last = 0, 1
-    for start, end, low, high in (line[0::2] + list(box[0::2]), line[1::2] + list(box[1::2])):
-        if start != end:
-            enters, leaves = sorted(Fraction(edge - start, end - start) for edge in (low, high))
-            first, last = max(first, enters), min(last, leaves)
-        elif not low <= start <= high:
-            return False
-    return first <= last
-
-
-def cross(one, other):
-    """Whether two lines have a point in common, by solving for how far along each it would be."""
-    (x, y, to_x, to_y), (u, v, to_u, to_v) = one, other
-    determinant = (to_x - x) * (to_v - v) - (to_y - y) * (to_u - u)
-    if determinant == 0:
-        ends = [(one, other[:2]), (one, other[2:]), (other, one[:2])]
-        return any(meets(line, end + end) for line, end in ends)
-    along_one = Fraction((u - x) * (to_v - v) - (v - y) * (to_u - u), determinant)
-    along_other = Fraction((u - x) * (to_y - y) - (v - y) * (to_x - x), determinant)
-    return 0 <= along_one <= 1 and 0 <= along_other <= 1
 
 
 def read_legend(picture, model):
@@ -131,7 +99,7 @@ def check_line_end(panel, span, line, pins):
     """Checks that the line ends in a pin on the span, or at its edge if a pin would hide it."""
     start = line[:2]
     if len(span) > 4:
-        assert numbers(pins.pop(0), "cx", "cy") == start
+        assert pins.pop(0) == start
         assert panel.address_at(*start) in span, "the line points elsewhere"
         return
 
@@ -142,8 +110,7 @@ def check_line_end(panel, span, line, pins):
 
 def check_clear_of_marks(panel, texts):
     """Checks that no mark's outline or ring crosses a label's text. They're 2 and 2.5 pixels thick."""
-    outlines = [next(polygons(path)) for path in panel.paths("mark")]
-    sides = [sorted(ends) for corners in outlines for ends in zip(corners, corners[1:] + corners[:1])]
+    sides = [sorted(ends) for path in panel.paths("mark") for ends in sides_of(path)]
     strokes = [grown(start + end, 1) for start, end in sides]
     rings = [numbers(ring, "cx", "cy", "r") for ring in find(panel.group, "circle", "ring")]
     for text in texts:
@@ -182,14 +149,12 @@ def check_labels(panel, model, letters, parts, names_banks):
         prefix = f"{bank} " if names_banks and span[0] in model.window_at else ""
         by_text[letter + SHORT_TITLES[kind] + of_target(model, part), prefix + label(span)] = part
 
-    [group] = find(panel.group, "g", "labels")
-    lines = [list(map(int, re.findall(r"\d+", path.get("d")))) for path in find(group, "path", "leader")]
-    pins = find(group, "circle", "pin")
+    labeling = Labeling(panel)
+    lines, pins = labeling.leaders, labeling.pins
     plates, callouts, boxes = [], [], []  # Each box is a label's, with its line if it has one.
-    for element in find(group, "g"):
-        title, addresses = element.findall(SVG + "text")
+    for color, (title, addresses), plate in labeling.labels:
         part = by_text.pop((title.text, addresses.text))
-        assert kind_of(element.get("fill")) == part.kind
+        assert kind_of(color) == part.kind
         is_inside = panel.address_at(*numbers(title, "x", "y")) in part.span
         if part.kind == "untouched":
             assert is_inside
@@ -198,23 +163,22 @@ def check_labels(panel, model, letters, parts, names_banks):
             boxes.append(((x - reach, y - 11, x + reach, y + 15), None))
             continue
 
-        x, y, width, height = numbers(element.find(SVG + "rect"), "x", "y", "width", "height")
-        plates.append((x, y, x + width, y + height))
+        plates.append(plate)
         line = None if is_inside else lines[len(callouts)]
         boxes.append((plates[-1], line))
         if line:
             check_line_end(panel, part.span, line, pins)
-            assert x <= line[2] <= x + width and y <= line[3] <= y + height
+            assert meets(line[2:] + line[2:], plate)
             callouts.append(part)
     assert len(callouts) == len(lines) <= 40 and not pins
     assert not any(overlap(one, other) for one, other in combinations(plates, 2))
     assert not any(cross(one, other) for one, other in combinations(lines, 2)), "two lines cross"
     assert not any(meets(line, box) for line in lines for box, own in boxes if own is not line), "a line crosses a label"
-    check_clear_of_marks(panel, group.findall(f"{SVG}g/{SVG}text"))
+    check_clear_of_marks(panel, [text for each in labeling.labels for text in each.texts])
 
     missed = [part for part in by_text.values() if part.kind != "untouched"]
     note = [f"{len(missed):,} without a label (see the tooltips)"] if missed else []
-    assert [text.text for text in find(group, "text", "note")] == note
+    assert labeling.notes == note
     assert not missed or len(plates) + len(missed) > 3, "a label is missing where there's no crowd"
 
     def rank(part):

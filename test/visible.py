@@ -6,11 +6,11 @@ layer down. Each has to show its color wherever no layer above may cover it. How
 is fixed here, and not read from the style sheet, so a layer can neither vanish nor spread.
 """
 import math
-import re
 import xml.etree.ElementTree as ElementTree
 
-from drawing import HATCHED, SVG, View, find, kind_of, lightness, numbers, polygons
+from drawing import HATCHED, SVG, Labeling, View, box_of, find, kind_of, lightness, numbers, polygons, sides_of
 from generators import patches
+from geometry import sides
 from model import CURVE
 from program import run
 from samples import LONE_BYTES, named_traces
@@ -35,19 +35,10 @@ def resembles(seen, color, strength=SOLID):
     return distance(seen, color) <= (1 - strength) * distance(DARK, color)
 
 
-def sides(corners):
-    return zip(corners, corners[1:] + corners[:1])
-
-
 def along(start, end, step=2):
     """Returns points on the line between the two, about `step` apart."""
     count = math.ceil(math.dist(start, end) / step)
     return [[a + (b - a) * (i + 0.5) / count for a, b in zip(start, end)] for i in range(count)]
-
-
-def box_of(rect):
-    x, y, width, height = numbers(rect, "x", "y", "width", "height")
-    return x, y, x + width, y + height
 
 
 class Sheet:
@@ -86,14 +77,13 @@ class Sheet:
 
 def border(path):
     """Returns points just to each side of the path."""
-    points = [point for corners in polygons(path) for side in sides(corners) for point in along(*side)]
+    points = [point for side in sides_of(path) for point in along(*side)]
     return [(x + offset, y + offset) for x, y in points for offset in (-0.25, 0.25)]
 
 
 def cover_border(sheet, path, reach):
-    for corners in polygons(path):
-        for start, end in sides(corners):
-            sheet.cover(*start, *end, reach)
+    for start, end in sides_of(path):
+        sheet.cover(*start, *end, reach)
 
 
 def check_marks(sheet, views):
@@ -116,17 +106,15 @@ def check_marks(sheet, views):
         sheet.cover(*point, *point, reach=1.75)
 
 
-def check_leaders(sheet, labels):
-    lines = [list(map(int, re.findall(r"\d+", path.get("d")))) for path in find(labels, "path", "leader")]
-    pins = [numbers(pin, "cx", "cy") for pin in find(labels, "circle", "pin")]
+def check_leaders(sheet, leaders, pins):
     for x, y in pins:
         sheet.expect("a pin", [(x + dx, y + dy) for dx in (-1, 1) for dy in (-1, 1)], WHITE, 0.8)
-    for line in lines:
-        sheet.expect("a label's line", along(line[:2], line[2:]), WHITE, 0.5)
+    for leader in leaders:
+        sheet.expect("a leader", along(leader[:2], leader[2:]), WHITE, 0.5)
 
     for pin in pins:
         sheet.cover(*pin, *pin, reach=2)
-    for point in [point for line in lines for point in along(line[:2], line[2:], step=0.5)]:
+    for point in [point for leader in leaders for point in along(leader[:2], leader[2:], step=0.5)]:
         sheet.cover(*point, *point, reach=1)
 
 
@@ -152,12 +140,11 @@ def check_text(sheet, text, size, anchor, color=None):
 
 
 def check_labels(sheet, panel):
-    [labels] = find(panel.group, "g", "labels")
-    check_leaders(sheet, labels)
-    for label in find(labels, "g"):
-        texts = label.findall(SVG + "text")
-        boxes = [check_text(sheet, text, LABEL_FONT_SIZE, "middle", label.get("fill")) for text in texts]
-        for box in boxes + [box_of(plate) for plate in find(label, "rect", "plate")]:
+    labeling = Labeling(panel)
+    check_leaders(sheet, labeling.leaders, labeling.pins)
+    for color, texts, plate in labeling.labels:
+        boxes = [check_text(sheet, text, LABEL_FONT_SIZE, "middle", color) for text in texts]
+        for box in boxes + ([plate] if plate else []):
             sheet.cover(*box, reach=0.5)
 
 
