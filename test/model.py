@@ -33,6 +33,10 @@ def label(span):
     return f"{span[0]:04X}" if len(span) == 1 else f"{span[0]:04X}-{span[-1]:04X}"
 
 
+def is_within(part, other):
+    return part.bank == other.bank and part.span[0] in other.span and part.span[-1] in other.span
+
+
 def runs_of(span, key):
     """Splits the span wherever the key changes."""
     for value, group in groupby(span, key):
@@ -129,6 +133,10 @@ class Model:
 
     def area_of(self, part):
         return next(area for area in self.areas if area.bank == part.bank and part.span[0] in area.span)
+
+    def of_target(self, part):
+        """Returns what a mirror adds to the name of its kind."""
+        return f" of {label(self.target_of[part.span])}" if part.kind == "mirror" else ""
 
     def counts_in(self, bank, span):
         """Returns the reads, writes and fetches."""

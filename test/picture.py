@@ -3,16 +3,14 @@
 import xml.etree.ElementTree as ElementTree
 from collections import Counter
 from fractions import Fraction
-from itertools import chain, combinations, count, groupby
-from math import hypot
+from itertools import combinations, count, groupby
 
-from drawing import SVG, TITLES, Labeling, View, find, kind_of, lightness, named_run, numbers, polygons
-from drawing import sides_of, text_box, tooltip
-from geometry import cross, grown, meets, overlap
-from model import label
+from drawing import SVG, TITLES, View, find, kind_of, lightness, named_run, numbers, polygons
+from drawing import text_box, tooltip
+from geometry import overlap
+from label_rules import check_labels
+from model import is_within, label
 from samples import samples
-
-SHORT_TITLES = {**TITLES, "constants": "table", "stack": "stack", "marked": "written+run"}
 
 
 def counted(number, noun, ending="s"):
@@ -21,14 +19,6 @@ def counted(number, noun, ending="s"):
 
 def described(counts):
     return ", ".join(map(counted, counts, ["read", "write", "fetch"], ["s", "s", "es"]))
-
-
-def of_target(model, part):
-    return f" of {label(model.target_of[part.span])}" if part.kind == "mirror" else ""
-
-
-def is_within(part, other):
-    return part.bank == other.bank and part.span[0] in other.span and part.span[-1] in other.span
 
 
 def read_legend(picture, model):
@@ -71,7 +61,7 @@ def check_layers(view, model, colors, regions, marks, places):
         bank, span, kind = named_run(path)
         assert view.addresses(path) == list(span)
         counts = described(model.counts_in(bank, span))
-        assert tooltip(path) == f"{bank} {label(span)} {TITLES[kind]}{of_target(model, named_run(path))}: {counts}"
+        assert tooltip(path) == f"{bank} {label(span)} {TITLES[kind]}{model.of_target(named_run(path))}: {counts}"
 
     grounds = [(view.addresses(path), kind_of(path.get("fill"))) for path in view.paths(None)]
     used = [(list(span), kind) for _, span, kind in regions if kind != "untouched"]
@@ -93,104 +83,6 @@ def check_layers(view, model, colors, regions, marks, places):
     order = [child.get("class") for child in view.group if child.tag != SVG + "text"]
     on_top = order[len(order) - len(marks) - len(rings) :]
     assert set(on_top) <= {"mark", "ring"}, "something covers a mark"
-
-
-def check_line_end(panel, span, line, pins):
-    """Checks that the line ends in a pin on the span, or at its edge if a pin would hide it."""
-    start = line[:2]
-    if len(span) > 4:
-        assert pins.pop(0) == start
-        assert panel.address_at(*start) in span, "the line points elsewhere"
-        return
-
-    cells = [panel.box_of([address]) for address in span]
-    assert any(meets(start + start, cell) for cell in cells), "the line points elsewhere"
-    assert not any(meets(line, grown(cell, Fraction(-1, 100))) for cell in cells), "the line hides a cell"
-
-
-def check_clear_of_marks(panel, texts):
-    """Checks that no mark's outline or ring crosses a label's text. They're 2 and 2.5 pixels thick."""
-    sides = [sorted(ends) for path in panel.paths("mark") for ends in sides_of(path)]
-    strokes = [grown(start + end, 1) for start, end in sides]
-    rings = [numbers(ring, "cx", "cy", "r") for ring in find(panel.group, "circle", "ring")]
-    for text in texts:
-        middle, baseline = numbers(text, "x", "y")
-        reach = 3.4 * len(text.text)
-        left, top, right, bottom = box = middle - reach, baseline - 9, middle + reach, baseline + 3
-        assert not any(overlap(stroke, box) for stroke in strokes), f"a mark's outline crosses {text.text!r}"
-        for x, y, radius in rings:
-            distance = hypot(max(left - x, 0, x - right), max(top - y, 0, y - bottom))
-            assert distance >= radius + 1.25, f"a ring crosses {text.text!r}"
-
-
-def has_plenty_of_room(panel, part, texts, drawn, others):
-    """Whether the part is small, and beside it is an empty stretch of the panel, much larger than its label."""
-    box, width = others[part], 7 * max(map(len, texts))
-    if max(box[2] - box[0], box[3] - box[1]) > 64 or width > 150:
-        return False
-    left, top, right, bottom = grown(box, 12)
-    for xs in [(left, right + width + 120), (left - width - 120, right)]:
-        for ys in [(top, bottom + 140), (top - 140, bottom)]:
-            room = xs[0], ys[0], xs[1], ys[1]
-            if panel.box[0] <= xs[0] + 12 and xs[1] - 12 <= panel.box[2] and panel.box[1] <= ys[0] + 12 and ys[1] - 12 <= panel.box[3]:
-                if not any(overlap(room, other) for other in chain(drawn, others.values()) if other is not box):
-                    return True
-    return False
-
-
-def check_labels(panel, model, letters, parts, names_banks):
-    """Checks that each label is true, and that it's on its own region or mark, or points at it."""
-    by_text = {}
-    for part in parts:
-        bank, span, kind = part
-        if kind == "code" and part not in letters and any(is_within(part, mark) for mark in model.marks):
-            continue  # The mark's label will do.
-        letter = "".join(f"{letter} " for inset, letter in letters.items() if inset == part)
-        prefix = f"{bank} " if names_banks and span[0] in model.window_at else ""
-        by_text[letter + SHORT_TITLES[kind] + of_target(model, part), prefix + label(span)] = part
-
-    labeling = Labeling(panel)
-    lines, pins = labeling.leaders, labeling.pins
-    plates, callouts, boxes = [], [], []  # Each box is a label's, with its line if it has one.
-    for color, (title, addresses), plate in labeling.labels:
-        part = by_text.pop((title.text, addresses.text))
-        assert kind_of(color) == part.kind
-        is_inside = panel.address_at(*numbers(title, "x", "y")) in part.span
-        if part.kind == "untouched":
-            assert is_inside
-            x, y = numbers(title, "x", "y")
-            reach = Fraction(34, 10) * max(len(title.text), len(addresses.text))
-            boxes.append(((x - reach, y - 11, x + reach, y + 15), None))
-            continue
-
-        plates.append(plate)
-        line = None if is_inside else lines[len(callouts)]
-        boxes.append((plates[-1], line))
-        if line:
-            check_line_end(panel, part.span, line, pins)
-            assert meets(line[2:] + line[2:], plate)
-            callouts.append(part)
-    assert len(callouts) == len(lines) <= 40 and not pins
-    assert not any(overlap(one, other) for one, other in combinations(plates, 2))
-    assert not any(cross(one, other) for one, other in combinations(lines, 2)), "two lines cross"
-    assert not any(meets(line, box) for line in lines for box, own in boxes if own is not line), "a line crosses a label"
-    check_clear_of_marks(panel, [text for each in labeling.labels for text in each.texts])
-
-    missed = [part for part in by_text.values() if part.kind != "untouched"]
-    note = [f"{len(missed):,} without a label (see the tooltips)"] if missed else []
-    assert labeling.notes == note
-    assert not missed or len(plates) + len(missed) > 3, "a label is missing where there's no crowd"
-
-    def rank(part):
-        return part not in letters, part.kind != "marked", part.kind != "registers", -sum(model.counts_in(*part[:2]))
-
-    # Where there's plenty of room for a label, only 40 others that come first can keep it out.
-    others = {part: panel.box_of(part.span) for part in callouts + missed}
-    drawn = plates + [(min(x, u), min(y, v), max(x, u), max(y, v)) for x, y, u, v in lines]
-    for texts, part in by_text.items():
-        if part.kind != "untouched" and has_plenty_of_room(panel, part, texts, drawn, others):
-            assert len(callouts) == 40, f"{texts} has room for a label, and only {len(callouts)} are drawn"
-            assert max(map(rank, callouts)) <= rank(part), "a label went to the wrong region"
 
 
 def check_panel(panel, model, colors, letters, areas, is_main=False):
