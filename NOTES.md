@@ -24,9 +24,8 @@ None.
    whole trace has. A trace that ends with a line ending is never cut off.
 7. What's drawn can be seen, however many marks there are. Every mark is drawn, with or without a
    label, and nothing covers its outline or its ring. Neither of those crosses a label's text, and
-   no leader (the line from a label to what it names) crosses another label or another leader. A
-   touched cell shows its shade, except under an outline, a ring, a label with its leader and pin,
-   or an inset's digits.
+   no leader crosses another label or another leader. A touched cell shows its shade, except under
+   an outline, a ring, a label with its leader and pin, or an inset's digits.
 8. Pointing at the middle of a cell shows the tooltip of its mark, or else of its region, in every
    panel and inset, however many marks there are.
 
@@ -34,7 +33,6 @@ None.
 Reading a trace:
 - Only LF ends a line. A form feed, U+0085 or U+2028 in a comment is part of the comment.
 - A last line that's cut off and has another mistake too gets that mistake's message.
-- The machine's file needs no ending on its last line, and is never taken to be cut off.
 - An empty trace gives an untouched map.
 - A window may be named `fixed`. If nothing in it was touched, it's listed under the same name as
   fixed memory, but no counts are mixed.
@@ -69,9 +67,8 @@ The picture:
   the main map shows.
 - A region or a mark is labeled inside if there's room, and untouched space only so. The others get
   labels beside them in this order: those with insets, then marks, then registers, then the busiest.
-  A label that would break rule 7 is left out, and doesn't count toward the panel's 40, so a panel
-  that's full of marks may have no labels at all. The note below the panel counts the marks, mirrors
-  and used regions that got no label.
+  A label that would break rule 7 is left out, and doesn't count toward the panel's 40. The note
+  below the panel counts the marks, mirrors and used regions that got no label.
 - A few arrangements are tried for the first 40 labels with leaders, and for the last few. Those in
   between get one try, or none if a label that's no wider has just found no place from the same
   32-pixel square. Each keeps off the small regions that come after it, if it can.

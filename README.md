@@ -1,15 +1,30 @@
 # memcurve
 
-Draws how a game uses the 64 KB of an imaginary console, from a trace of its reads, writes and
-instruction fetches. The addresses are folded along a Hilbert curve, one byte to a cell, so that
-neighbors stay together.
+memcurve is a command that shows what lives where in a game's memory. You give it a trace, which is
+an emulator's log of the reads, writes and instruction fetches that the game made. It draws the
+64 KB of an imaginary console as a square map, and outlines the code, tables, variables, stacks and
+untouched space. It also marks the code that the game wrote and later ran.
 
-    stet release -o out/memcurve
+Each byte is one cell of the map. The addresses are folded along a Hilbert curve, which is a path
+that keeps neighbors together.
 
-    out/memcurve demo -o game.trace        # the trace of an invented game
-    out/memcurve map game.trace --title "Comet Catcher" -o game.svg
-    out/memcurve regions game.trace        # the regions and marks, as a table
-    out/memcurve cells game.trace          # each touched or marked byte's cell and counts, as CSV
+## Drawing a map
+
+Build the program, have it write the trace of an invented game, and draw that:
+
+```sh
+stet release -o out/memcurve
+out/memcurve demo -o game.trace
+out/memcurve map game.trace --title "Comet Catcher" -o game.svg
+```
+
+Then open game.svg in a browser. Two more commands give the map's numbers as text. `regions` prints
+a table of the regions and marks, and `cells` prints CSV with a row for each touched or marked byte:
+
+```sh
+out/memcurve regions game.trace
+out/memcurve cells game.trace
+```
 
 A trace named `-` is read from standard input, and without `-o` the result is printed. The exit code
 is 1 for a mistake in the trace or the machine's file, and 2 for a wrong option or a file that can't
@@ -18,21 +33,38 @@ be read or written. An option that's given twice is refused, even with the same 
 A trace of 100 million lines takes 3 to 8 seconds, depending on the computer. Memory grows with the
 number of different bytes that it touches, and not with its length.
 
-`--out` refuses to be the trace or the machine's file, but it doesn't look into the file that it
-replaces. So what came through a pipe isn't protected: `cat t | memcurve regions - -o t` replaces t.
+`-o`, or `--out`, refuses to replace the trace or the machine's file. It can't tell where a pipe's
+contents came from, so it will replace a trace that you pipe in.
 
-## The trace
+## Writing a trace
 
-    window rom 8000 BFFF   # these addresses are switchable. Declare windows before any access
-    bank rom 3             # from here on, the window shows bank 3
-    X 8000                 # an instruction fetch
-    R $0012                # a read
-    W 0x01FF               # a write
+A trace is text, with one access on each line. This saves a small one, and lists its bytes:
 
-Addresses are hexadecimal, and bank numbers are decimal. A window needs a `bank` line before it's
-used. Log one line for each byte, in the order that the processor made them, and use `X` for an
-instruction's operands as well as its opcode. A line ends with LF or CR LF, and a carriage return in
-the middle of one is refused.
+```sh
+cat > small.trace <<'END'
+window rom 8000 BFFF   # these addresses are switchable. Declare windows before any access
+bank rom 3             # from here on, the window shows bank 3
+X 8000                 # an instruction fetch
+R $0012                # a read
+W 0x01FF               # a write
+END
+out/memcurve cells small.trace
+```
+
+```csv
+bank,address,x,y,kind,reads,writes,fetches,written_then_executed
+fixed,0012,5,1,constants,1,0,0,false
+fixed,01FF,16,15,variables,0,1,0,false
+rom:3,8000,128,128,code,0,0,1,false
+```
+
+A window is a range of addresses that shows one of several banks at a time, and it needs a `bank`
+line before it's used. Addresses outside every window are fixed memory. A machine that has more than
+64 KB can be described as banks.
+
+Addresses are hexadecimal, and bank numbers are decimal. Log one line for each byte, in the order
+that the processor made the accesses, and use `X` for an instruction's operands as well as its
+opcode. A line ends with LF or CR LF, and a carriage return in the middle of one is refused.
 
 A stopped emulator may leave its log cut off. So if the trace's very last byte is a digit of an
 access's address, that address needs exactly four digits, not counting `$` or `0x`. Otherwise the
@@ -41,24 +73,34 @@ even a space, may have any number of digits. One that's padded to more than four
 after the fourth can't be told from a whole one, so `R 0000` that was to be `R 00008000` counts at
 0000.
 
-## The machine
+## Describing the machine
 
-Four more lines say what a trace can't show. Like `window`, they come before the first access. If
-your emulator doesn't log them, put them in a file, and give it to `map`, `regions` or `cells`:
+Four more kinds of line, `rom`, `io`, `stack` and `mirror`, declare what the accesses can't show.
+Like `window`, they come before the first access. If your emulator doesn't log them, put them in a
+file, and give it to `map`, `regions` or `cells` with `--machine`. This describes a whole 6502
+cartridge console, and draws a short trace from it:
 
-    out/memcurve map game.trace --machine console.txt -o game.svg
+```sh
+cat > console.txt <<'END'
+stack 0100 01FF
+mirror 0800 1FFF of 0000 07FF   # 2 KB of RAM, repeated three more times
+io 2000 2007                    # video
+mirror 2008 3FFF of 2000 2007
+io 4000 4017                    # sound and pads
+rom 8000 FFFF                   # a write here switches banks, and changes no byte
+window prg 8000 BFFF
+bank prg 0                      # the bank that shows when the trace starts
+END
+printf '%s\n' 'X 8000' 'W 0300' 'R 2002' 'X 0B00' > cartridge.trace
+out/memcurve map cartridge.trace --machine console.txt -o cartridge.svg
+```
 
 A machine goes in one file, since `--machine` can be given only once. The file is read before the
-trace, and may hold any line but an access. This is a whole 6502 cartridge console:
+trace, and may hold any line but an access. Declare each window in the file or in the trace, and not
+in both. The demo's trace declares its own, so it doesn't go with this file.
 
-    stack 0100 01FF
-    mirror 0800 1FFF of 0000 07FF   # 2 KB of RAM, repeated three more times
-    io 2000 2007                    # video
-    mirror 2008 3FFF of 2000 2007
-    io 4000 4017                    # sound and pads
-    rom 8000 FFFF                   # a write here switches banks, and changes no byte
-    window prg 8000 BFFF
-    bank prg 0                      # the bank that shows when the trace starts
+Unlike a trace, the machine's file is never taken to be cut off. If its last line was to be
+`bank prg 12` and stops at `bank prg 1`, the accesses go to bank 1.
 
 Ranges include both ends. `rom`, `io` and `stack` may overlap windows, and apply in every bank. A
 byte that was fetched is always code. Otherwise:
@@ -82,21 +124,28 @@ mirror. The later of the two lines is refused.
 ## Leaving out the start-up
 
 A game that clears its RAM when it starts seems to use all of it. To see what it uses in play, give
-`map`, `regions` or `cells` the line where play begins:
+`map`, `regions` or `cells` the line where play begins. If that's line 2,051:
 
-    out/memcurve map game.trace --from 2051 -o game.svg
+```sh
+out/memcurve map game.trace --from 2051 -o play.svg
+out/memcurve cells game.trace --from 2051 -o play.csv
+```
 
-Lines are numbered as in the messages: from 1, with blank lines and comments, and without the
-machine's file. An access before that line isn't counted. So RAM that was only cleared is untouched,
-a table that was built and then only read is a constant table, and a bank that was only read is left
-out. The earlier lines are still checked, and their windows, ranges and bank switches apply. A line
-past the end counts nothing. The text under the picture's title begins "From line 2,051: ".
+To find free RAM, look for the bytes of RAM that have no row in `cells`. Don't go by `regions`,
+since a region takes in untouched gaps.
+
+The trace's lines are numbered as in the messages: from 1, with blank lines and comments, and
+without the machine's file. An access before the `--from` line isn't counted. So RAM that was only
+cleared is untouched, a table that was built and then only read is a constant table, and a bank that
+was only read is left out. The earlier lines are still checked, and their windows, ranges and bank
+switches apply. A line past the end counts nothing. The text under the picture's title begins "From
+line 2,051: ".
 
 Marks still go by the whole trace, so code that's copied to RAM at start-up is marked. That's so
 even if it only ran at start-up. A marked byte with no counted access is untouched, but it has a row
 in `cells` with counts of 0, and its bank is listed and drawn.
 
-## The picture
+## Reading the picture
 
 The curve runs from 0000 at the top left to FFFF at the top right. A lighter cell was busier.
 
@@ -105,27 +154,41 @@ The curve runs from 0000 at the top left to FFFF at the top right. A lighter cel
 | blue | code | fetched |
 | green | constant table | only read |
 | amber | variables | written |
-| violet | stack-like | written and read back, last in and first out, at least four deep |
+| violet | stack-like | written and read back in what looks like a stack's order |
 | lime | registers | in `io`, or in `rom` and only written |
 | hatched | mirror | reached at the target, which the label and the tooltip give |
 | dark | untouched | never accessed, or only before `--from` |
 | red | a mark | written and later fetched. A small mark also gets a ring |
 
-Finding stacks makes no allowance for a processor's dummy reads. A 6502 reads its stack an extra
-time on each call and return, and if those reads are logged, its stack counts as variables unless
-you declare it.
+A region takes in gaps of up to 127 untouched bytes in code or a table, and up to 15 in the other
+kinds. Those cells stay dark. Up to 15 read-only or untouched bytes between two variables belong to
+the variables, as the fields of a record.
 
 Regions and marks are outlined and labeled, and a browser shows their counts when you point at them.
-No mark crosses a label's text, and no label's line crosses another line or label. A panel has up to
-40 labels with lines, and a note counts the labels that were left out.
+A label that doesn't fit inside stands nearby, joined by a line that's called a leader. A panel has
+up to 40 leaders, and a note counts the labels that were left out.
 
-Up to six tiny busy regions or marks are enlarged at the right. The main map shows the busiest bank
-of each window, inside a dashed line, and every other bank that's touched or marked has its own
-panel below.
+Up to six tiny busy regions or marks are enlarged in insets at the right. Each inset has a letter,
+which is also on the label. The main map shows the busiest bank of each window, inside a dashed
+line, and every other bank that's touched or marked has its own panel below.
 
-## What's proved, and what's tested
+## Limits
 
-Proved, for every input on which the program doesn't panic or run out of memory:
+- **Some code that's written and then run goes unmarked.** Each window has its own banks, so there's
+  no mark if the code is written through one window and run through another. `rom` applies in every
+  bank, so there's none in a RAM bank of a range that's declared `rom`.
+- **Stacks are a guess,** unless you declare them. The guess can take in scratch bytes that nest
+  only two deep, and a buffer that's filled one way and read the other. It makes no allowance for a
+  processor's dummy reads. A 6502 reads its stack an extra time on each call and return, and if
+  those reads are logged, its stack counts as variables.
+- **A crowded panel loses labels.** It may lack an inset's letter, or have no labels at all. Its
+  marks are still drawn, and pointing at a cell still shows what's there.
+
+## What's proved, and what's only tested
+
+The proofs cover what happens after a line is parsed, and before the listings or the picture are
+made. These things are proved for every input on which the program doesn't panic or run out of
+memory:
 - **The curve.** Each address has one cell, each cell has one address, and consecutive addresses
   touch.
 - **Refusals.** A well-formed line is refused if it breaks one of these rules, and only then.
@@ -150,42 +213,25 @@ Proved, for every input on which the program doesn't panic or run out of memory:
   the kind that's given above. Outside them it's never a register, and never a table if it was
   written.
 
-The proofs cover what happens after a line is parsed, and before the listings or the picture are
-made. The rest is only tested:
-- Splitting the file into lines, numbering them and parsing each, and how a bank's name is spelled.
-- Finding that the last line has no ending, and is cut off. The tests cut generated accesses at
-  every byte, and test/cuts.sh cuts the demo's trace.
-- That `--out` isn't the trace or the machine's file, by its name, a link or a redirection
-  (test/overwrite.sh), and that what the machine's file says is applied to the trace.
-- That an option that's given twice is refused.
-- Reading `--from` and passing it on, that a refusal's message is the same with it, and that a bank
-  with no counted access and no mark is left out. test/start_up.py checks the listings and the
-  picture with it, in the ways that are given below.
-- That unused memory is listed as untouched, and where a region ends. A region takes in gaps of up
-  to 127 untouched bytes in code or a table, and up to 15 in the other kinds. So to find every free
-  byte, use `cells`.
-- That a byte that was only read is a constant table, outside declared ranges. If it's in a gap of
-  up to 15 bytes between two variables, it counts as a variable.
-- Finding stacks, which is a guess from the order of accesses, and that neither another bank nor the
-  use of a mirror can sway it.
-- The two listings. test/listings.py compares every field with a separate reading of the trace, in
-  test/model.py. That takes the program's word for which written bytes are stack-like.
-- The picture. test/picture.py reads the SVG back and compares it with the same reading: each cell's
-  color and shade, the outlines, marks, tooltips, legend and captions, the insets, and what each
-  label says and points at. It checks that no mark crosses a label's text, that no label's line
-  crosses another line or label, and that what has plenty of room for a label gets one, unless 40
-  that come first are drawn. It only estimates how wide text is. test/crowds.py does the same for
-  crowds of marks.
-- That the picture can be seen. test/visible.py has Chromium draw eight pictures at twice their
-  size, and reads the pixels. Each mark and ring has to show all the way around, and each letter of
-  a label has to show in full. Each cell, outline and caption has to show wherever nothing is meant
-  to lie on top of it, and a mirror has to be hatched. It doesn't check that the faint line of the
-  curve can be seen, and no other browser is tried.
-- What the pointer finds. test/pointer.py has Chromium point at the middle of each marked cell of
-  seven crowded pictures, and at cells near the marks, at the windows' edges and in the insets.
+One rule is checked on every call: a panel of the picture never shows two banks at one address.
 
-Checked on every call: no two areas in one panel of the picture share an address.
+Everything else is only tested:
+- **Reading the input.** Splitting a file into lines, numbering and parsing them, and noticing that
+  the last is cut off are tested. So are reading the options, refusing one that's given twice,
+  applying the machine's file and `--from`, and keeping `--out` from replacing an input. That a
+  refusal's message is the same with `--from` is tested too.
+- **The finer points of regions.** It's only tested where a region ends, that unused memory is
+  listed as untouched, and that a bank with no counted access and no mark is left out. Outside
+  declared ranges, the same goes for which read-only bytes are tables and which are fields.
+- **The guess at stacks.** It's tried on known stacks and queues, and tests check that neither
+  another bank nor the use of a mirror can sway it.
+- **The listings and the picture.** Every field of the listings, and the picture's cells, outlines,
+  labels, insets and text, are compared with a separate reading of many traces, written in Python.
+  That reading takes the program's word for which written bytes are stack-like, and only estimates
+  how wide text is.
+- **What a browser shows.** Chromium draws a few pictures, to check that their marks, labels, cells
+  and outlines can be seen, and that pointing at a cell finds the right counts. No other browser is
+  tried, and nothing checks that the faint line of the curve can be seen.
 
-`stet prove --thorough` runs the proofs, and `stet test --thorough --scripts` the tests. Six of
-the scripts need python3. test/pointer.py and test/visible.py also need Chromium, and the second
-needs the font DejaVu Sans Mono.
+`stet prove --thorough` runs the proofs, and `stet test --thorough --scripts` runs the tests, which
+include this page's examples. The tests need python3, Chromium and the font DejaVu Sans Mono.
