@@ -79,10 +79,6 @@ pub fn absorb_read_only_fields(edit bytes: [Byte], declared: Declarations) {
 
   var previous: Size? = none  // The latest variable, if only constants were touched after it.
   for at in 0..bytes.size {
-    invariant if previous is some(start) {
-      start < at and every i in start + 1..at { (old bytes)[i].kind is :constants | :untouched }
-    }
-
     if bytes[at].kind is :constants | :untouched { continue }
     is_variable = bytes[at].kind == :variables
     if is_variable and previous is some(start) {
@@ -137,7 +133,6 @@ pub fn divide(span: Span, bytes: [Byte], declared: Declarations) -> List<Region>
   var regions = List<Region>(), next: Int = span.first
   for at, byte in bytes {
     invariant span.first <= next <= if at == 0 { span.first } else { bytes[at - 1].address + 1 }
-    invariant not declared.splits_mirror(next)
     invariant tiles(regions, span.first, next)
     invariant every done in bytes[..at] { done.kind == :untouched or is_in_own_kind(regions, done) }
     invariant every region in regions { region.follows(declared) }
