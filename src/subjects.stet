@@ -1,6 +1,5 @@
 // Picks what a panel labels, and works out each label's words and size. A label that doesn't fit
 // inside its subject goes beside it, with a leader, which is the line that joins the two.
-import arrays
 import ./areas { Area }
 import ./curve { Span }
 import ./insets { Inset }
@@ -111,18 +110,18 @@ pub fn Subject.surroundings(self) -> Rect {
 
 const merit_count = 3
 
-// What makes a subject's label matter more than another's, strongest first.
-fn Subject.merits(self) -> [Bool; merit_count] { [@has_inset, @ink == :marked, @ink == :registers] }
+// Which merits the subject lacks. A merit makes its label matter more, and the strongest is first.
+fn Subject.lacks(self) -> [Bool; merit_count] {
+  [not @has_inset, @ink != :marked, @ink != :registers]
+}
 
 // The lowest get a label beside them first. Where the merits are the same, the busiest does.
-pub fn Subject.rank(self) -> ([Bool; merit_count], Int) {
-  (arrays.map(@merits(), merit => not merit), -@accesses)
-}
+pub fn Subject.rank(self) -> ([Bool; merit_count], Int) { (@lacks(), -@accesses) }
 
 // How bad it is that these have no label. No number of others makes up for one with a stronger
 // merit.
 pub fn loss(missed: [Subject]) -> (List<Int>, Int) {
-  (List.filled_by(merit_count, i => missed.count(subject => subject.merits()[i])), missed.size)
+  (List.filled_by(merit_count, i => missed.count(subject => not subject.lacks()[i])), missed.size)
 }
 
 // Runs from the subject to the nearest point of its label's box.
